@@ -1,0 +1,33 @@
+fn hours_on(days: Str, hours: Str) -> List<Int> {
+  var on = List<Int>()
+  for hour, is_on in parse(days, hours) {
+    if is_on { on.push(hour) }
+  }
+
+  on
+}
+
+test "days and hours" {
+  expect hours_on("mon", "18:00-20:00") == [18, 19]
+  expect hours_on("Tue-WED", "6-7 23-24") == [30, 47, 54, 71]
+  expect hours_on("mon sun", "12:00-13:00") == [12, 156]
+  expect hours_on("daily", "00:00-24:00").size == 168
+}
+
+test "ranges go on past midnight and the week's end" {
+  expect hours_on("mon", "23:00-01:00") == [23, 24]
+  expect hours_on("mon", "22:00-00:00") == [22, 23]
+  expect hours_on("sun", "23:00-02:00") == [0, 1, 167]
+  expect hours_on("sat-mon", "01:00-02:00") == [1, 121, 145]
+}
+
+test "ranges that overlap count once" { expect hours_on("mon mon", "1-3 2-4") == [1, 2, 3] }
+
+test "unclear days are refused" {
+  expect parse(each("", "monday", "mon-", "-fri", "mon-wed-fri", "mon,tue"), "1-2") fails :bad_days
+}
+
+test "unclear hours are refused" {
+  hours = each("", "18", "6-6", "24-0", "24-2", "18-25", "18:30-19:00", "-1-2", "6 - 8", "6pm-9pm")
+  expect parse("daily", hours) fails :bad_hours
+}
