@@ -1,0 +1,103 @@
+// What a household's appliances draw in each hour of the week.
+import ./schedule { Schedule }
+import ./week { hours_per_week }
+
+// These limits are far beyond any household, and are only there to keep the sums within 64 bits.
+pub const max_appliances = 10_000
+pub type Watts = Int where 1 <= it <= 100_000
+pub type Count = Int where 1 <= it <= 1000
+
+pub type Minutes = Int where 1 <= it <= 60
+pub type Starts = Int where 1 <= it <= 60
+
+const seconds_per_start = 3
+
+pub data Appliance {
+  name: Text,
+  count: Count = 1,
+  watts: Watts,
+  schedule: Schedule,
+  minutes_per_hour: Minutes = 60,
+
+  // What a motor draws as it starts, over and above `watts`.
+  extra_start_watts: Watts? = none,
+  starts_per_hour: Starts = 1,
+}
+
+pub fn Appliance.joules_in(self, hour: Size) -> Int {
+  claim result >= 0
+
+  if not @schedule[hour % hours_per_week] { return 0 }
+  running = @watts * @minutes_per_hour * 60
+  starting = (@extra_start_watts else 0) * @starts_per_hour * seconds_per_start
+  @count * (running + starting)
+}
+
+pub fn Appliance.watts_in(self, hour: Size) -> Int {
+  if @schedule[hour % hours_per_week] { @count * @watts } else { 0 }
+}
+
+pub fn Appliance.extra_start_watts_in(self, hour: Size) -> Int {
+  if @schedule[hour % hours_per_week] { @extra_start_watts else 0 } else { 0 }
+}
+
+// The figures for each hour of the week.
+pub data Demand {
+  joules: [Int; hours_per_week],
+  running_watts: [Int; hours_per_week],
+
+  // Motors are taken to start one at a time, while everything else in that hour is running.
+  starting_watts: [Int; hours_per_week],
+}
+
+pub fn Demand.of(appliances: [Appliance]) -> Demand {
+  claim every hour in 0..hours_per_week {
+    result.joules[hour] == appliances.sum(appliance => appliance.joules_in(hour))
+  }
+
+  claim every hour in 0..hours_per_week {
+    result.running_watts[hour] == appliances.sum(appliance => appliance.watts_in(hour))
+  }
+
+  claim every hour in 0..hours_per_week {
+    result.starting_watts[hour] == result.running_watts[hour] + hardest_start(appliances, hour)
+  }
+
+  var demand = Demand {
+    joules: [0; hours_per_week],
+    running_watts: [0; hours_per_week],
+    starting_watts: [0; hours_per_week],
+  }
+
+  for hour in 0..hours_per_week {
+    demand.joules[hour] = appliances.sum(appliance => appliance.joules_in(hour))
+    demand.running_watts[hour] = appliances.sum(appliance => appliance.watts_in(hour))
+    demand.starting_watts[hour] = demand.running_watts[hour] + hardest_start(appliances, hour)
+  }
+
+  demand
+}
+
+fn hardest_start(appliances: [Appliance], hour: Size) -> Int {
+  claim every appliance in appliances { appliance.extra_start_watts_in(hour) <= result }
+  claim result == 0 or appliances.any(appliance => appliance.extra_start_watts_in(hour) == result)
+
+  var hardest = 0
+  for appliance in appliances { hardest = max(hardest, appliance.extra_start_watts_in(hour)) }
+  hardest
+}
+
+pub spec fn Demand.is_at_most(self, other: Demand) -> Bool {
+  every hour in 0..hours_per_week {
+    @joules[hour] <= other.joules[hour]
+      and @running_watts[hour] <= other.running_watts[hour]
+      and @starting_watts[hour] <= other.starting_watts[hour]
+  }
+}
+
+// This holds wherever in the list the appliance is added.
+pub proof fn adding_never_lowers_demand(fewer: [Appliance], more: [Appliance], added_at: Size) {
+  require added_at < more.size and fewer == more.without(added_at)
+
+  claim Demand.of(fewer).is_at_most(Demand.of(more))
+}
