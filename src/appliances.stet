@@ -1,11 +1,13 @@
 // What a household's appliances draw in each hour of the week.
 import ./schedule { Schedule }
+import ./shortfall { max_joules_per_hour }
 import ./week { hours_per_week }
 
 // These limits are far beyond any household, and are only there to keep the sums within 64 bits.
 pub const max_appliances = 10_000
 pub type Watts = Int where 1 <= it <= 100_000
 pub type Count = Int where 1 <= it <= 1000
+pub type Joules = Int where 0 <= it <= max_joules_per_hour
 
 pub type Minutes = Int where 1 <= it <= 60
 pub type Starts = Int where 1 <= it <= 60
@@ -43,7 +45,7 @@ pub fn Appliance.extra_start_watts_in(self, hour: Size) -> Int {
 
 // The figures for each hour of the week.
 pub data Demand {
-  joules: [Int; hours_per_week],
+  joules: [Joules; hours_per_week],
   running_watts: [Int; hours_per_week],
 
   // Motors are taken to start one at a time, while everything else in that hour is running.
@@ -51,6 +53,8 @@ pub data Demand {
 }
 
 pub fn Demand.of(appliances: [Appliance]) -> Demand {
+  require appliances.size <= max_appliances
+
   claim every hour in 0..hours_per_week {
     result.joules[hour] == appliances.sum(appliance => appliance.joules_in(hour))
   }
@@ -97,6 +101,7 @@ pub spec fn Demand.is_at_most(self, other: Demand) -> Bool {
 
 // This holds wherever in the list the appliance is added.
 pub proof fn adding_never_lowers_demand(fewer: [Appliance], more: [Appliance], added_at: Size) {
+  require more.size <= max_appliances
   require added_at < more.size and fewer == more.without(added_at)
 
   claim Demand.of(fewer).is_at_most(Demand.of(more))

@@ -1,8 +1,12 @@
 // Finds the deepest running shortfall in a week that repeats forever.
 import ./week { hours_per_week }
 
-// The joules that leave the battery in each hour of the week. An hour that charges it is negative.
-pub type Drains = [Int; hours_per_week]
+// Two weeks of this fit in 64 bits.
+pub const max_joules_per_hour = 4_000_000_000_000_000
+
+// The joules that leave the battery in an hour. An hour that charges it is negative.
+pub type Drain = Int where -max_joules_per_hour <= it <= max_joules_per_hour
+pub type Drains = [Drain; hours_per_week]
 
 // The stretch of time that drains a battery furthest. It may run on into the next week.
 pub data Shortfall { joules: Int, start: Size, end: Size }
@@ -22,22 +26,31 @@ pub spec fn charge(drains: Drains, capacity: Int, hour: Int) -> Int {
   min(capacity, charge(drains, capacity, hour - 1) - drains[(hour - 1) % hours_per_week])
 }
 
+pub spec fn drained_between(drains: Drains, start: Int, end: Int) -> Int {
+  drained(drains, end) - drained(drains, start)
+}
+
+// No stretch of time drains more than this, however many midnights and weeks it spans.
+pub spec fn covers(drains: Drains, joules: Int) -> Bool {
+  every start: Int, end: Int {
+    if 0 <= start <= end { drained_between(drains, start, end) <= joules }
+  }
+}
+
 // Two weeks are enough to search. A whole week drains nothing overall, so a stretch gains nothing
 // by being longer than one, and each shorter stretch appears within the first two.
 pub fn deepest(drains: Drains) -> Shortfall {
   require drains.sum() <= 0
 
+  claim never panics
   claim result.start <= result.end
-  claim result.joules == drained(drains, result.end) - drained(drains, result.start)
-  claim every start: Int, end: Int {
-    if 0 <= start <= end {
-      drained(drains, end) - drained(drains, start) <= result.joules
-    }
-  }
+  claim result.joules == drained_between(drains, result.start, result.end)
+  claim covers(drains, result.joules)
 
   var worst = Shortfall { joules: 0, start: 0, end: 0 }
   var depth = 0, full_at: Size = 0
   for hour in 0..2 * hours_per_week {
+    invariant 0 <= depth <= hour * max_joules_per_hour
     invariant full_at <= hour and depth == drained(drains, hour) - drained(drains, full_at)
     invariant every start in 0..=hour { drained(drains, hour) - drained(drains, start) <= depth }
     invariant worst.start <= worst.end
@@ -52,9 +65,7 @@ pub fn deepest(drains: Drains) -> Shortfall {
   }
 
   prove every start: Int, end: Int {
-    if 0 <= start <= end {
-      drained(drains, end) - drained(drains, start) <= worst.joules
-    }
+    if 0 <= start <= end { drained_between(drains, start, end) <= worst.joules }
   } by {
     two_weeks_cover_all(drains, worst.joules, start, end)
   }
@@ -62,55 +73,44 @@ pub fn deepest(drains: Drains) -> Shortfall {
   worst
 }
 
-// A battery lasts forever if it holds the deepest shortfall, and runs out if it holds any less.
-pub proof fn deepest_is_the_capacity_needed(drains: Drains, capacity: Int, hour: Int) {
-  require drains.sum() <= 0
+// A battery lasts forever if it holds what every stretch drains.
+pub proof fn covered_battery_lasts(drains: Drains, capacity: Int, hour: Int) {
+  require covers(drains, capacity) and hour >= 0
 
-  spec worst = deepest(drains)
-  claim if capacity >= worst.joules { charge(drains, capacity, hour) >= 0 }
-  claim if capacity < worst.joules { charge(drains, capacity, worst.end) < 0 }
+  claim charge(drains, capacity, hour) >= 0
 
-  charge_is_at_most(drains, capacity, worst.start, worst.end)
-  if hour >= 0 {
-    spec full_at = last_full(drains, capacity, hour)
-    prove drained(drains, hour) - drained(drains, full_at) <= worst.joules
-  }
+  holds_what_is_to_come(drains, capacity, hour, hour)
 }
 
-pub proof fn more_drain_is_never_shallower(less: Drains, more: Drains) {
-  require every hour in 0..hours_per_week { less[hour] <= more[hour] }
-  require less.sum() <= 0 and more.sum() <= 0
-
-  claim deepest(less).joules <= deepest(more).joules
-
-  stretch_drains_more(less, more, deepest(less).start, deepest(less).end)
-}
-
-spec fn last_full(drains: Drains, capacity: Int, hour: Int) -> Int {
-  require hour >= 0
-  claim 0 <= result <= hour
-  claim charge(drains, capacity, hour) == capacity - drained(drains, hour) + drained(drains, result)
-
-  if charge(drains, capacity, hour) == capacity {
-    hour
-  } else {
-    last_full(drains, capacity, hour - 1)
-  }
-}
-
-proof fn charge_is_at_most(drains: Drains, capacity: Int, start: Int, end: Int) {
+// A battery that holds less than a stretch drains has run out by the end of it.
+pub proof fn stretch_lowers_charge(drains: Drains, capacity: Int, start: Int, end: Int) {
   require 0 <= start <= end
-  claim charge(drains, capacity, end) <= capacity - drained(drains, end) + drained(drains, start)
 
-  if start < end { charge_is_at_most(drains, capacity, start, end - 1) }
+  claim charge(drains, capacity, end) <= capacity - drained_between(drains, start, end)
+
+  if start < end { stretch_lowers_charge(drains, capacity, start, end - 1) }
 }
 
-proof fn stretch_drains_more(less: Drains, more: Drains, start: Int, end: Int) {
+pub proof fn stretch_drains_more(less: Drains, more: Drains, start: Int, end: Int) {
   require every hour in 0..hours_per_week { less[hour] <= more[hour] }
   require 0 <= start <= end
-  claim drained(less, end) - drained(less, start) <= drained(more, end) - drained(more, start)
+
+  claim drained_between(less, start, end) <= drained_between(more, start, end)
 
   if start < end { stretch_drains_more(less, more, start, end - 1) }
+}
+
+proof fn holds_what_is_to_come(drains: Drains, capacity: Int, hour: Int, end: Int) {
+  require covers(drains, capacity) and 0 <= hour <= end
+  claim charge(drains, capacity, hour) >= drained_between(drains, hour, end)
+
+  covered_stretch(drains, capacity, hour, end)
+  if hour > 0 { holds_what_is_to_come(drains, capacity, hour - 1, end) }
+}
+
+proof fn covered_stretch(drains: Drains, joules: Int, start: Int, end: Int) {
+  require covers(drains, joules) and 0 <= start <= end
+  claim drained_between(drains, start, end) <= joules
 }
 
 spec fn covers_until(drains: Drains, joules: Int, hour: Int) -> Bool {

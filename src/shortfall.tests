@@ -31,7 +31,7 @@ test "a week that only just balances" {
 test "a week with no shortfall needs no battery" { expect deepest(charging_except([])).joules == 0 }
 
 test "it doesn't matter where the week starts" (hours: [i8; hours_per_week], shift: u8) {
-  var drains: Drains = arrays.map(hours, joules => Int(joules))
+  var drains: Drains = arrays.map(hours, joules => Drain(joules))
   drains[0] -= max(drains.sum(), 0)
   var shifted = copy drains
   for hour, joules in drains { shifted[(hour + shift) % hours_per_week] = joules }

@@ -1,0 +1,115 @@
+// Works out the battery that a household needs with a given size of panel.
+import ./appliances { Demand, Joules }
+import ./shortfall { Drain, Drains, Shortfall, covers, deepest, drained_between }
+import ./sunshine { PanelWatts, Sunshine }
+import ./week { Day, hours_per_week }
+
+pub type Percent = Int where 1 <= it <= 100
+
+// `charge_efficiency` is how much of the energy that's put into a battery comes back out.
+pub data Site { sunshine: Sunshine, charge_efficiency: Percent }
+
+pub type Need =
+  // The deepest shortfall, and the start of the dull spell that brings it about.
+  | capacity(shortfall: Shortfall, first_dull: Day)
+  // No battery would do, since it would end each week this many joules lower.
+  | more_panels(weekly_loss: Int, first_dull: Day)
+
+// Sun that's used as it arrives loses nothing. Only what's left over goes through the battery.
+fn drain(used: Joules, made: Joules, charge_efficiency: Percent) -> Drain {
+  claim result >= used - made
+
+  if used >= made { used - made } else { -((made - used) * charge_efficiency / 100) }
+}
+
+pub fn Site.drains(self, demand: Demand, panel_watts: PanelWatts, first_dull: Day) -> Drains {
+  claim never panics
+  claim every hour in 0..hours_per_week {
+    result[hour] == drain(
+      demand.joules[hour],
+      @sunshine.joules_in(panel_watts, first_dull, hour),
+      @charge_efficiency,
+    )
+  }
+
+  var drains: Drains = [0; hours_per_week]
+  for hour in 0..hours_per_week {
+    made = @sunshine.joules_in(panel_watts, first_dull, hour)
+    drains[hour] = drain(demand.joules[hour], made, @charge_efficiency)
+  }
+
+  drains
+}
+
+// The weather doesn't keep to the household's week, so this tries the dull spell from each day.
+pub fn Site.need(self, demand: Demand, panel_watts: PanelWatts) -> Need {
+  claim match result {
+    :capacity(worst, first_dull) => is_stretch_of(@drains(demand, panel_watts, first_dull), worst)
+    :more_panels(loss, first_dull) => 0 < loss == @drains(demand, panel_watts, first_dull).sum()
+  }
+
+  claim if result is :capacity(worst, _) {
+    every day: Day {
+      recovers_within(@drains(demand, panel_watts, day), worst.joules)
+    }
+  }
+
+  var worst = Shortfall { joules: 0, start: 0, end: 0 }, worst_day = Day.mon
+  for at, first_dull in Day.all {
+    invariant is_stretch_of(@drains(demand, panel_watts, worst_day), worst)
+    invariant every day: Day {
+      if Int(day) < at {
+        recovers_within(@drains(demand, panel_watts, day), worst.joules)
+      }
+    }
+
+    drains = @drains(demand, panel_watts, first_dull)
+    weekly_loss = drains.sum()
+    if weekly_loss > 0 { return :more_panels(weekly_loss, first_dull) }
+
+    found = deepest(drains)
+    if found.joules > worst.joules { (worst, worst_day) = (found, first_dull) }
+  }
+
+  :capacity(worst, worst_day)
+}
+
+spec fn is_stretch_of(drains: Drains, stretch: Shortfall) -> Bool {
+  stretch.start <= stretch.end
+    and stretch.joules == drained_between(drains, stretch.start, stretch.end)
+}
+
+spec fn recovers_within(drains: Drains, joules: Int) -> Bool {
+  drains.sum() <= 0 and covers(drains, joules)
+}
+
+// Needing more panels counts as more than any battery.
+pub spec fn Need.is_at_most(self, other: Need) -> Bool {
+  :capacity(theirs, _) = other else return true
+  self is :capacity(mine, _) and mine.joules <= theirs.joules
+}
+
+pub proof fn more_demand_never_needs_less(
+  site: Site,
+  less: Demand,
+  more: Demand,
+  panel_watts: PanelWatts,
+) {
+  require less.is_at_most(more)
+
+  claim site.need(less, panel_watts).is_at_most(site.need(more, panel_watts))
+
+  spec need = site.need(less, panel_watts)
+  spec day = match need {
+    :capacity(_, first_dull) | :more_panels(_, first_dull) => first_dull
+  }
+
+  spec lighter = site.drains(less, panel_watts, day)
+  spec heavier = site.drains(more, panel_watts, day)
+  prove every hour in 0..hours_per_week { lighter[hour] <= heavier[hour] }
+  prove lighter.sum() <= heavier.sum()
+  if need is :capacity(worst, _) {
+    shortfall.stretch_drains_more(lighter, heavier, worst.start, worst.end)
+    prove worst.joules <= drained_between(heavier, worst.start, worst.end)
+  }
+}

@@ -1,0 +1,16 @@
+// A site and some appliances whose figures are easy to work out by hand.
+import ./appliances { Appliance, Watts }
+import ./battery { Percent, Site }
+import ./schedule
+import ./sunshine { DullDays, Sunshine, Yield }
+
+// A clear day has full sun from 10:00 to 15:00, and a dull day a fifth of that.
+pub fn sample_site(dull_days: DullDays, charge_efficiency: Percent = 100) -> Site {
+  var clear: [Yield; 24] = [0; 24], dull: [Yield; 24] = [0; 24]
+  for hour in 10..15 { (clear[hour], dull[hour]) = (1000, 200) }
+  Site { sunshine: Sunshine { clear, dull, dull_days }, charge_efficiency }
+}
+
+pub fn appliance(name: Str, watts: Watts, days: Str, hours: Str) -> Appliance {
+  Appliance { name, watts, schedule: schedule.parse(days, hours) }
+}

@@ -1,0 +1,33 @@
+// What panels make in each hour of a week that has one spell of dull days.
+import ./week { Day, hours_per_week }
+
+// The watt-hours that each kilowatt of panel makes in an hour. Full sun gives about 1,000.
+pub type Yield = Int where 0 <= it <= 2000
+pub type DullDays = Int where 0 <= it <= 7
+pub type PanelWatts = Int where 1 <= it <= 1_000_000_000
+
+// The yields are by hour of the day.
+pub data Sunshine { clear: [Yield; 24], dull: [Yield; 24], dull_days: DullDays }
+
+// Part of a joule is rounded down, so that panels are never credited with more than they make.
+pub fn Sunshine.joules_in(self, panel_watts: PanelWatts, first_dull: Day, hour: Size) -> Int {
+  is_dull = (hour / 24 - Int(first_dull)).floor_mod(7) < @dull_days
+  hour_yield = if is_dull { @dull[hour % 24] } else { @clear[hour % 24] }
+  panel_watts * hour_yield * 3600 / 1000
+}
+
+// The watt-hours that a kilowatt of panel makes in a week, whichever days are dull.
+pub fn Sunshine.weekly_yield(self) -> Int {
+  @clear.sum() * (7 - @dull_days) + @dull.sum() * @dull_days
+}
+
+test "a dull spell goes on past the week's end" {
+  sunshine = Sunshine { clear: [500; 24], dull: [100; 24], dull_days: 3 }
+  noons = Day.all.map(day => sunshine.joules_in(10, :sat, Int(day) * 24 + 12) / 3600)
+  expect noons == [1, 5, 5, 5, 5, 1, 1]
+}
+
+test "a week's hours add up to its yield" (sunshine: Sunshine, first_dull: Day) {
+  hours = List.filled_by(hours_per_week, hour => sunshine.joules_in(1000, first_dull, hour))
+  expect hours.sum() == sunshine.weekly_yield() * 3600
+}
