@@ -106,10 +106,50 @@ pub proof fn more_demand_never_needs_less(
 
   spec lighter = site.drains(less, panel_watts, day)
   spec heavier = site.drains(more, panel_watts, day)
-  prove every hour in 0..hours_per_week { lighter[hour] <= heavier[hour] }
+  more_demand_drains_more(site, less, more, panel_watts, day)
   prove lighter.sum() <= heavier.sum()
   if need is :capacity(worst, _) {
     shortfall.stretch_drains_more(lighter, heavier, worst.start, worst.end)
     prove worst.joules <= drained_between(heavier, worst.start, worst.end)
   }
+}
+
+pub proof fn more_demand_drains_more(
+  site: Site,
+  less: Demand,
+  more: Demand,
+  panel_watts: PanelWatts,
+  day: Day,
+) {
+  require less.is_at_most(more)
+
+  claim every hour in 0..hours_per_week {
+    site.drains(less, panel_watts, day)[hour] <= site.drains(more, panel_watts, day)[hour]
+  }
+}
+
+pub spec fn Site.made_in_week(self, panel_watts: PanelWatts, first_dull: Day) -> Int {
+  range_list(0, hours_per_week).sum(hour => @sunshine.joules_in(panel_watts, first_dull, hour))
+}
+
+// A battery can only recover each week if the panels make all that the household uses.
+pub proof fn recovery_needs_the_energy(
+  site: Site,
+  demand: Demand,
+  panel_watts: PanelWatts,
+  day: Day,
+) {
+  claim demand.joules.sum() - site.made_in_week(panel_watts, day)
+    <= site.drains(demand, panel_watts, day).sum()
+
+  energy_so_far(site, demand, panel_watts, day, hours_per_week)
+}
+
+proof fn energy_so_far(site: Site, demand: Demand, panel_watts: PanelWatts, day: Day, hours: Int) {
+  require 0 <= hours <= hours_per_week
+  claim demand.joules[..hours].sum()
+      - range_list(0, hours).sum(hour => site.sunshine.joules_in(panel_watts, day, hour))
+    <= site.drains(demand, panel_watts, day)[..hours].sum()
+
+  if hours > 0 { energy_so_far(site, demand, panel_watts, day, hours - 1) }
 }

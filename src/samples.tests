@@ -1,8 +1,9 @@
-// A site and some appliances whose figures are easy to work out by hand.
+// A site, appliances and kits whose figures are easy to work out by hand.
 import ./appliances { Appliance, Watts }
 import ./battery { Percent, Site }
+import ./kits { Kit, Price, Rating }
 import ./schedule
-import ./sunshine { DullDays, Sunshine, Yield }
+import ./sunshine { DullDays, PanelWatts, Sunshine, Yield }
 
 // A clear day has full sun from 10:00 to 15:00, and a dull day a fifth of that.
 pub fn sample_site(dull_days: DullDays, charge_efficiency: Percent = 100) -> Site {
@@ -13,4 +14,9 @@ pub fn sample_site(dull_days: DullDays, charge_efficiency: Percent = 100) -> Sit
 
 pub fn appliance(name: Str, watts: Watts, days: Str, hours: Str) -> Appliance {
   Appliance { name, watts, schedule: schedule.parse(days, hours) }
+}
+
+// The inverter gives 300 W, and 600 W while a motor starts.
+pub fn kit(name: Str, price: Price, panel_watts: PanelWatts, battery_wh: Rating) -> Kit {
+  Kit { name, price, panel_watts, battery_wh, inverter_watts: 300, surge_watts: 600 }
 }

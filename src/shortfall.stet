@@ -100,6 +100,34 @@ pub proof fn stretch_drains_more(less: Drains, more: Drains, start: Int, end: In
   if start < end { stretch_drains_more(less, more, start, end - 1) }
 }
 
+pub proof fn more_drain_leaves_less(less: Drains, more: Drains, capacity: Int, hour: Int) {
+  require every each in 0..hours_per_week { less[each] <= more[each] }
+
+  claim charge(more, capacity, hour) <= charge(less, capacity, hour)
+
+  if hour > 0 { more_drain_leaves_less(less, more, capacity, hour - 1) }
+}
+
+// If each week ends lower than it began, any battery runs out in the end.
+pub proof fn weekly_loss_empties(drains: Drains, capacity: Int) {
+  require drains.sum() > 0 and capacity >= 0
+
+  claim charge(drains, capacity, (capacity + 1) * hours_per_week) < 0
+
+  loses_each_week(drains, capacity + 1)
+  stretch_lowers_charge(drains, capacity, 0, (capacity + 1) * hours_per_week)
+}
+
+proof fn loses_each_week(drains: Drains, weeks: Int) {
+  require drains.sum() > 0 and weeks >= 0
+  claim drained(drains, weeks * hours_per_week) >= weeks
+
+  if weeks > 0 {
+    loses_each_week(drains, weeks - 1)
+    a_week_later(drains, (weeks - 1) * hours_per_week)
+  }
+}
+
 proof fn holds_what_is_to_come(drains: Drains, capacity: Int, hour: Int, end: Int) {
   require covers(drains, capacity) and 0 <= hour <= end
   claim charge(drains, capacity, hour) >= drained_between(drains, hour, end)

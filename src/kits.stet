@@ -1,0 +1,140 @@
+// Decides whether a kit would serve a household.
+import ./appliances { Appliance, Demand, max_appliances }
+import ./battery { Site }
+import ./shortfall { Shortfall, charge }
+import ./sunshine { PanelWatts }
+import ./week { Day, hours_per_week }
+
+pub const joules_per_wh = 3600
+
+pub type Rating = Int where 0 <= it <= 1_000_000_000
+pub type Price = Decimal(2) where it >= 0
+
+pub data Kit {
+  name: Text,
+  price: Price,
+  panel_watts: PanelWatts,
+  battery_wh: Rating,  // The usable capacity.
+  inverter_watts: Rating,
+  surge_watts: Rating,  // What the inverter can supply while a motor starts.
+}
+
+pub data Peak { watts: Int, hour: Size }
+
+// A way in which a kit would let a household down.
+pub type Fault =
+  | panels(weekly_loss: Int, first_dull: Day)
+  | battery(shortfall: Shortfall, first_dull: Day)
+  | inverter(Peak)
+  | surge(Peak)
+
+// The first hour with the highest draw.
+pub fn peak(watts: [Int; hours_per_week]) -> Peak {
+  claim result.hour < hours_per_week and result.watts == watts[result.hour]
+  claim every hour in 0..hours_per_week { watts[hour] <= result.watts }
+
+  hour = watts.find_max_by(each => each) else panic("a week has hours")
+  Peak { watts: watts[hour], hour }
+}
+
+// A kit is approved if it has no faults.
+pub fn Kit.faults(self, site: Site, demand: Demand) -> List<Fault> {
+  claim result.is_empty() == @serves(site, demand)
+  claim if result.is_empty() { @replaces_use(site, demand) }
+
+  var faults = List<Fault>()
+  if @energy_fault(site, demand) is some(fault) { faults.push(fault) }
+
+  running = peak(demand.running_watts)
+  if running.watts > @inverter_watts { faults.push(:inverter(running)) }
+
+  starting = peak(demand.starting_watts)
+  if starting.watts > @surge_watts { faults.push(:surge(starting)) }
+
+  faults
+}
+
+fn Kit.energy_fault(self, site: Site, demand: Demand) -> Fault? {
+  claim (result is none) == @never_runs_out(site, demand)
+  claim if result is none { @replaces_use(site, demand) }
+
+  spec capacity = @battery_wh * joules_per_wh
+  match site.need(demand, @panel_watts) {
+    :more_panels(weekly_loss, first_dull) => {
+      spec drains = site.drains(demand, @panel_watts, first_dull)
+      proof shortfall.weekly_loss_empties(drains, capacity)
+      :panels(weekly_loss, first_dull)
+    }
+    :capacity(worst, first_dull) if worst.joules > @battery_wh * joules_per_wh => {
+      spec drains = site.drains(demand, @panel_watts, first_dull)
+      proof shortfall.stretch_lowers_charge(drains, capacity, worst.start, worst.end)
+      :battery(worst, first_dull)
+    }
+    :capacity(..) => {
+      prove every day: Day, hour: Int {
+        if hour >= 0 {
+          charge(site.drains(demand, @panel_watts, day), capacity, hour) >= 0
+        }
+      } by {
+        shortfall.covered_battery_lasts(site.drains(demand, @panel_watts, day), capacity, hour)
+      }
+
+      prove every day: Day { demand.joules.sum() <= site.made_in_week(@panel_watts, day) } by {
+        battery.recovery_needs_the_energy(site, demand, @panel_watts, day)
+      }
+
+      none
+    }
+  }
+}
+
+// What a household is promised: the power never goes off.
+pub spec fn Kit.serves(self, site: Site, demand: Demand) -> Bool {
+  @never_runs_out(site, demand) and every hour in 0..hours_per_week {
+    demand.running_watts[hour] <= @inverter_watts and demand.starting_watts[hour] <= @surge_watts
+  }
+}
+
+spec fn Kit.never_runs_out(self, site: Site, demand: Demand) -> Bool {
+  every day: Day, hour: Int {
+    if hour >= 0 {
+      charge(site.drains(demand, @panel_watts, day), @battery_wh * joules_per_wh, hour) >= 0
+    }
+  }
+}
+
+pub spec fn Kit.replaces_use(self, site: Site, demand: Demand) -> Bool {
+  every day: Day { demand.joules.sum() <= site.made_in_week(@panel_watts, day) }
+}
+
+pub proof fn adding_an_appliance_never_helps(
+  site: Site,
+  kit: Kit,
+  fewer: [Appliance],
+  more: [Appliance],
+  added_at: Size,
+) {
+  require more.size <= max_appliances
+  require added_at < more.size and fewer == more.without(added_at)
+
+  spec before = Demand.of(fewer)
+  spec after = Demand.of(more)
+  claim site.need(before, kit.panel_watts).is_at_most(site.need(after, kit.panel_watts))
+  claim if kit.serves(site, after) { kit.serves(site, before) }
+
+  appliances.adding_never_lowers_demand(fewer, more, added_at)
+  battery.more_demand_never_needs_less(site, before, after, kit.panel_watts)
+  spec capacity = kit.battery_wh * joules_per_wh
+  prove every day: Day, hour: Int {
+    charge(site.drains(after, kit.panel_watts, day), capacity, hour)
+      <= charge(site.drains(before, kit.panel_watts, day), capacity, hour)
+  } by {
+    battery.more_demand_drains_more(site, before, after, kit.panel_watts, day)
+    shortfall.more_drain_leaves_less(
+      site.drains(before, kit.panel_watts, day),
+      site.drains(after, kit.panel_watts, day),
+      capacity,
+      hour,
+    )
+  }
+}
