@@ -1,0 +1,1 @@
+# files: legacy/solar_sizing.py

@@ -1,0 +1,29 @@
+// These call the real Python.
+import ./samples { appliance, kit, sample_site }
+
+test "the shortcut treats a noon pump like an evening television" {
+  load = appliance("load", 100, "daily", each("11-14", "18-21"))
+  expect daily_sizes([load], sample_site(dull_days: 0).sunshine)
+    == Sizes { panel_watts: 75, battery_wh: 300, inverter_watts: 100 }
+}
+
+test "the shortcut averages use and sunshine over the week" {
+  // 700 Wh a week is 100 a day, and the site has 27 hours of full sun a week.
+  irons = Appliance { ..appliance("iron", 700, "sat", "9-10"), count: 2, minutes_per_hour: 30 }
+  expect daily_sizes([irons], sample_site(dull_days: 2).sunshine)
+    == Sizes { panel_watts: 33, battery_wh: 100, inverter_watts: 1400 }
+}
+
+test "the selector takes the cheapest kit that's large enough" {
+  offered = [kit("dear", 100.00, 100, 500), kit("cheap", 99.99, 100, 400)]
+  sizes = Sizes { panel_watts: 100, battery_wh: 400, inverter_watts: 300 }
+  expect select(sizes, offered)?.name == "cheap"
+  expect select(Sizes { ..sizes, battery_wh: 401 }, offered)?.name == "dear"
+  expect select(Sizes { ..sizes, inverter_watts: 301 }, offered) is none
+}
+
+test "an answer that isn't one of the kits is refused" {
+  Shortcut.select_kit.answer_next(each(-1, 1))
+  sizes = Sizes { panel_watts: 1, battery_wh: 1, inverter_watts: 1 }
+  expect select(sizes, [kit("only", 1, 1, 1)]) fails BadSelection {}
+}
