@@ -1,0 +1,85 @@
+// Compares the shortcut's quote with the kit that the hour-by-hour calculation chooses.
+import ./appliances { Appliance, Demand }
+import ./battery { Site }
+import ./kits { Fault, Kit, joules_per_wh, peak }
+import ./shortcut { BadSelection, Sizes }
+
+pub type Verdict =
+  | right(quoted: Kit)
+  | too_small(quoted: Kit, faults: List<Fault>, replacement: Kit?)
+  | too_large(quoted: Kit, cheaper: Kit)
+  // The shortcut asked for more than any kit has.
+  | unquoted(found: Kit?)
+
+pub fn Verdict.quoted(self) -> Kit? {
+  match self {
+    :right(kit) | :too_small(kit, _, _) | :too_large(kit, _) => kit
+    :unquoted(_) => none
+  }
+}
+
+pub fn Verdict.approved(self) -> Kit? {
+  match self {
+    :right(kit) | :too_large(_, kit) => kit
+    :too_small(_, _, kit) | :unquoted(kit) => kit
+  }
+}
+
+pub data Review { demand: Demand, daily_sizes: Sizes, verdict: Verdict }
+
+pub fn Review.of(appliances: [Appliance], site: Site, catalog: [Kit]) -> Review {
+  claim if succeeds { result.verdict.is_fair(site, Demand.of(appliances)) }
+
+  demand = Demand.of(appliances)
+  daily_sizes = shortcut.daily_sizes(appliances, site.sunshine)
+  quoted = shortcut.select(daily_sizes, catalog)
+  verdict = judge(site, demand, quoted, hourly_choice(site, demand, catalog))
+  Review { demand, daily_sizes, verdict }
+}
+
+spec fn Verdict.is_fair(self, site: Site, demand: Demand) -> Bool {
+  match self {
+    :right(quoted) => is_safe(quoted, site, demand)
+    :too_small(quoted, _, replacement) =>
+      not quoted.serves(site, demand) and is_safe(replacement, site, demand)
+    :too_large(quoted, cheaper) => is_safe(quoted, site, demand)
+      and is_safe(cheaper, site, demand)
+      and cheaper.price < quoted.price
+    :unquoted(found) => is_safe(found, site, demand)
+  }
+}
+
+spec fn is_safe(approved: Kit?, site: Site, demand: Demand) -> Bool {
+  kit = approved else return true
+  kit.serves(site, demand) and kit.replaces_use(site, demand)
+}
+
+// The battery that's needed depends on the panels, so the selector is asked once for each size of
+// panel. It knows nothing of motors, so it's only offered the kits that can start them.
+fn hourly_choice(site: Site, demand: Demand, catalog: [Kit]) -> Kit? {
+  inverter_watts = peak(demand.running_watts).watts
+  surge_watts = peak(demand.starting_watts).watts
+  able_to_start = catalog.filter(kit => kit.surge_watts >= surge_watts)
+
+  var finalists = List<Kit>()
+  for panel_watts, offered in able_to_start.group_by(kit => kit.panel_watts) {
+    :capacity(worst, _) = site.need(demand, panel_watts) else continue
+    sizes = Sizes { panel_watts, battery_wh: worst.joules.ceil_div(joules_per_wh), inverter_watts }
+    if shortcut.select(sizes, offered) is some(kit) { finalists.push(kit) }
+  }
+
+  finalists.min_by(kit => (kit.price.units, -kit.panel_watts))
+}
+
+// Nothing is proved about Python, so the kit that it chose is checked before it's approved.
+fn judge(site: Site, demand: Demand, quoted: Kit?, chosen: Kit?) -> Verdict {
+  claim if succeeds { result.is_fair(site, demand) }
+
+  if chosen is some(kit) and not kit.faults(site, demand).is_empty() { fail BadSelection {} }
+
+  quote = quoted else return :unquoted(chosen)
+  faults = quote.faults(site, demand)
+  if not faults.is_empty() { return :too_small(quote, faults, chosen) }
+  if chosen is some(kit) and kit.price < quote.price { return :too_large(quote, kit) }
+  :right(quote)
+}

@@ -1,0 +1,51 @@
+import ./samples { appliance, kit, sample_site }
+import ./shortcut { Shortcut }
+import ./sunshine
+
+fn catalog() -> List<Kit> {
+  [kit("day", 100, 100, 50), kit("basic", 200, 100, 300), kit("deep", 300, 100, 700)]
+}
+
+fn verdict_for(hours: Str, dull_days: sunshine.DullDays, offered: [Kit]) -> Verdict {
+  Review.of([appliance("load", 100, "daily", hours)], sample_site(dull_days), offered).verdict
+}
+
+test "an evening television is quoted the right kit if every day is clear" {
+  expect verdict_for("18-21", 0, catalog()) == :right(catalog()[1])
+}
+
+test "dull days make that quote too small" {
+  verdict = verdict_for("18-21", 2, catalog())
+  expect verdict is :too_small(_, [:battery(..)], _)
+  expect verdict.quoted()?.name == "basic" and verdict.approved()?.name == "deep"
+  expect verdict_for("18-21", 2, catalog()[..2]) is :too_small(_, _, none)
+}
+
+test "a noon pump is quoted too large a kit" {
+  expect verdict_for("11-14", 0, catalog()) == :too_large(catalog()[1], catalog()[0])
+}
+
+test "a kit may do even though the shortcut found none" {
+  expect verdict_for("11-14", 0, catalog()[..1]) == :unquoted(catalog()[0])
+  expect verdict_for("18-21", 0, catalog()[..1]) == :unquoted(none)
+}
+
+test "more panels can be cheaper than more battery" {
+  offered = catalog() + [kit("wide", 250, 300, 300)]
+  expect verdict_for("18-21", 2, offered).approved()?.name == "wide"
+}
+
+test "a quote that works isn't changed for a kit of the same price" {
+  expect verdict_for("11-14", 0, [kit("day", 200, 100, 50), catalog()[1]]) == :right(catalog()[1])
+}
+
+test "of two replacements at one price, the one with more panels wins" {
+  offered = catalog() + [kit("wide", 300, 300, 300)]
+  expect verdict_for("18-21", 2, offered).approved()?.name == "wide"
+}
+
+test "a kit that the selector shouldn't have chosen isn't approved" {
+  Shortcut.select_kit.answer_next(1)
+  Shortcut.select_kit.answer_next(0)
+  expect verdict_for("18-21", 2, catalog()) fails BadSelection {}
+}
