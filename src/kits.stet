@@ -1,4 +1,5 @@
 // Decides whether a kit would serve a household.
+import csv
 import ./appliances { Appliance, Demand, max_appliances }
 import ./battery { Site }
 import ./shortfall { Shortfall, charge }
@@ -18,6 +19,8 @@ pub data Kit {
   inverter_watts: Rating,
   surge_watts: Rating,  // What the inverter can supply while a motor starts.
 }
+
+pub Kit is csv.Csv { name as "kit" }
 
 pub data Peak { watts: Int, hour: Size }
 

@@ -5,8 +5,8 @@ import ./week { Day, hours_per_week }
 pub type Schedule = [Bool; hours_per_week]
 
 pub table Problem | message: Str {
-  bad_days        | "\"days\": expected daily, or days such as mon-fri or sat sun"
-  bad_hours       | "\"hours\": expected whole hours, such as 18:00-22:00, or 00:00-24:00 for all day"
+  bad_days        | "days: expected daily, or days such as mon-fri or sat sun"
+  bad_hours       | "hours: expected whole hours, such as 18:00-22:00, or 00:00-24:00 for all day"
 }
 
 // Hours that pass midnight run on into the next day, and Sunday's run on into Monday.

@@ -1,0 +1,131 @@
+// Reads the three spreadsheets: the households, the catalog of kits and the sunshine.
+import csv
+import unicode
+import ./appliances { Appliance, Count, Minutes, Starts, Watts, max_appliances }
+import ./kits { Kit }
+import ./schedule
+import ./sunshine { DullDays, Sunshine, Yield }
+
+pub data Invalid { message: Text }
+
+pub data Household { name: Text, appliances: List<Appliance> }
+
+// Every column has to be there even if it's blank, or a misspelled heading could hide the motors.
+data ApplianceRow {
+  household: Text,
+  appliance: Text,
+  count: Count?,
+  watts: Watts,
+  days: Text,
+  hours: Text,
+  minutes_per_hour: Minutes?,
+  start_watts: Watts?,
+  starts_per_hour: Starts?,
+}
+
+ApplianceRow is csv.Csv
+
+type HourOfDay = Int where 0 <= it <= 23
+data SunshineRow { hour: HourOfDay, clear: Yield, dull: Yield }
+SunshineRow is csv.Csv
+
+// A household's rows needn't be together. Names are matched loosely, since a household that was
+// split in two by a capital letter would be sold too small a kit.
+pub fn households(text: Str) -> List<Household> {
+  var by_name = Map<Text, Household>()
+  for_each_row<ApplianceRow>(text, row => {
+    name = required_name(row.household, "household")
+    edit household =
+      by_name.get_or_insert(unicode.name_key(name), Household { name, appliances: [] })
+    if household.appliances.size == max_appliances {
+      fail Invalid { message: "a household can't have more than {max_appliances} rows" }
+    }
+
+    household.appliances.push(row.to_appliance())
+  })
+
+  by_name.values()
+}
+
+fn ApplianceRow.to_appliance(self) -> Appliance {
+  start_watts = @start_watts else @watts
+  if start_watts < @watts {
+    fail Invalid { message: "start_watts: can't be less than watts" }
+  }
+
+  if @start_watts is none and @starts_per_hour is not none {
+    fail Invalid { message: "start_watts: is needed with starts_per_hour" }
+  }
+
+  Appliance {
+    name: required_name(@appliance, "appliance"),
+    count: @count else 1,
+    watts: @watts,
+    schedule: schedule.parse(@days, @hours) catch e { fail Invalid { message: e.message } },
+    minutes_per_hour: @minutes_per_hour else 60,
+    extra_start_watts: Watts.of(start_watts - @watts),
+    starts_per_hour: @starts_per_hour else 1,
+  }
+}
+
+pub fn catalog(text: Str) -> List<Kit> {
+  var listed = List<Kit>(), names = Set<Text>()
+  for_each_row<Kit>(text, kit => {
+    name = required_name(kit.name, "kit")
+    if not names.add(unicode.name_key(name)) { fail Invalid { message: "kit: is listed twice" } }
+    if kit.surge_watts < kit.inverter_watts {
+      fail Invalid { message: "surge_watts: can't be less than inverter_watts" }
+    }
+
+    listed.push(Kit { ..kit, name })
+  })
+
+  if listed.is_empty() { fail Invalid { message: "there are no kits" } }
+  listed
+}
+
+// An hour that isn't listed has no sun.
+pub fn sunshine_figures(text: Str, dull_days: DullDays) -> Sunshine {
+  var figures = Sunshine { clear: [0; 24], dull: [0; 24], dull_days }, hours = Set<Int>()
+  for_each_row<SunshineRow>(text, row => {
+    if not hours.add(row.hour) { fail Invalid { message: "hour: is listed twice" } }
+    figures.clear[row.hour] = row.clear
+    figures.dull[row.hour] = row.dull
+  })
+
+  // The old sizing function divides by the hours of sun.
+  if figures.weekly_yield() == 0 { fail Invalid { message: "the week has no sunshine at all" } }
+  figures
+}
+
+fn required_name(cell: Str, column: Str) -> Text {
+  name = unicode.trim(cell)
+  if name.is_empty() { fail Invalid { message: "{column}: can't be blank" } }
+  name
+}
+
+fn for_each_row<Row: csv.Csv + Owned>(text: Str, handle: fn(Row) fails Invalid) {
+  {
+    var reader = csv.named_reader(text, ',')
+    reader.rename_columns(name => name.trim().lower_ascii())
+    for column in csv.column_names<Row>() {
+      if not reader.names.has(column) {
+        fail Invalid { message: "there's no column named {column}" }
+      }
+    }
+
+    while reader.next() {
+      if reader.row.all(cell => cell.is_blank()) { continue }
+      row = reader.decode<Row>(csv.RecordOptions { trim_cells: true })
+      handle(row) catch e { fail Invalid { message: "line {reader.line}: {e.message}" } }
+    }
+  } catch e {
+    fail match e {
+      Invalid(invalid) => invalid
+      csv.ParseError(error) => Invalid { message: "line {error.line}: {error.kind.message()}" }
+      csv.RecordError(error) => Invalid {
+        message: "line {error.line}: {error.column}: {error.message}",
+      }
+    }
+  }
+}

@@ -1,0 +1,90 @@
+import ./samples { appliance }
+
+const appliance_header =
+  "household,appliance,count,watts,days,hours,minutes_per_hour,start_watts,starts_per_hour\n"
+
+const kit_header = "kit,price,panel_watts,battery_wh,inverter_watts,surge_watts\n"
+
+fn message_of(read: fn() fails Invalid) -> Text {
+  read() catch e { return e.message }
+  "accepted"
+}
+
+fn household_error(rows: Str) -> Text { message_of(() => _ = households(appliance_header + rows)) }
+fn kit_error(rows: Str) -> Text { message_of(() => _ = catalog(kit_header + rows)) }
+
+fn sunshine_error(rows: Str, dull_days: DullDays = 2) -> Text {
+  message_of(() => _ = sunshine_figures("hour,clear,dull\n" + rows, dull_days))
+}
+
+test "a household's rows are gathered, however its name is typed" {
+  rows = """
+    Émile,radio,,5,daily,6-8,,,
+    Bo,radio,,5,daily,6-8,,,
+    ,,,,,,,,
+     émile ,fridge,2,80,mon,0-24,20,480,3
+    """
+  radio = appliance("radio", 5, "daily", "6-8")
+  fridge = Appliance {
+    ..appliance("fridge", 80, "mon", "0-24"),
+    count: 2,
+    minutes_per_hour: 20,
+    extra_start_watts: 400,
+    starts_per_hour: 3,
+  }
+
+  expect households(appliance_header + rows) == [
+    Household { name: "Émile", appliances: [radio, fridge] },
+    Household { name: "Bo", appliances: [radio] },
+  ]
+}
+
+test "a misspelled heading is refused" {
+  expect households(appliance_header.replace("start_watts", "start_wats")) fails Invalid {
+    message: "there's no column named start_watts",
+  }
+}
+
+test "a bad appliance is refused with its line and column" {
+  expect household_error("A,tv,,0,daily,6-8,,,") == "line 2: watts: must be 1 to 100000"
+  expect household_error("A,tv,,5,daily,6-8,61,,") == "line 2: minutes_per_hour: must be 1 to 60"
+  expect household_error("A,tv,,5,daily").starts_with("line 2: ")
+  expect household_error(" ,tv,,5,daily,6-8,,,") == "line 2: household: can't be blank"
+  expect household_error("A,tv,,5,weekly,6-8,,,").starts_with("line 2: days: expected")
+  expect household_error("A,pump,,50,daily,6-8,,49,")
+    == "line 2: start_watts: can't be less than watts"
+  expect household_error("A,pump,,50,daily,6-8,,,2")
+    == "line 2: start_watts: is needed with starts_per_hour"
+}
+
+test "a household can't have more rows than the sums have room for" {
+  row = "A,tv,,5,mon,6-7,,,\n"
+  expect household_error(row.repeat(10_000)) == "accepted"
+  expect household_error(row.repeat(10_001))
+    == "line 10002: a household can't have more than 10000 rows"
+}
+
+test "a catalog's columns may be in any order or case, with others beside them" {
+  text =
+    "Price,Kit,notes,panel_watts,battery_wh,inverter_watts,surge_watts\n9.5,S,new,50,99,300,600"
+  expect catalog(text) == [samples.kit("S", 9.50, 50, 99)]
+}
+
+test "a bad catalog is refused" {
+  expect kit_error("") == "there are no kits"
+  expect kit_error("S,-1,1,1,1,1") == "line 2: price: must be at least 0"
+  expect kit_error("S,1,1,1,1,1\ns,1,1,1,1,1") == "line 3: kit: is listed twice"
+  expect kit_error("S,1,1,1,2,1") == "line 2: surge_watts: can't be less than inverter_watts"
+}
+
+test "hours that aren't listed have no sun" {
+  figures = sunshine_figures("hour,clear,dull\n12,900,200\n11,800,100\n", 2)
+  expect figures.clear[10..14] == [0, 800, 900, 0] and figures.dull[10..14] == [0, 100, 200, 0]
+}
+
+test "bad sunshine is refused" {
+  expect sunshine_error("24,1,1") == "line 2: hour: must be 0 to 23"
+  expect sunshine_error("12,0.8,0.2").starts_with("line 2: clear: ")
+  expect sunshine_error("12,1,1\n12,1,1") == "line 3: hour: is listed twice"
+  expect sunshine_error("12,900,0", dull_days: 7) == "the week has no sunshine at all"
+}
