@@ -6,7 +6,10 @@ import ./shortfall { Shortfall, charge }
 import ./sunshine { PanelWatts }
 import ./week { Day, hours_per_week }
 
-pub const joules_per_wh = 3600
+const joules_per_wh = 3600
+
+// Rounds up, so that a battery of the size that's shown is always enough.
+pub fn watt_hours(joules: Int) -> Int { joules.ceil_div(joules_per_wh) }
 
 pub type Rating = Int where 0 <= it <= 1_000_000_000
 pub type Price = Decimal(2) where it >= 0

@@ -6,6 +6,7 @@ import glue
 import io
 import system
 import ./battery { Percent, Site }
+import ./explain { Case }
 import ./inputs { Invalid }
 import ./report { Report }
 import ./review { Review }
@@ -57,7 +58,7 @@ fn run(options: Options) {
       fail Failure.python_failed("{household.name}: {reason}")
     }
 
-    findings.add(household, reviewed)
+    findings.add(Case { household, review: reviewed, site, catalog })
   }
 
   io.with_stdout(add => add(findings.text())) catch e {

@@ -1,27 +1,33 @@
-// The table of every household's quote and verdict.
+// The table of every household's quote and verdict, followed by the explanations.
+import printf
 import unicode
-import ./inputs { Household }
+import ./explain { Case }
 import ./kits { Kit }
-import ./review { Review, Verdict }
+import ./review { Verdict }
 
-pub type Report { rows: List<List<Text>> }
+pub type Report { rows: List<List<Text>>, explanations: Text = "" }
 
 pub fn Report.new() -> Report {
   Report { rows: [["Household", "Quoted", "Price", "Verdict", "Approved", "Price"]] }
 }
 
-pub fn Report.add(edit self, household: Household, review: Review) {
-  verdict = review.verdict
+pub fn Report.add(edit self, case: Case) {
+  verdict = case.review.verdict
   @rows.push(
-    [household.name]
+    [case.household.name]
       + kit_cells(verdict.quoted())
       + [label(verdict)]
       + kit_cells(verdict.approved())
   )
+
+  for at, line in case.explanation() {
+    @explanations.add(if at == 0 { "\n" } else { "  " })
+    @explanations.add("{printf.replace_control_chars(line)}\n")
+  }
 }
 
 pub fn Report.text(self) -> Text {
-  unicode.format_table(@rows, [:left, :left, :right, :left, :left, :right])
+  unicode.format_table(@rows, [:left, :left, :right, :left, :left, :right]) + @explanations
 }
 
 fn kit_cells(kit: Kit?) -> List<Text> {

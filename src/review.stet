@@ -1,7 +1,7 @@
 // Compares the shortcut's quote with the kit that the hour-by-hour calculation chooses.
 import ./appliances { Appliance, Demand }
 import ./battery { Site }
-import ./kits { Fault, Kit, joules_per_wh, peak }
+import ./kits { Fault, Kit, peak, watt_hours }
 import ./shortcut { BadSelection, Sizes }
 
 pub type Verdict =
@@ -64,7 +64,7 @@ fn hourly_choice(site: Site, demand: Demand, catalog: [Kit]) -> Kit? {
   var finalists = List<Kit>()
   for panel_watts, offered in able_to_start.group_by(kit => kit.panel_watts) {
     :capacity(worst, _) = site.need(demand, panel_watts) else continue
-    sizes = Sizes { panel_watts, battery_wh: worst.joules.ceil_div(joules_per_wh), inverter_watts }
+    sizes = Sizes { panel_watts, battery_wh: watt_hours(worst.joules), inverter_watts }
     if shortcut.select(sizes, offered) is some(kit) { finalists.push(kit) }
   }
 

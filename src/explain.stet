@@ -1,0 +1,123 @@
+// Says why a household's recommendation changed, in words that a field agent can pass on.
+import ./appliances { Appliance }
+import ./battery { Site }
+import ./inputs { Household }
+import ./kits { Fault, Kit, Peak, peak, watt_hours }
+import ./review { Review }
+import ./shortfall { Shortfall }
+import ./week { Day, hour_name }
+
+pub data Case { household: read Household, review: read Review, site: read Site, catalog: [Kit] }
+
+// A heading and then the reasons, or nothing if the quote was right.
+pub fn Case.explanation(self) -> List<Text> {
+  (heading, reasons) = match @review.verdict {
+    :right(_) => return []
+    :too_large(quoted, cheaper) => {
+      saving = (quoted.price - cheaper.price).text().with_commas()
+      ("{quoted.name} is too large. {cheaper.name} saves {saving}.", @approval(cheaper))
+    }
+    :too_small(quoted, faults, some(kit)) =>
+      ("{quoted.name} is too small. Use {kit.name}.", @refusal(quoted, faults) + @approval(kit))
+    :too_small(quoted, faults, none) =>
+      ("{quoted.name} is too small, and so is every other kit.", @refusal(quoted, faults))
+    :unquoted(some(kit)) => ("the shortcut found no kit, but {kit.name} will do.", @approval(kit))
+    :unquoted(none) => ("the shortcut found no kit, and none would do.", @refusal_of_largest())
+  }
+
+  ["{@household.name}: {heading}", @shortcut_request()] + reasons
+}
+
+fn Case.shortcut_request(self) -> Text {
+  asked = @review.daily_sizes
+  "The shortcut asked for {watts(asked.panel_watts)} of panels, {wh(asked.battery_wh)} of battery"
+    + " and {watts(asked.inverter_watts)} of inverter."
+}
+
+fn Case.refusal_of_largest(self) -> List<Text> {
+  largest = @catalog.max_by(kit => (kit.panel_watts, kit.battery_wh, kit.surge_watts))
+    else panic("a catalog has kits")
+  @refusal(largest, largest.faults(@site, @review.demand))
+}
+
+fn Case.refusal(self, kit: Kit, faults: [Fault]) -> List<Text> {
+  faults.flat_map(fault => match fault {
+    :panels(weekly_loss, _) => @too_few_panels(kit, weekly_loss)
+    :battery(worst, first_dull) => @too_small_a_battery(kit, worst, first_dull)
+    :inverter(most) => [
+      "{kit.name}'s inverter gives {watts(kit.inverter_watts)}, but the load is {at_peak(most)}.",
+    ]
+    :surge(most) => [@too_hard_a_start(kit, most)]
+  })
+}
+
+fn Case.too_few_panels(self, kit: Kit, weekly_loss: Int) -> List<Text> {
+  [
+    "{panels_of(kit)} can't replace the week's use of {energy(@review.demand.joules.sum())}.",
+    "After charging losses, any battery would end each week {energy(weekly_loss)} lower.",
+  ]
+}
+
+fn Case.too_small_a_battery(self, kit: Kit, worst: Shortfall, first_dull: Day) -> List<Text> {
+  has_spell = 0 < @site.sunshine.dull_days < 7
+  weather = if has_spell { ", if the dull days start on {first_dull.title}" } else { "" }
+  biggest = @biggest_by(appliance => joules_during(appliance, worst))
+  [
+    "{shortfall_of(kit, worst)}, and it stores only {wh(kit.battery_wh)}.",
+    "That builds up from {hour_name(worst.start)} to {hour_name(worst.end)}{weather}.",
+    "The biggest user in that time is the {biggest.name}.",
+  ]
+}
+
+fn Case.too_hard_a_start(self, kit: Kit, most: Peak) -> Text {
+  motor = @biggest_by(appliance => appliance.extra_start_watts_in(most.hour))
+  is_starting = motor.extra_start_watts_in(most.hour) > 0
+  cause = if is_starting { "starting the {motor.name} takes" } else { "the load is" }
+  "{kit.name}'s inverter surges to {watts(kit.surge_watts)}, but {cause} {at_peak(most)}."
+}
+
+// Answers each of the shortcut's requests that the kit doesn't meet, and gives the battery that it
+// needs.
+fn Case.approval(self, kit: Kit) -> List<Text> {
+  :capacity(worst, _) =
+    @site.need(@review.demand, kit.panel_watts) else panic("an approved kit has enough panels")
+  asked = @review.daily_sizes
+
+  var lines = List<Text>()
+  if kit.panel_watts < asked.panel_watts {
+    lines.push("The shortcut adds a fixed margin, but {panels_of(kit)} replace the week's use.")
+  }
+
+  if kit.inverter_watts < asked.inverter_watts {
+    most = peak(@review.demand.running_watts).watts
+    lines.push(
+      "The shortcut runs every appliance at once, but the load is never over {watts(most)}."
+    )
+  }
+
+  if kit.battery_wh < asked.battery_wh {
+    lines.push("The shortcut stores a whole day's use, even what the panels supply as it's used.")
+  }
+
+  lines + ["{shortfall_of(kit, worst)}, and it stores {wh(kit.battery_wh)}."]
+}
+
+fn Case.biggest_by(self, amount: fn(Appliance) -> Int) -> Appliance {
+  @household.appliances.max_by(amount) else panic("a household has appliances")
+}
+
+fn joules_during(appliance: Appliance, stretch: Shortfall) -> Int {
+  var joules = 0
+  for hour in stretch.start..stretch.end { joules += appliance.joules_in(hour) }
+  joules
+}
+
+fn shortfall_of(kit: Kit, worst: Shortfall) -> Text {
+  "{panels_of(kit)} leave a shortfall of {energy(worst.joules)}"
+}
+
+fn at_peak(most: Peak) -> Text { "{watts(most.watts)} on {hour_name(most.hour)}" }
+fn panels_of(kit: Kit) -> Text { "{kit.name}'s {watts(kit.panel_watts)} panels" }
+pub fn watts(amount: Int) -> Text { "{amount.with_commas()} W" }
+pub fn wh(amount: Int) -> Text { "{amount.with_commas()} Wh" }
+pub fn energy(joules: Int) -> Text { wh(watt_hours(joules)) }
