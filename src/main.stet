@@ -5,13 +5,15 @@ import cli
 import glue
 import io
 import system
+import unicode
 import ./battery { Percent, Site }
 import ./explain { Case }
-import ./inputs { Invalid }
+import ./inputs { Household, Invalid }
 import ./report { Report }
 import ./review { Review }
 import ./shortcut { BadSelection }
 import ./sunshine { DullDays }
+import ./kits { Kit }
 
 // Sizes each household's solar kit hour by hour, and shows where the daily shortcut quoted one
 // that's too small or too large.
@@ -21,6 +23,7 @@ data Options {
   sunshine: cli.File,               // the hourly yield of a clear day and a dull one
   dull_days: DullDays = 2,          // how many dull days come in a row each week
   charge_efficiency: Percent = 85,  // how much of the stored energy comes back
+  household: Text?,                 // show only this household, and how every kit would serve it
 }
 
 Options is cli.Cli {
@@ -28,7 +31,8 @@ Options is cli.Cli {
   kits as "--kits FILE",
   sunshine as "--sunshine FILE",
   dull_days as "--dull-days N",
-  charge_efficiency as "--charge-efficiency PERCENT"
+  charge_efficiency as "--charge-efficiency PERCENT",
+  household as "--household NAME"
 }
 
 // Each case holds the message for the user.
@@ -39,6 +43,39 @@ fn read<T: Owned>(file: cli.File, parse: fn(Str) -> T fails Invalid) -> T {
   parse(text) catch e { fail Failure.bad_input("{file}: {e.message}") }
 }
 
+fn review_household(household: Household, site: Site, catalog: [Kit]) -> Review {
+  Review.of(household.appliances, site, catalog) catch e {
+    reason = match e {
+      glue.LibraryError(error) => "the old Python failed: {error.message}"
+      BadSelection(_) => "the old selector chose a kit that wouldn't do"
+    }
+
+    fail Failure.python_failed("{household.name}: {reason}")
+  }
+}
+
+fn report_on_all(households: [Household], site: Site, catalog: [Kit]) -> Text {
+  var findings = Report.new()
+  for household in households {
+    reviewed = review_household(household, site, catalog)
+    findings.add(Case { household, review: reviewed, site, catalog })
+  }
+
+  findings.text()
+}
+
+fn report_on_one(name: Str, households: [Household], site: Site, catalog: [Kit]) -> Text {
+  key = unicode.name_key(name)
+  household = households.first_where(each => unicode.name_key(each.name) == key)
+    else fail Failure.bad_input("there's no household named {name}")
+  reviewed = review_household(household, site, catalog)
+  case = Case { household, review: reviewed, site, catalog }
+
+  var findings = Report.new()
+  findings.add(case)
+  "{findings.text()}\n{report.kit_table(case)}"
+}
+
 fn run(options: Options) {
   households = read(options.households, text => inputs.households(text))
   catalog = read(options.kits, text => inputs.catalog(text))
@@ -47,21 +84,13 @@ fn run(options: Options) {
     charge_efficiency: options.charge_efficiency,
   }
 
-  var findings = Report.new()
-  for household in households {
-    reviewed = Review.of(household.appliances, site, catalog) catch e {
-      reason = match e {
-        glue.LibraryError(error) => "the old Python failed: {error.message}"
-        BadSelection(_) => "the old selector chose a kit that wouldn't do"
-      }
-
-      fail Failure.python_failed("{household.name}: {reason}")
-    }
-
-    findings.add(Case { household, review: reviewed, site, catalog })
+  output = if options.household is some(name) {
+    report_on_one(name, households, site, catalog)
+  } else {
+    report_on_all(households, site, catalog)
   }
 
-  io.with_stdout(add => add(findings.text())) catch e {
+  io.with_stdout(add => add(output)) catch e {
     fail Failure.write_failed("the output is incomplete: {e.text()}")
   }
 }

@@ -38,6 +38,33 @@ test "dull days and charging losses can be set" with scenarios {
   })
 }
 
+test "one household is shown with every kit" with scenarios {
+  expected = """
+    Kit          Price  Panels   Battery  Needed  Result
+    Light 50    120.00    50 W    200 Wh       -  too small: panels
+    Home 100    260.00   100 W    500 Wh  695 Wh  too small: battery
+    Home 200    480.00   200 W  1,000 Wh  430 Wh  will do
+    Farm 600    750.00   600 W    800 Wh  320 Wh  will do
+    Shop 400    980.00   400 W  2,000 Wh  320 Wh  will do
+    Max 800   1,800.00   800 W  4,000 Wh  320 Wh  will do
+    """
+  with_example(() => {
+    stdout = run_command("{example} --household banda").stdout
+    expect stdout.ends_with("\n\n{expected}\n")
+    expect stdout.contains("Banda: Home 100 is too small") and not stdout.contains("Eze")
+    expect run_command("{example} --household Zed")
+      == CommandResult { exit_code: 2, stderr: "evening-load: there's no household named Zed\n" }
+  })
+}
+
+test "a name can't put control characters in the report" with scenarios {
+  with_example(() => {
+    write_file("households.csv", households_csv.replace("Banda", "\"Ban\u{1b}\nda\""))
+    stdout = run_command(example).stdout
+    expect stdout.lines().size == example_report.lines().size and not stdout.has(0x1b)
+  })
+}
+
 test "bad input is named, and nothing is reported" with scenarios {
   with_example(() => {
     expect run_command(example.replace("kits.csv", "gone.csv"))

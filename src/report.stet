@@ -1,8 +1,8 @@
 // The table of every household's quote and verdict, followed by the explanations.
 import printf
 import unicode
-import ./explain { Case }
-import ./kits { Kit }
+import ./explain { Case, energy, watts, wh }
+import ./kits { Fault, Kit }
 import ./review { Verdict }
 
 pub type Report { rows: List<List<Text>>, explanations: Text = "" }
@@ -28,6 +28,38 @@ pub fn Report.add(edit self, case: Case) {
 
 pub fn Report.text(self) -> Text {
   unicode.format_table(@rows, [:left, :left, :right, :left, :left, :right]) + @explanations
+}
+
+// Every kit in the catalog, with the battery that this household would need with its panels.
+pub fn kit_table(case: Case) -> Text {
+  demand = case.review.demand
+  var rows: List<List<Text>> = [["Kit", "Price", "Panels", "Battery", "Needed", "Result"]]
+  for kit in case.catalog {
+    needed = match case.site.need(demand, kit.panel_watts) {
+      :capacity(worst, _) => energy(worst.joules)
+      :more_panels(..) => "-"
+    }
+
+    faults = kit.faults(case.site, demand)
+    outcome = if faults.is_empty() {
+      "will do"
+    } else {
+      "too small: " + faults.map(part_name).join(", ")
+    }
+
+    rows.push(kit_cells(kit) + [watts(kit.panel_watts), wh(kit.battery_wh), needed, outcome])
+  }
+
+  unicode.format_table(rows, [:left, :right, :right, :right, :right, :left])
+}
+
+fn part_name(fault: Fault) -> Text {
+  match fault {
+    :panels(..) => "panels"
+    :battery(..) => "battery"
+    :inverter(_) => "inverter"
+    :surge(_) => "surge"
+  }
 }
 
 fn kit_cells(kit: Kit?) -> List<Text> {
