@@ -1,0 +1,48 @@
+#!/usr/bin/env python3
+"""Runs the built program on the largest figures that it accepts, and on a large customer list."""
+
+import os
+import pathlib
+import subprocess
+
+EXAMPLE = pathlib.Path(__file__).resolve().parent.parent / "example"
+
+
+def write(name, rows):
+    """Writes the rows under the heading of the example's file of that name."""
+    heading = (EXAMPLE / name).read_text().splitlines()[0]
+    pathlib.Path(name).write_text("\n".join([heading, *rows]) + "\n")
+
+
+def run(kits, sunshine, *options):
+    command = [os.environ["PROGRAM"], "households.csv", "--kits", kits, "--sunshine", sunshine]
+    return subprocess.run([*command, *options], check=True, stdout=subprocess.PIPE, text=True).stdout
+
+
+# Every limit at once: a terawatt, all week.
+write("households.csv", ["Giant,furnace,1000,100000,daily,0-24,60,100000,60"] * 10_000)
+write("kits.csv", ["Vast,92233720368547758.07" + ",1000000000" * 4])
+write("sunshine.csv", [f"{hour},2000,2000" for hour in range(24)])
+report = run("kits.csv", "sunshine.csv", "--household", "Giant")
+assert "can't replace the week's use of 168,000,000,000,000 Wh" in report, report
+assert "too small: panels, inverter, surge" in report, report
+
+# The faintest sun makes the shortcut ask for its largest panels.
+write("sunshine.csv", ["12,0,1"])
+report = run("kits.csv", "sunshine.csv", "--dull-days", "1")
+assert "asked for 210,000,000,000,000,000 W of panels" in report, report
+
+# Each copy of an example household gets the original's verdict.
+COPIES = 2000
+rows = (EXAMPLE / "households.csv").read_text().splitlines()[1:]
+write("households.csv", [f"{copy}-{row}" for row in rows for copy in range(COPIES)])
+report = run(EXAMPLE / "kits.csv", EXAMPLE / "sunshine.csv")
+
+
+def table(text):
+    return [line.split() for line in text.split("\n\n")[0].splitlines()[1:]]
+
+
+originals = table((EXAMPLE / "report.txt").read_text())
+expected = [[f"{copy}-{name}", *rest] for name, *rest in originals for copy in range(COPIES)]
+assert table(report) == expected
