@@ -43,6 +43,7 @@ pub fn Site.drains(self, demand: Demand, panel_watts: PanelWatts, first_dull: Da
 
 // The weather doesn't keep to the household's week, so this tries the dull spell from each day.
 pub fn Site.need(self, demand: Demand, panel_watts: PanelWatts) -> Need {
+  claim never panics
   claim match result {
     :capacity(worst, first_dull) => is_stretch_of(@drains(demand, panel_watts, first_dull), worst)
     :more_panels(loss, first_dull) => 0 < loss == @drains(demand, panel_watts, first_dull).sum()

@@ -29,6 +29,9 @@ pub data Review { demand: Demand, daily_sizes: Sizes, verdict: Verdict }
 
 pub fn Review.of(appliances: [Appliance], site: Site, catalog: [Kit]) -> Review {
   claim if succeeds { result.verdict.is_fair(site, Demand.of(appliances)) }
+  claim if succeeds {
+    is_safe(result.verdict.approved(), site, Demand.of(appliances))
+  }
 
   demand = Demand.of(appliances)
   daily_sizes = shortcut.daily_sizes(appliances, site.sunshine)

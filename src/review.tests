@@ -49,3 +49,21 @@ test "a kit that the selector shouldn't have chosen isn't approved" {
   Shortcut.select_kit.answer_next(0)
   expect verdict_for("18-21", 2, catalog()) fails BadSelection {}
 }
+
+// This is the first open question in NOTES.md.
+test "a pump never lowers the need with the same panels, but may call for larger ones" {
+  site = sample_site(dull_days: 2)
+  before = [appliance("television", 100, "daily", "18-21")]
+  after = before[..] + [appliance("pump", 50, "daily", "12-13")]
+  offered = [kit("deep", 300, 100, 700), kit("wide", 400, 500, 300)]
+  expect Review.of(before, site, offered).verdict.approved()?.name == "deep"
+  expect Review.of(after, site, offered).verdict.approved()?.name == "wide"
+
+  expect needed_wh(site, before, 100) == 700 and needed_wh(site, after, 100) == 800
+  expect needed_wh(site, before, 500) == 300 and needed_wh(site, after, 500) == 300
+}
+
+fn needed_wh(site: Site, loads: [Appliance], panel_watts: sunshine.PanelWatts) -> Int? {
+  :capacity(worst, _) = site.need(Demand.of(loads), panel_watts) else return none
+  watt_hours(worst.joules)
+}

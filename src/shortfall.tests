@@ -1,5 +1,3 @@
-import arrays
-
 // A week that charges quickly, apart from the given hours.
 fn charging_except(hours: [(Int, Int)]) -> Drains {
   var drains: Drains = [-1000; hours_per_week]
@@ -31,7 +29,8 @@ test "a week that only just balances" {
 test "a week with no shortfall needs no battery" { expect deepest(charging_except([])).joules == 0 }
 
 test "it doesn't matter where the week starts" (hours: [i8; hours_per_week], shift: u8) {
-  var drains: Drains = arrays.map(hours, joules => Drain(joules))
+  var drains: Drains = [0; hours_per_week]
+  for hour, joules in hours { drains[hour] = joules }
   drains[0] -= max(drains.sum(), 0)
   var shifted = copy drains
   for hour, joules in drains { shifted[(hour + shift) % hours_per_week] = joules }
