@@ -57,7 +57,6 @@ pub fn Site.need(self, demand: Demand, panel_watts: PanelWatts) -> Need {
 
   var worst = Shortfall { joules: 0, start: 0, end: 0 }, worst_day = Day.mon
   for at, first_dull in Day.all {
-    invariant is_stretch_of(@drains(demand, panel_watts, worst_day), worst)
     invariant every day: Day {
       if Int(day) < at {
         recovers_within(@drains(demand, panel_watts, day), worst.joules)
@@ -111,7 +110,6 @@ pub proof fn more_demand_never_needs_less(
   prove lighter.sum() <= heavier.sum()
   if need is :capacity(worst, _) {
     shortfall.stretch_drains_more(lighter, heavier, worst.start, worst.end)
-    prove worst.joules <= drained_between(heavier, worst.start, worst.end)
   }
 }
 
@@ -142,15 +140,4 @@ pub proof fn recovery_needs_the_energy(
 ) {
   claim demand.joules.sum() - site.made_in_week(panel_watts, day)
     <= site.drains(demand, panel_watts, day).sum()
-
-  energy_so_far(site, demand, panel_watts, day, hours_per_week)
-}
-
-proof fn energy_so_far(site: Site, demand: Demand, panel_watts: PanelWatts, day: Day, hours: Int) {
-  require 0 <= hours <= hours_per_week
-  claim demand.joules[..hours].sum()
-      - range_list(0, hours).sum(hour => site.sunshine.joules_in(panel_watts, day, hour))
-    <= site.drains(demand, panel_watts, day)[..hours].sum()
-
-  if hours > 0 { energy_so_far(site, demand, panel_watts, day, hours - 1) }
 }

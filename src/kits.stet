@@ -128,6 +128,7 @@ pub proof fn adding_an_appliance_never_helps(
   claim site.need(before, kit.panel_watts).is_at_most(site.need(after, kit.panel_watts))
   claim if kit.serves(site, after) { kit.serves(site, before) }
 
+  // More appliances make more demand, which drains more, which leaves less in the battery.
   appliances.adding_never_lowers_demand(fewer, more, added_at)
   battery.more_demand_never_needs_less(site, before, after, kit.panel_watts)
   spec capacity = kit.battery_wh * joules_per_wh

@@ -53,8 +53,8 @@ pub fn deepest(drains: Drains) -> Shortfall {
     invariant 0 <= depth <= hour * max_joules_per_hour
     invariant full_at <= hour and depth == drained(drains, hour) - drained(drains, full_at)
     invariant every start in 0..=hour { drained(drains, hour) - drained(drains, start) <= depth }
-    invariant worst.start <= worst.end
-    invariant worst.joules == drained(drains, worst.end) - drained(drains, worst.start)
+
+    // No stretch so far is deeper than the worst.
     invariant covers_until(drains, worst.joules, hour)
 
     depth += drains[hour % hours_per_week]
@@ -132,13 +132,7 @@ proof fn holds_what_is_to_come(drains: Drains, capacity: Int, hour: Int, end: In
   require covers(drains, capacity) and 0 <= hour <= end
   claim charge(drains, capacity, hour) >= drained_between(drains, hour, end)
 
-  covered_stretch(drains, capacity, hour, end)
   if hour > 0 { holds_what_is_to_come(drains, capacity, hour - 1, end) }
-}
-
-proof fn covered_stretch(drains: Drains, joules: Int, start: Int, end: Int) {
-  require covers(drains, joules) and 0 <= start <= end
-  claim drained_between(drains, start, end) <= joules
 }
 
 spec fn covers_until(drains: Drains, joules: Int, hour: Int) -> Bool {
@@ -170,7 +164,6 @@ proof fn two_weeks_cover_all(drains: Drains, joules: Int, start: Int, end: Int) 
   if end > 2 * hours_per_week {
     a_week_later(drains, end - hours_per_week)
     if start >= hours_per_week {
-      a_week_later(drains, start - hours_per_week)
       two_weeks_cover_all(drains, joules, start - hours_per_week, end - hours_per_week)
     } else {
       two_weeks_cover_all(drains, joules, start, end - hours_per_week)
