@@ -6,12 +6,15 @@
   falls when a Saturday pump forces more of them, which the spec forbids. So the capacity is worked
   out for each size of panel in the catalog, and is always printed with that size. None of those
   figures ever falls. But an added appliance can move a household to a kit with more panels, whose
-  figure is lower than the earlier kit's was.
+  figure is lower than the earlier kit's was. `--household` shows all the figures.
 - **Where is the installer's own Python?** None was supplied, so legacy/solar_sizing.py was written
   from the spec's description. Its margins (a day of storage, and 25% more panel) are guesses, and
   they decide what counts as the quote.
 - **When do dull days come?** The spec doesn't say. They're taken to come in one spell each week,
   which may start on any day, and a kit has to cope with all seven starts.
+- **Is an hour fine enough?** The spec asks for hours, so use and sunshine are each spread evenly
+  over one. A kettle that boils for five minutes at noon really borrows from the battery until the
+  panels catch up, and that isn't counted. The inverter is still sized for its full power.
 
 ## Rules that must always hold
 1. Adding an appliance never lowers the battery that I need with the same panels, and never gets a
@@ -22,3 +25,24 @@
 5. An approved kit can run all that I have on at once, and start any of my motors meanwhile.
 6. I'm only told that my quote was too small if that kit would fail me, and too large if a cheaper
    one wouldn't.
+
+## Other rules
+- A start lasts three seconds, and its extra energy counts in every hour that the motor is on.
+- Motors start one at a time, while everything else in that hour draws its full running power.
+- Sun that's used as it arrives loses nothing. Only what's stored pays the charging loss.
+- Energy is counted in whole joules. Rounding never favors a kit, and the report rounds up to the Wh.
+- The quote is whatever the old Python chooses from today's catalog, given the week's average
+  sunshine, dull days included.
+- A quote that works is only changed for a cheaper kit. Between replacements of one price, the one
+  with more panels wins, and then the first that's listed.
+- If the shortcut found no kit, the verdict is "not quoted", and a kit may still be approved. If none
+  is, the report gives the faults of the kit with the most panels.
+- Names of households and kits match whatever their case or the spaces around them. Households are
+  reported in the order in which they first appear.
+- Hours that overlap in one row count once. A range such as 06:00-06:00 is refused as unclear.
+- One bad row stops the run before anything is printed. So does an empty catalog, a week with no
+  sun, a kit or an hour that's listed twice, a start below an appliance's running watts,
+  `starts_per_hour` without `start_watts`, or a surge rating below the inverter's.
+- To keep the arithmetic exact, a household has at most 10,000 rows, a row at most 1,000 appliances
+  of 100,000 W with 60 starts an hour, a kit's ratings are at most a billion, and an hour's sunshine
+  is at most 2,000.
