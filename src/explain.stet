@@ -42,7 +42,7 @@ fn Case.refusal_of_largest(self) -> List<Text> {
 
 fn Case.refusal(self, kit: Kit, faults: [Fault]) -> List<Text> {
   faults.flat_map(fault => match fault {
-    :panels(weekly_loss, _) => @too_few_panels(kit, weekly_loss)
+    :panels(weekly_loss, first_dull) => @too_few_panels(kit, weekly_loss, first_dull)
     :battery(worst, first_dull) => @too_small_a_battery(kit, worst, first_dull)
     :inverter(most) => [
       "{kit.name}'s inverter gives {watts(kit.inverter_watts)}, but the load is {at_peak(most)}.",
@@ -51,22 +51,27 @@ fn Case.refusal(self, kit: Kit, faults: [Fault]) -> List<Text> {
   })
 }
 
-fn Case.too_few_panels(self, kit: Kit, weekly_loss: Int) -> List<Text> {
+fn Case.too_few_panels(self, kit: Kit, weekly_loss: Int, first_dull: Day) -> List<Text> {
+  weather = @weather(first_dull)
   [
     "{panels_of(kit)} can't replace the week's use of {energy(@review.demand.joules.sum())}.",
-    "After charging losses, any battery would end each week {energy(weekly_loss)} lower.",
+    "After charging losses, any battery would end each week {energy(weekly_loss)} lower{weather}.",
   ]
 }
 
 fn Case.too_small_a_battery(self, kit: Kit, worst: Shortfall, first_dull: Day) -> List<Text> {
-  has_spell = 0 < @site.sunshine.dull_days < 7
-  weather = if has_spell { ", if the dull days start on {first_dull.title}" } else { "" }
+  weather = @weather(first_dull)
   biggest = @biggest_by(appliance => joules_during(appliance, worst))
   [
     "{shortfall_of(kit, worst)}, and it stores only {wh(kit.battery_wh)}.",
     "That builds up from {hour_name(worst.start)} to {hour_name(worst.end)}{weather}.",
     "The biggest user in that time is the {biggest.name}.",
   ]
+}
+
+fn Case.weather(self, first_dull: Day) -> Text {
+  has_spell = 0 < @site.sunshine.dull_days < 7
+  if has_spell { ", if the dull days start on {first_dull.title}" } else { "" }
 }
 
 fn Case.too_hard_a_start(self, kit: Kit, most: Peak) -> Text {

@@ -33,6 +33,8 @@ test "dull days and charging losses can be set" with scenarios {
   with_example(() => {
     expect verdict_row("--dull-days 0", "Banda") == "Banda Home 100 260.00 right Home 100 260.00"
     expect verdict_row("--dull-days 0 --charge-efficiency 50", "Banda").contains("too small")
+    expect run_command("{example} --charge-efficiency 50").stdout
+      .contains("would end each week 809 Wh lower, if the dull days start on Monday.")
     expect run_command("{example} --dull-days 8").exit_code == 2
     expect run_command("{example} --charge-efficiency 0").exit_code == 2
   })
