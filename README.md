@@ -64,7 +64,7 @@ These hold for the hour-by-hour figures, whichever day the dull spell starts on.
   week's ends it crosses.
 - An approved kit's panels replace the week's use, its battery never runs out once it starts full,
   and its inverter carries every hour's load and hardest start. Nothing is proved about the Python,
-  so this is checked on every kit that it chooses, and the run stops if one falls short.
+  so its choice is checked on every run before it's approved, and a bad one stops the run.
 - A quote is called too small only if that kit would fail, and too large only if it would work and
   so would a cheaper one.
 
