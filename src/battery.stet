@@ -17,7 +17,16 @@ pub type Need =
 
 // Sun that's used as it arrives loses nothing. Only what's left over goes through the battery.
 fn drain(used: Joules, made: Joules, charge_efficiency: Percent) -> Drain {
+  // A battery never gives back more than was put in.
   claim result >= used - made
+
+  claim if used >= made { result == used - made }
+
+  // What's stored is rounded down, by less than a joule.
+  spec stored = -result
+  claim if used < made {
+    stored * 100 <= (made - used) * charge_efficiency < (stored + 1) * 100
+  }
 
   if used >= made { used - made } else { -((made - used) * charge_efficiency / 100) }
 }

@@ -31,3 +31,9 @@ test "charging losses fall only on energy that's stored" {
   expect site.need(daily(100, "18-22"), 100) is :capacity(..)
   expect site.need(daily(100, "18-23"), 100) == :more_panels(700 * wh, :mon)
 }
+
+test "part of a joule isn't credited to the battery" {
+  expect drain(0, 1, 99) == 0
+  expect drain(1000, 1007, 85) == -5
+  expect drain(1007, 1000, 85) == 7
+}

@@ -9,7 +9,11 @@ import ./week { Day, hours_per_week }
 const joules_per_wh = 3600
 
 // Rounds up, so that a battery of the size that's shown is always enough.
-pub fn watt_hours(joules: Int) -> Int { joules.ceil_div(joules_per_wh) }
+pub fn watt_hours(joules: Int) -> Int {
+  claim (result - 1) * 3600 < joules <= result * 3600
+
+  joules.ceil_div(joules_per_wh)
+}
 
 pub type Rating = Int where 0 <= it <= 1_000_000_000
 pub type Price = Decimal(2) where it >= 0

@@ -25,3 +25,10 @@ test "the inverter has to carry the peak, and start the motors" {
   expect large.faults(site, Demand.of([appliance("iron", 301, "mon", "9-10")]))
     == [:inverter(Peak { watts: 301, hour: 9 })]
 }
+
+test watt_hours {
+  0    => 0
+  1    => 1
+  3600 => 1
+  3601 => 2
+}

@@ -11,9 +11,20 @@ pub data Sunshine { clear: [Yield; 24], dull: [Yield; 24], dull_days: DullDays }
 
 // Part of a joule is rounded down, so that panels are never credited with more than they make.
 pub fn Sunshine.joules_in(self, panel_watts: PanelWatts, first_dull: Day, hour: Size) -> Int {
+  spec millijoules = panel_watts * @yield_in(first_dull, hour) * 3600
+  claim result * 1000 <= millijoules < (result + 1) * 1000
+
   is_dull = (hour / 24 - Int(first_dull)).floor_mod(7) < @dull_days
   hour_yield = if is_dull { @dull[hour % 24] } else { @clear[hour % 24] }
   panel_watts * hour_yield * 3600 / 1000
+}
+
+// A spell that passes the week's end goes on from Monday.
+spec fn Sunshine.yield_in(self, first_dull: Day, hour: Size) -> Int {
+  today = hour / 24 % 7
+  spell_end = Int(first_dull) + @dull_days
+  is_dull = Int(first_dull) <= today < spell_end or today + 7 < spell_end
+  if is_dull { @dull[hour % 24] } else { @clear[hour % 24] }
 }
 
 // The watt-hours that a kilowatt of panel makes in a week, whichever days are dull.
@@ -25,6 +36,12 @@ test "a dull spell goes on past the week's end" {
   sunshine = Sunshine { clear: [500; 24], dull: [100; 24], dull_days: 3 }
   noons = Day.all.map(day => sunshine.joules_in(10, :sat, Int(day) * 24 + 12) / 3600)
   expect noons == [1, 5, 5, 5, 5, 1, 1]
+}
+
+test "part of a joule isn't credited to the panels" {
+  // One watt of panel makes 3.6 J in a dull hour, and 3,596.4 J in a clear one.
+  sunshine = Sunshine { clear: [999; 24], dull: [1; 24], dull_days: 1 }
+  expect sunshine.joules_in(1, :mon, 0) == 3 and sunshine.joules_in(1, :tue, 0) == 3596
 }
 
 test "a week's hours add up to its yield" (sunshine: Sunshine, first_dull: Day) {
