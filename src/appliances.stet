@@ -29,18 +29,35 @@ pub data Appliance {
 pub fn Appliance.joules_in(self, hour: Size) -> Int {
   claim result >= 0
 
+  // It draws its watts for each second that it runs, and the extra for three seconds at each start.
+  spec running_seconds = @minutes_per_hour * 60
+  spec starting_seconds = @starts_per_hour * 3
+  claim result
+    == @number_on(hour) * @watts * running_seconds
+      + @number_on(hour) * (@extra_start_watts else 0) * starting_seconds
+
   if not @schedule[hour % hours_per_week] { return 0 }
   running = @watts * @minutes_per_hour * 60
   starting = (@extra_start_watts else 0) * @starts_per_hour * seconds_per_start
   @count * (running + starting)
 }
 
+// The inverter carries the full power, however few minutes it's drawn for.
 pub fn Appliance.watts_in(self, hour: Size) -> Int {
+  claim result == @number_on(hour) * @watts
+
   if @schedule[hour % hours_per_week] { @count * @watts } else { 0 }
 }
 
+// Only one of the row's motors starts at a time.
 pub fn Appliance.extra_start_watts_in(self, hour: Size) -> Int {
+  claim result == min(@number_on(hour), 1) * (@extra_start_watts else 0)
+
   if @schedule[hour % hours_per_week] { @extra_start_watts else 0 } else { 0 }
+}
+
+spec fn Appliance.number_on(self, hour: Size) -> Int {
+  if @schedule[hour % hours_per_week] { @count } else { 0 }
 }
 
 // The figures for each hour of the week.

@@ -26,6 +26,21 @@ test "a motor's starts take energy, and it draws full power however briefly it r
   expect demand.running_watts[0] == 100 and demand.starting_watts[0] == 600
 }
 
+test "each of a row's motors takes energy to start, but they start one at a time" {
+  fans = Appliance {
+    name: "fan",
+    count: 3,
+    watts: 40,
+    schedule: schedule.parse("mon", "0-1"),
+    extra_start_watts: 60,
+    starts_per_hour: 2,
+  }
+
+  demand = Demand.of([fans])
+  expect demand.joules[..2] == [120 * 3600 + 6 * 60 * 3, 0]
+  expect demand.starting_watts[..2] == [180, 0]
+}
+
 test "only the hardest start among the motors that are on counts" {
   fans = Appliance {
     name: "fan",
