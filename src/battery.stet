@@ -83,12 +83,12 @@ pub fn Site.need(self, demand: Demand, panel_watts: PanelWatts) -> Need {
   :capacity(worst, worst_day)
 }
 
-spec fn is_stretch_of(drains: Drains, stretch: Shortfall) -> Bool {
+pub spec fn is_stretch_of(drains: Drains, stretch: Shortfall) -> Bool {
   stretch.start <= stretch.end
     and stretch.joules == drained_between(drains, stretch.start, stretch.end)
 }
 
-spec fn recovers_within(drains: Drains, joules: Int) -> Bool {
+pub spec fn recovers_within(drains: Drains, joules: Int) -> Bool {
   drains.sum() <= 0 and covers(drains, joules)
 }
 

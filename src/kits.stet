@@ -1,7 +1,7 @@
 // Decides whether a kit would serve a household.
 import csv
 import ./appliances { Appliance, Demand, max_appliances }
-import ./battery { Site }
+import ./battery { Site, is_stretch_of, recovers_within }
 import ./shortfall { Shortfall, charge }
 import ./sunshine { PanelWatts }
 import ./week { Day, hours_per_week }
@@ -51,6 +51,7 @@ pub fn peak(watts: [Int; hours_per_week]) -> Peak {
 pub fn Kit.faults(self, site: Site, demand: Demand) -> List<Fault> {
   claim result.is_empty() == @serves(site, demand)
   claim if result.is_empty() { @replaces_use(site, demand) }
+  claim @has_exactly(result, site, demand)
 
   var faults = List<Fault>()
   if @energy_fault(site, demand) is some(fault) { faults.push(fault) }
@@ -67,6 +68,9 @@ pub fn Kit.faults(self, site: Site, demand: Demand) -> List<Fault> {
 fn Kit.energy_fault(self, site: Site, demand: Demand) -> Fault? {
   claim (result is none) == @never_runs_out(site, demand)
   claim if result is none { @replaces_use(site, demand) }
+  claim if result is some(fault) {
+    fault is :panels(..) | :battery(..) and @has(fault, site, demand)
+  }
 
   spec capacity = @battery_wh * joules_per_wh
   match site.need(demand, @panel_watts) {
@@ -115,6 +119,37 @@ spec fn Kit.never_runs_out(self, site: Site, demand: Demand) -> Bool {
 
 pub spec fn Kit.replaces_use(self, site: Site, demand: Demand) -> Bool {
   every day: Day { demand.joules.sum() <= site.made_in_week(@panel_watts, day) }
+}
+
+// Each of these faults is true of the kit, and no part that would fail is left out.
+pub spec fn Kit.has_exactly(self, faults: [Fault], site: Site, demand: Demand) -> Bool {
+  (every fault in faults { @has(fault, site, demand) })
+    and (@never_runs_out(site, demand) or faults.any(fault => fault is :panels(..) | :battery(..)))
+    and (is_within(demand.running_watts, @inverter_watts)
+      or faults.any(fault => fault is :inverter(_)))
+    and (is_within(demand.starting_watts, @surge_watts) or faults.any(fault => fault is :surge(_)))
+}
+
+// A fault's figures are the ones that a field agent passes on.
+spec fn Kit.has(self, fault: Fault, site: Site, demand: Demand) -> Bool {
+  match fault {
+    :panels(loss, first_dull) => 0 < loss == site.drains(demand, @panel_watts, first_dull).sum()
+    :battery(worst, first_dull) => worst.joules > @battery_wh * joules_per_wh
+      and is_stretch_of(site.drains(demand, @panel_watts, first_dull), worst)
+      and every day: Day {
+        recovers_within(site.drains(demand, @panel_watts, day), worst.joules)
+      }
+    :inverter(most) => most.watts > @inverter_watts and most.is_highest_of(demand.running_watts)
+    :surge(most) => most.watts > @surge_watts and most.is_highest_of(demand.starting_watts)
+  }
+}
+
+spec fn Peak.is_highest_of(self, watts: [Int; hours_per_week]) -> Bool {
+  @hour < hours_per_week and @watts == watts[@hour] and is_within(watts, @watts)
+}
+
+spec fn is_within(watts: [Int; hours_per_week], limit: Int) -> Bool {
+  every hour in 0..hours_per_week { watts[hour] <= limit }
 }
 
 pub proof fn adding_an_appliance_never_helps(

@@ -28,6 +28,7 @@ pub fn Verdict.approved(self) -> Kit? {
 pub data Review { demand: Demand, daily_sizes: Sizes, verdict: Verdict }
 
 pub fn Review.of(appliances: [Appliance], site: Site, catalog: [Kit]) -> Review {
+  claim if succeeds { result.demand == Demand.of(appliances) }
   claim if succeeds { result.verdict.is_fair(site, Demand.of(appliances)) }
   claim if succeeds {
     is_safe(result.verdict.approved(), site, Demand.of(appliances))
@@ -43,8 +44,9 @@ pub fn Review.of(appliances: [Appliance], site: Site, catalog: [Kit]) -> Review 
 spec fn Verdict.is_fair(self, site: Site, demand: Demand) -> Bool {
   match self {
     :right(quoted) => is_safe(quoted, site, demand)
-    :too_small(quoted, _, replacement) =>
-      not quoted.serves(site, demand) and is_safe(replacement, site, demand)
+    :too_small(quoted, faults, replacement) => not quoted.serves(site, demand)
+      and quoted.has_exactly(faults, site, demand)
+      and is_safe(replacement, site, demand)
     :too_large(quoted, cheaper) => is_safe(quoted, site, demand)
       and is_safe(cheaper, site, demand)
       and cheaper.price < quoted.price

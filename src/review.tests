@@ -21,6 +21,14 @@ test "dull days make that quote too small" {
   expect verdict_for("18-21", 2, catalog()[..2]) is :too_small(_, _, none)
 }
 
+test "a quote is given all of its own faults, and not another kit's" {
+  pump = Appliance { ..appliance("pump", 100, "daily", "18-21"), extra_start_watts: 501 }
+  strong = Kit { ..kit("strong", 400, 100, 800), surge_watts: 601 }
+  verdict = Review.of([pump], sample_site(dull_days: 2), catalog() + [strong]).verdict
+  expect verdict.quoted()?.name == "basic" and verdict.approved() == strong
+  expect verdict is :too_small(_, [:battery(..), :surge(_)], _)
+}
+
 test "a noon pump is quoted too large a kit" {
   expect verdict_for("11-14", 0, catalog()) == :too_large(catalog()[1], catalog()[0])
 }
