@@ -47,7 +47,7 @@ fn review_household(household: Household, site: Site, catalog: [Kit]) -> Review 
   Review.of(household.appliances, site, catalog) catch e {
     reason = match e {
       glue.LibraryError(error) => "the old Python failed: {error.message}"
-      BadSelection(_) => "the old selector chose a kit that wouldn't do"
+      BadSelection(mistake) => mistake.message
     }
 
     fail Failure.python_failed("{household.name}: {reason}")

@@ -90,6 +90,22 @@ test "a wrong answer from Python stops the run" with scenarios {
   })
 }
 
+test "an overlooked kit stops the run" with scenarios {
+  (answer, mistake) = each(
+    (none, "found no kit, though one would do"),
+    (some(1), "chose a dearer kit than is needed"),
+  )
+  with_example(() => {
+    write_file("kits.csv", kits_csv + "Light 50 Plus,130,50,300,150,300\n")
+    shortcut.Shortcut.select_kit.answer_next(0)
+    shortcut.Shortcut.select_kit.answer_next(answer)
+    expect run_command(example) == CommandResult {
+      exit_code: 1,
+      stderr: "evening-load: Achieng: the old selector {mistake}\n",
+    }
+  })
+}
+
 test "a reader that goes away ends the tool with 141" with scenarios {
   with_example(() => {
     process = start_command(example)

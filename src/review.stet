@@ -70,7 +70,7 @@ fn hourly_choice(site: Site, demand: Demand, catalog: [Kit]) -> Kit? {
   for panel_watts, offered in able_to_start.group_by(kit => kit.panel_watts) {
     :capacity(worst, _) = site.need(demand, panel_watts) else continue
     sizes = Sizes { panel_watts, battery_wh: watt_hours(worst.joules), inverter_watts }
-    if shortcut.select(sizes, offered) is some(kit) { finalists.push(kit) }
+    if shortcut.select_checked(sizes, offered) is some(kit) { finalists.push(kit) }
   }
 
   finalists.min_by(kit => (kit.price.units, -kit.panel_watts))
@@ -80,7 +80,7 @@ fn hourly_choice(site: Site, demand: Demand, catalog: [Kit]) -> Kit? {
 fn judge(site: Site, demand: Demand, quoted: Kit?, chosen: Kit?) -> Verdict {
   claim if succeeds { result.is_fair(site, demand) }
 
-  if chosen is some(kit) and not kit.faults(site, demand).is_empty() { fail BadSelection {} }
+  if chosen is some(kit) and not kit.faults(site, demand).is_empty() { fail BadSelection.unfit }
 
   quote = quoted else return :unquoted(chosen)
   faults = quote.faults(site, demand)

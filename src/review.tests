@@ -55,7 +55,32 @@ test "of two replacements at one price, the one with more panels wins" {
 test "a kit that the selector shouldn't have chosen isn't approved" {
   Shortcut.select_kit.answer_next(1)
   Shortcut.select_kit.answer_next(0)
-  expect verdict_for("18-21", 2, catalog()) fails BadSelection {}
+  expect verdict_for("18-21", 2, catalog()) fails BadSelection.unfit
+}
+
+// In these, the selector's first answer is the quote, and its second is for the hourly figures.
+test "a quote isn't called right because the selector overlooked a cheaper kit" {
+  Shortcut.select_kit.answer_next(1)
+  Shortcut.select_kit.answer_next(none)
+  expect verdict_for("11-14", 0, catalog()) fails BadSelection.overlooked
+
+  Shortcut.select_kit.answer_next(1)
+  Shortcut.select_kit.answer_next(1)
+  expect verdict_for("11-14", 0, catalog()) fails BadSelection.too_dear
+}
+
+test "nobody is told that no kit would do because the selector overlooked one" {
+  Shortcut.select_kit.answer_next(each(some(1), none))
+  Shortcut.select_kit.answer_next(none)
+  expect verdict_for("18-21", 2, catalog()) fails BadSelection.overlooked
+}
+
+test "a strange quote is reviewed like any other" {
+  Shortcut.select_kit.answer_next(2)
+  expect verdict_for("18-21", 0, catalog()) == :too_large(catalog()[2], catalog()[1])
+
+  Shortcut.select_kit.answer_next(0)
+  expect verdict_for("18-21", 0, catalog()) is :too_small(_, [:battery(..)], some(_))
 }
 
 // This is the first open question in NOTES.md.

@@ -25,5 +25,5 @@ test "the selector takes the cheapest kit that's large enough" {
 test "an answer that isn't one of the kits is refused" {
   Shortcut.select_kit.answer_next(each(-1, 1))
   sizes = Sizes { panel_watts: 1, battery_wh: 1, inverter_watts: 1 }
-  expect select(sizes, [kit("only", 1, 1, 1)]) fails BadSelection {}
+  expect select(sizes, [kit("only", 1, 1, 1)]) fails BadSelection.unfit
 }
