@@ -53,16 +53,7 @@ pub fn Site.drains(self, demand: Demand, panel_watts: PanelWatts, first_dull: Da
 // The weather doesn't keep to the household's week, so this tries the dull spell from each day.
 pub fn Site.need(self, demand: Demand, panel_watts: PanelWatts) -> Need {
   claim never panics
-  claim match result {
-    :capacity(worst, first_dull) => is_stretch_of(@drains(demand, panel_watts, first_dull), worst)
-    :more_panels(loss, first_dull) => 0 < loss == @drains(demand, panel_watts, first_dull).sum()
-  }
-
-  claim if result is :capacity(worst, _) {
-    every day: Day {
-      recovers_within(@drains(demand, panel_watts, day), worst.joules)
-    }
-  }
+  claim @needs(result, demand, panel_watts)
 
   var worst = Shortfall { joules: 0, start: 0, end: 0 }, worst_day = Day.mon
   for at, first_dull in Day.all {
@@ -83,12 +74,23 @@ pub fn Site.need(self, demand: Demand, panel_watts: PanelWatts) -> Need {
   :capacity(worst, worst_day)
 }
 
-pub spec fn is_stretch_of(drains: Drains, stretch: Shortfall) -> Bool {
+// A capacity is what some stretch drains and none exceeds, and a weekly loss is a real one.
+pub spec fn Site.needs(self, need: Need, demand: Demand, panel_watts: PanelWatts) -> Bool {
+  match need {
+    :capacity(worst, first_dull) => is_stretch_of(@drains(demand, panel_watts, first_dull), worst)
+      and every day: Day {
+        recovers_within(@drains(demand, panel_watts, day), worst.joules)
+      }
+    :more_panels(loss, first_dull) => 0 < loss == @drains(demand, panel_watts, first_dull).sum()
+  }
+}
+
+spec fn is_stretch_of(drains: Drains, stretch: Shortfall) -> Bool {
   stretch.start <= stretch.end
     and stretch.joules == drained_between(drains, stretch.start, stretch.end)
 }
 
-pub spec fn recovers_within(drains: Drains, joules: Int) -> Bool {
+spec fn recovers_within(drains: Drains, joules: Int) -> Bool {
   drains.sum() <= 0 and covers(drains, joules)
 }
 

@@ -1,7 +1,7 @@
 // Decides whether a kit would serve a household.
 import csv
 import ./appliances { Appliance, Demand, max_appliances }
-import ./battery { Site, is_stretch_of, recovers_within }
+import ./battery { Need, Site }
 import ./shortfall { Shortfall, charge }
 import ./sunshine { PanelWatts }
 import ./week { Day, hours_per_week }
@@ -72,33 +72,13 @@ fn Kit.energy_fault(self, site: Site, demand: Demand) -> Fault? {
     fault is :panels(..) | :battery(..) and @has(fault, site, demand)
   }
 
-  spec capacity = @battery_wh * joules_per_wh
-  match site.need(demand, @panel_watts) {
-    :more_panels(weekly_loss, first_dull) => {
-      spec drains = site.drains(demand, @panel_watts, first_dull)
-      proof shortfall.weekly_loss_empties(drains, capacity)
-      :panels(weekly_loss, first_dull)
-    }
-    :capacity(worst, first_dull) if worst.joules > @battery_wh * joules_per_wh => {
-      spec drains = site.drains(demand, @panel_watts, first_dull)
-      proof shortfall.stretch_lowers_charge(drains, capacity, worst.start, worst.end)
+  need = site.need(demand, @panel_watts)
+  proof need_decides(self, site, demand, need)
+  match need {
+    :more_panels(weekly_loss, first_dull) => :panels(weekly_loss, first_dull)
+    :capacity(worst, first_dull) if worst.joules > @battery_wh * joules_per_wh =>
       :battery(worst, first_dull)
-    }
-    :capacity(..) => {
-      prove every day: Day, hour: Int {
-        if hour >= 0 {
-          charge(site.drains(demand, @panel_watts, day), capacity, hour) >= 0
-        }
-      } by {
-        shortfall.covered_battery_lasts(site.drains(demand, @panel_watts, day), capacity, hour)
-      }
-
-      prove every day: Day { demand.joules.sum() <= site.made_in_week(@panel_watts, day) } by {
-        battery.recovery_needs_the_energy(site, demand, @panel_watts, day)
-      }
-
-      none
-    }
+    :capacity(..) => none
   }
 }
 
@@ -133,12 +113,9 @@ pub spec fn Kit.has_exactly(self, faults: [Fault], site: Site, demand: Demand) -
 // A fault's figures are the ones that a field agent passes on.
 spec fn Kit.has(self, fault: Fault, site: Site, demand: Demand) -> Bool {
   match fault {
-    :panels(loss, first_dull) => 0 < loss == site.drains(demand, @panel_watts, first_dull).sum()
-    :battery(worst, first_dull) => worst.joules > @battery_wh * joules_per_wh
-      and is_stretch_of(site.drains(demand, @panel_watts, first_dull), worst)
-      and every day: Day {
-        recovers_within(site.drains(demand, @panel_watts, day), worst.joules)
-      }
+    :panels(loss, first_dull) => site.needs(:more_panels(loss, first_dull), demand, @panel_watts)
+    :battery(worst, first_dull) => site.needs(:capacity(worst, first_dull), demand, @panel_watts)
+      and worst.joules > @battery_wh * joules_per_wh
     :inverter(most) => most.watts > @inverter_watts and most.is_highest_of(demand.running_watts)
     :surge(most) => most.watts > @surge_watts and most.is_highest_of(demand.starting_watts)
   }
@@ -150,6 +127,39 @@ spec fn Peak.is_highest_of(self, watts: [Int; hours_per_week]) -> Bool {
 
 spec fn is_within(watts: [Int; hours_per_week], limit: Int) -> Bool {
   every hour in 0..hours_per_week { watts[hour] <= limit }
+}
+
+// A battery lasts forever if it holds the capacity that's needed, and runs out if it doesn't.
+pub proof fn need_decides(kit: Kit, site: Site, demand: Demand, need: Need) {
+  require site.needs(need, demand, kit.panel_watts)
+
+  spec capacity = kit.battery_wh * joules_per_wh
+  claim kit.never_runs_out(site, demand)
+    == (need is :capacity(worst, _) and worst.joules <= capacity)
+  claim if need is :capacity(..) { kit.replaces_use(site, demand) }
+
+  match need {
+    :more_panels(_, first_dull) => {
+      shortfall.weekly_loss_empties(site.drains(demand, kit.panel_watts, first_dull), capacity)
+    }
+    :capacity(worst, first_dull) => {
+      spec drains = site.drains(demand, kit.panel_watts, first_dull)
+      shortfall.stretch_lowers_charge(drains, capacity, worst.start, worst.end)
+      prove every day: Day, hour: Int {
+        if hour >= 0 and worst.joules <= capacity {
+          charge(site.drains(demand, kit.panel_watts, day), capacity, hour) >= 0
+        }
+      } by {
+        shortfall.covered_battery_lasts(site.drains(demand, kit.panel_watts, day), capacity, hour)
+      }
+
+      prove every day: Day {
+        demand.joules.sum() <= site.made_in_week(kit.panel_watts, day)
+      } by {
+        battery.recovery_needs_the_energy(site, demand, kit.panel_watts, day)
+      }
+    }
+  }
 }
 
 pub proof fn adding_an_appliance_never_helps(

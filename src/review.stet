@@ -2,7 +2,7 @@
 import ./appliances { Appliance, Demand }
 import ./battery { Site }
 import ./kits { Fault, Kit, peak, watt_hours }
-import ./shortcut { BadSelection, Sizes }
+import ./shortcut { Sizes }
 
 pub type Verdict =
   | right(quoted: Kit)
@@ -34,6 +34,14 @@ pub fn Review.of(appliances: [Appliance], site: Site, catalog: [Kit]) -> Review 
     is_safe(result.verdict.approved(), site, Demand.of(appliances))
   }
 
+  claim if succeeds {
+    is_cheapest(result.verdict.approved(), site, Demand.of(appliances), catalog)
+  }
+
+  claim if succeeds {
+    if result.verdict.quoted() is some(kit) { catalog.has(kit) }
+  }
+
   demand = Demand.of(appliances)
   daily_sizes = shortcut.daily_sizes(appliances, site.sunshine)
   quoted = shortcut.select(daily_sizes, catalog)
@@ -59,16 +67,46 @@ spec fn is_safe(approved: Kit?, site: Site, demand: Demand) -> Bool {
   kit.serves(site, demand) and kit.replaces_use(site, demand)
 }
 
+// Nobody pays more than they have to, or goes without while the catalog has a kit that would do.
+spec fn is_cheapest(approved: Kit?, site: Site, demand: Demand, catalog: [Kit]) -> Bool {
+  choice = approved else return every kit in catalog { not kit.serves(site, demand) }
+  catalog.has(choice) and every kit in catalog {
+    if kit.serves(site, demand) { choice.price <= kit.price }
+  }
+}
+
 // The battery that's needed depends on the panels, so the selector is asked once for each size of
 // panel. It knows nothing of motors, so it's only offered the kits that can start them.
 fn hourly_choice(site: Site, demand: Demand, catalog: [Kit]) -> Kit? {
+  claim if succeeds { is_safe(result, site, demand) }
+  claim if succeeds { is_cheapest(result, site, demand, catalog) }
+
   inverter_watts = peak(demand.running_watts).watts
   surge_watts = peak(demand.starting_watts).watts
   able_to_start = catalog.filter(kit => kit.surge_watts >= surge_watts)
 
   var finalists = List<Kit>()
-  for panel_watts, offered in able_to_start.group_by(kit => kit.panel_watts) {
-    :capacity(worst, _) = site.need(demand, panel_watts) else continue
+  by_panels = able_to_start.group_by(kit => kit.panel_watts)
+  for panel_watts, offered in by_panels {
+    invariant every kit in finalists { catalog.has(kit) and is_safe(kit, site, demand) }
+    invariant every kit in able_to_start {
+      if kit.serves(site, demand) and not _rest.has(kit.panel_watts) {
+        finalists.any(finalist => finalist.price <= kit.price)
+      }
+    }
+
+    need = site.need(demand, panel_watts)
+    prove every kit in offered {
+      kit.serves(site, demand)
+          == (need is :capacity(worst, _)
+            and watt_hours(worst.joules) <= kit.battery_wh
+            and inverter_watts <= kit.inverter_watts)
+        and (if need is :capacity(..) { kit.replaces_use(site, demand) })
+    } by {
+      kits.need_decides(kit, site, demand, need)
+    }
+
+    :capacity(worst, _) = need else continue
     sizes = Sizes { panel_watts, battery_wh: watt_hours(worst.joules), inverter_watts }
     if shortcut.select_checked(sizes, offered) is some(kit) { finalists.push(kit) }
   }
@@ -76,11 +114,11 @@ fn hourly_choice(site: Site, demand: Demand, catalog: [Kit]) -> Kit? {
   finalists.min_by(kit => (kit.price.units, -kit.panel_watts))
 }
 
-// Nothing is proved about Python, so the kit that it chose is checked before it's approved.
 fn judge(site: Site, demand: Demand, quoted: Kit?, chosen: Kit?) -> Verdict {
-  claim if succeeds { result.is_fair(site, demand) }
+  proved require is_safe(chosen, site, demand)
 
-  if chosen is some(kit) and not kit.faults(site, demand).is_empty() { fail BadSelection.unfit }
+  claim result.is_fair(site, demand)
+  claim result.quoted() == quoted
 
   quote = quoted else return :unquoted(chosen)
   faults = quote.faults(site, demand)

@@ -1,5 +1,5 @@
 import ./samples { appliance, kit, sample_site }
-import ./shortcut { Shortcut }
+import ./shortcut { BadSelection, Shortcut }
 import ./sunshine
 
 fn catalog() -> List<Kit> {
