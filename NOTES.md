@@ -36,7 +36,8 @@
 - A quote that works is only changed for a cheaper kit. Between replacements of one price, the one
   with more panels wins, and then the first that's listed.
 - If the shortcut found no kit, the verdict is "not quoted", and a kit may still be approved. If none
-  is, the report gives the faults of the kit with the most panels.
+  is, the report gives the faults of the kit with the most panels, then battery, then surge.
+- The "biggest user" is the row that takes the most energy during the shortfall.
 - Names of households and kits match whatever their case or the spaces around them. Households are
   reported in the order in which they first appear.
 - Hours that overlap in one row count once. A range such as 06:00-06:00 is refused as unclear.

@@ -35,9 +35,16 @@ fn Case.shortcut_request(self) -> Text {
 }
 
 fn Case.refusal_of_largest(self) -> List<Text> {
-  largest = @catalog.max_by(kit => (kit.panel_watts, kit.battery_wh, kit.surge_watts))
-    else panic("a catalog has kits")
+  largest = largest_kit(@catalog)
   @refusal(largest, largest.faults(@site, @review.demand))
+}
+
+fn largest_kit(catalog: [Kit]) -> Kit {
+  claim catalog.has(result)
+  claim every kit in catalog { kit.panel_watts <= result.panel_watts }
+
+  catalog.max_by(kit => (kit.panel_watts, kit.battery_wh, kit.surge_watts))
+    else panic("a catalog has kits")
 }
 
 fn Case.refusal(self, kit: Kit, faults: [Fault]) -> List<Text> {
@@ -61,7 +68,7 @@ fn Case.too_few_panels(self, kit: Kit, weekly_loss: Int, first_dull: Day) -> Lis
 
 fn Case.too_small_a_battery(self, kit: Kit, worst: Shortfall, first_dull: Day) -> List<Text> {
   weather = @weather(first_dull)
-  biggest = @biggest_by(appliance => joules_during(appliance, worst))
+  biggest = biggest_user(@household.appliances, worst)
   [
     "{shortfall_of(kit, worst)}, and it stores only {wh(kit.battery_wh)}.",
     "That builds up from {hour_name(worst.start)} to {hour_name(worst.end)}{weather}.",
@@ -75,7 +82,7 @@ fn Case.weather(self, first_dull: Day) -> Text {
 }
 
 fn Case.too_hard_a_start(self, kit: Kit, most: Peak) -> Text {
-  motor = @biggest_by(appliance => appliance.extra_start_watts_in(most.hour))
+  motor = biggest_by(@household.appliances, appliance => appliance.extra_start_watts_in(most.hour))
   is_starting = motor.extra_start_watts_in(most.hour) > 0
   cause = if is_starting { "starting the {motor.name} takes" } else { "the load is" }
   "{kit.name}'s inverter surges to {watts(kit.surge_watts)}, but {cause} {at_peak(most)}."
@@ -107,14 +114,27 @@ fn Case.approval(self, kit: Kit) -> List<Text> {
   lines + ["{shortfall_of(kit, worst)}, and it stores {wh(kit.battery_wh)}."]
 }
 
-fn Case.biggest_by(self, amount: fn(Appliance) -> Int) -> Appliance {
-  @household.appliances.max_by(amount) else panic("a household has appliances")
+fn biggest_by(appliances: [Appliance], amount: fn(Appliance) -> Int) -> Appliance {
+  appliances.max_by(amount) else panic("a household has appliances")
+}
+
+fn biggest_user(appliances: [Appliance], stretch: Shortfall) -> Appliance {
+  claim appliances.has(result)
+  claim every other in appliances { used_in(stretch, other) <= used_in(stretch, result) }
+
+  biggest_by(appliances, appliance => joules_during(appliance, stretch))
 }
 
 fn joules_during(appliance: Appliance, stretch: Shortfall) -> Int {
+  claim result == used_in(stretch, appliance)
+
   var joules = 0
   for hour in stretch.start..stretch.end { joules += appliance.joules_in(hour) }
   joules
+}
+
+spec fn used_in(stretch: Shortfall, appliance: Appliance) -> Int {
+  range_list(stretch.start, stretch.end).sum(hour => appliance.joules_in(hour))
 }
 
 fn shortfall_of(kit: Kit, worst: Shortfall) -> Text {

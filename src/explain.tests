@@ -1,13 +1,15 @@
 // The example's report, in main.tests, has the commonest explanations. These are the rest.
 import ./samples { appliance, kit, sample_site }
+import ./sunshine
 
 fn explained(
   appliances: [Appliance],
   catalog: [Kit],
   efficiency: battery.Percent = 100,
+  dull_days: sunshine.DullDays = 0,
 ) -> List<Text> {
   household = Household { name: "Ada", appliances }
-  site = sample_site(dull_days: 0, charge_efficiency: efficiency)
+  site = sample_site(dull_days, charge_efficiency: efficiency)
   review = Review.of(appliances, site, catalog)
   Case { household, review, site, catalog }.explanation()
 }
@@ -50,4 +52,78 @@ test "when nothing will do, the largest kit's faults are given" {
     "L's inverter gives 300 W, but the load is 705 W on Monday 00:00.",
     "L's inverter surges to 600 W, but the load is 705 W on Monday 00:00.",
   ]
+}
+
+test "the largest kit has the most panels, then the most battery, then the most surge" {
+  offered = [
+    kit("deep", 9, 100, 5000),
+    Kit { ..kit("strong", 8, 200, 800), surge_watts: 690 },
+    kit("weak", 7, 200, 900),
+    Kit { ..kit("largest", 1, 200, 900), surge_watts: 650 },
+    kit("small", 2, 50, 50),
+  ]
+  lines = explained([appliance("iron", 700, "mon", "11-12")], offered)
+  expect lines[2..] == [
+    "largest's inverter gives 300 W, but the load is 700 W on Monday 11:00.",
+    "largest's inverter surges to 650 W, but the load is 700 W on Monday 11:00.",
+  ]
+}
+
+test "the biggest user is the one that takes the most energy during the shortfall" {
+  // The panels cover the pumps, which run just before and after. The kettle draws the most power,
+  // and the radio the most energy before the week's end.
+  loads = [
+    appliance("afternoon pump", 200, "daily", "14-15"),
+    appliance("morning pump", 200, "daily", "10-11"),
+    appliance("radio", 10, "sun", "15-24"),
+    Appliance { ..appliance("kettle", 250, "sun", "20-21"), minutes_per_hour: 6 },
+    appliance("lamp", 10, "mon", "0-10"),
+  ]
+  expect explained(loads, [kit("S", 1, 200, 100)])[2..] == [
+    "S's 200 W panels leave a shortfall of 215 Wh, and it stores only 100 Wh.",
+    "That builds up from Sunday 15:00 to Monday 10:00.",
+    "The biggest user in that time is the lamp.",
+  ]
+}
+
+test "a hard start is blamed on the hardest motor that's on in that hour" {
+  loads = [
+    appliance("iron", 200, "tue", "12-13"),
+    Appliance { ..appliance("fan", 20, "tue", "12-13"), extra_start_watts: 100 },
+    Appliance { ..appliance("pump", 50, "tue", "12-13"), extra_start_watts: 400 },
+    Appliance { ..appliance("mill", 50, "wed", "12-13"), extra_start_watts: 500 },
+  ]
+  expect explained(loads, [kit("S", 1, 500, 500)])[2..]
+    == ["S's inverter surges to 600 W, but starting the pump takes 670 W on Tuesday 12:00."]
+}
+
+test "the dull spell's start is only named if it could start elsewhere" {
+  (dull_days, weather) = each(
+    (0, ""),
+    (1, ", if the dull days start on Thursday"),
+    (6, ", if the dull days start on Monday"),
+    (7, ""),
+  )
+  pump = appliance("pump", 300, "thu", "11-12")
+  expect explained([pump], [kit("S", 1, 100, 100)], dull_days: dull_days)[3]
+    == "That builds up from Thursday 11:00 to Thursday 12:00{weather}."
+}
+
+test "only the requests that a kit falls short of are answered" {
+  // The shortcut asks for 75 W of panels, 300 Wh of battery and 300 W of inverter.
+  pump = appliance("pump", 300, "daily", "11-12")
+  expect explained([pump], [kit("S", 1, 75, 299)])[2..] == [
+    "The shortcut stores a whole day's use, even what the panels supply as it's used.",
+    "S's 75 W panels leave a shortfall of 225 Wh, and it stores 299 Wh.",
+  ]
+  expect explained([pump], [kit("S", 1, 74, 300)])[2..] == [
+    "The shortcut adds a fixed margin, but S's 74 W panels replace the week's use.",
+    "S's 74 W panels leave a shortfall of 226 Wh, and it stores 300 Wh.",
+  ]
+}
+
+test "the load that a smaller inverter carries leaves out motor starts" {
+  saw = Appliance { ..appliance("saw", 200, "mon", "10-11"), extra_start_watts: 400 }
+  expect explained([saw, appliance("drill", 200, "mon", "11-12")], [kit("S", 1, 300, 300)])[2]
+    == "The shortcut runs every appliance at once, but the load is never over 200 W."
 }
