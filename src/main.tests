@@ -1,4 +1,5 @@
 // These run the real main, with the real Python, on a simulated machine.
+import glue
 import server/scenarios { CommandResult, run_command, start_command, write_file }
 
 const households_csv: Str = embed "../example/households.csv"
@@ -59,6 +60,38 @@ test "one household is shown with every kit" with scenarios {
   })
 }
 
+test "the table shows where a kit is missing, and never approves a refused quote" with scenarios {
+  rows = """
+    Forge,furnace,,5000,daily,18-22,,,
+    Mill,grinder,,100,mon,12-13,,3001,
+    Shed,saw,,800,mon,11-12,,,
+    Shed,drill,,800,tue,11-12,,,
+    """
+  with_example(() => {
+    write_file("households.csv", households_csv + rows)
+    expect verdict_row("", "Forge") == "Forge no kit - not quoted no kit -"
+    expect verdict_row("", "Mill") == "Mill Light 50 120.00 too small no kit -"
+    expect verdict_row("", "Shed") == "Shed no kit - not quoted Max 800 1,800.00"
+  })
+}
+
+test "each part that's too small is named, and the need is rounded up" with scenarios {
+  // The pump takes 301 Wh, and three joules more as it starts.
+  expected = """
+    Kit          Price  Panels   Battery  Needed  Result
+    Light 50    120.00    50 W    200 Wh  302 Wh  too small: battery, inverter, surge
+    Home 100    260.00   100 W    500 Wh  302 Wh  too small: inverter
+    Home 200    480.00   200 W  1,000 Wh  302 Wh  too small: inverter
+    Farm 600    750.00   600 W    800 Wh  302 Wh  will do
+    Shop 400    980.00   400 W  2,000 Wh  302 Wh  will do
+    Max 800   1,800.00   800 W  4,000 Wh  302 Wh  will do
+    """
+  with_example(() => {
+    write_file("households.csv", households_csv + "Émile,pump,,301,mon,20-21,,302,\n")
+    expect run_command("{example} --household ÉMILE").stdout.ends_with("\n\n{expected}\n")
+  })
+}
+
 test "a name can't put control characters in the report" with scenarios {
   with_example(() => {
     write_file("households.csv", households_csv.replace("Banda", "\"Ban\u{1b}\nda\""))
@@ -102,6 +135,22 @@ test "an overlooked kit stops the run" with scenarios {
     expect run_command(example) == CommandResult {
       exit_code: 1,
       stderr: "evening-load: Achieng: the old selector {mistake}\n",
+    }
+  })
+}
+
+test "a failure in Python stops the run, even after other households were reviewed" with scenarios {
+  with_example(() => {
+    shortcut.Shortcut.size_system.answer_next(shortcut.Sizes {
+      panel_watts: 1,
+      battery_wh: 1,
+      inverter_watts: 1,
+    })
+
+    shortcut.Shortcut.size_system.answer_next(glue.LibraryError { message: "division by zero" })
+    expect run_command(example) == CommandResult {
+      exit_code: 1,
+      stderr: "evening-load: Banda: the old Python failed: division by zero\n",
     }
   })
 }

@@ -23,6 +23,12 @@ expect_exit 0 "$PROGRAM" "$example/households.csv" \
   --kits "$example/kits.csv" --sunshine "$example/sunshine.csv"
 diff "$example/report.txt" out
 
+# A report that's lost on a full disk isn't a success.
+to_full_disk() { "$@" > /dev/full; }
+expect_exit 3 to_full_disk "$PROGRAM" "$example/households.csv" \
+  --kits "$example/kits.csv" --sunshine "$example/sunshine.csv"
+expect_text err 'the output is incomplete'
+
 expect_exit 2 "$PROGRAM" missing --kits missing --sunshine missing
 expect_text err 'no such file or folder'
 
