@@ -42,7 +42,7 @@
   reported in the order in which they first appear.
 - Hours that overlap in one row count once. A range such as 06:00-06:00 is refused as unclear.
 - One bad row stops the run before anything is printed. So does an empty catalog, a week with no
-  sun, a kit or an hour that's listed twice, a start below an appliance's running watts,
+  sun, a kit, an hour or a heading that's listed twice, a start below an appliance's running watts,
   `starts_per_hour` without `start_watts`, or a surge rating below the inverter's.
 - To keep the arithmetic exact, a household has at most 10,000 rows, a row at most 1,000 appliances
   of 100,000 W with 60 starts an hour, a kit's ratings are at most a billion, and an hour's sunshine

@@ -21,6 +21,36 @@ test "ranges go on past midnight and the week's end" {
   expect hours_on("sat-mon", "01:00-02:00") == [1, 121, 145]
 }
 
+type HourOfDay = Int where 0 <= it <= 23
+
+test "any range is read as a clock and a calendar would count it" (
+  first: Day,
+  last: Day,
+  start: HourOfDay,
+  end: HourOfDay,
+) {
+  days = "{first.name}-{last.name}"
+  hours = "{start.zero_pad(2)}:00-{end.zero_pad(2)}:00"
+  if start == end {
+    expect parse(days, hours) fails :bad_hours
+    return
+  }
+
+  var expected = List<Int>(), day = Int(first)
+  loop {
+    var hour = day * 24 + start
+    while hour % 24 != end {
+      expected.push(hour % 168)
+      hour += 1
+    }
+
+    if day == Int(last) { break }
+    day = (day + 1) % 7
+  }
+
+  expect hours_on(days, hours) == expected.sorted()
+}
+
 test "ranges that overlap count once" { expect hours_on("mon mon", "1-3 2-4") == [1, 2, 3] }
 
 test "unclear days are refused" {

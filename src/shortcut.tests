@@ -14,6 +14,19 @@ test "the shortcut averages use and sunshine over the week" {
     == Sizes { panel_watts: 33, battery_wh: 100, inverter_watts: 1400 }
 }
 
+test "no float's error reaches the old Python" {
+  // As a float, 31 minutes a day of 60 W comes to just over 31 Wh.
+  load = Appliance { ..appliance("load", 60, "daily", "11-12"), minutes_per_hour: 31 }
+  expect daily_sizes([load], sample_site(dull_days: 0).sunshine).battery_wh == 31
+
+  offered = [
+    kit("dear", 90_000_000_000_000_000.01, 1, 1),
+    kit("cheap", 90_000_000_000_000_000.00, 1, 1),
+  ]
+  expect select(Sizes { panel_watts: 1, battery_wh: 1, inverter_watts: 1 }, offered)?.name
+    == "cheap"
+}
+
 test "the selector takes the cheapest kit that's large enough" {
   offered = [kit("dear", 100.00, 100, 500), kit("cheap", 99.99, 100, 400)]
   sizes = Sizes { panel_watts: 100, battery_wh: 400, inverter_watts: 300 }
