@@ -1,10 +1,14 @@
 // Compares reviews, with the real Python, against running each kit's battery hour by hour.
 import ./appliances { Appliance, Minutes }
 import ./battery { Percent, Site }
+import ./explain { Case }
+import ./inputs
 import ./kits { Kit }
+import ./report { Report }
 import ./review { Review }
 import ./samples { sample_site }
-import ./sunshine { DullDays }
+import ./sunshine { DullDays, Sunshine, Yield }
+import ./week { Day }
 
 type Small = Int where 1 <= it <= 6
 
@@ -88,6 +92,10 @@ fn keeps_power_on(kit: Kit, runs: [Run], site: Site, first_dull: Int) -> Bool {
   week_ends[2] == week_ends[1]
 }
 
+fn works(kit: Kit, runs: [Run], site: Site) -> Bool {
+  [0, 1, 2, 3, 4, 5, 6].all(day => keeps_power_on(kit, runs, site, day))
+}
+
 test "the approved kit is the cheapest that keeps the power on" (
   runs: [Run?; 4],
   dull_days: DullDays,
@@ -95,8 +103,7 @@ test "the approved kit is the cheapest that keeps the power on" (
 ) {
   household = runs.filter_map(run => run)
   site = sample_site(dull_days, efficiency)
-  working = catalog()
-    .filter(kit => [0, 1, 2, 3, 4, 5, 6].all(day => keeps_power_on(kit, household, site, day)))
+  working = catalog().filter(kit => works(kit, household, site))
   cheapest = working.map(kit => kit.price).min()
 
   verdict = Review.of(household.map(run => run.appliance()), site, catalog()).verdict
@@ -105,5 +112,103 @@ test "the approved kit is the cheapest that keeps the power on" (
   if verdict.quoted() is some(quoted) {
     expect (verdict is :too_small(..)) == not working.has(quoted)
     expect (verdict is :right(_)) == (working.has(quoted) and quoted.price == cheapest)
+  }
+}
+
+// With few grades, kits often tie on price or on panels.
+type Grade = Int where 0 <= it <= 2
+data Offer { price: Grade, panels: Grade, battery: Grade, inverter: Grade, surge: Grade }
+
+fn Offer.kit(self, name: Str) -> Kit {
+  inverter_watts = [60, 150, 400][@inverter]
+  Kit {
+    name,
+    price: kits.Price.units(@price * 100),
+    panel_watts: [23, 131, 997][@panels],
+    battery_wh: [40, 250, 3000][@battery],
+    inverter_watts,
+    surge_watts: inverter_watts * (@surge + 1),
+  }
+}
+
+// These yields leave parts of a joule to be rounded.
+fn uneven_site(dull_days: DullDays, charge_efficiency: Percent) -> Site {
+  var clear: [Yield; 24] = [0; 24], dull: [Yield; 24] = [0; 24]
+  for hour in 7..18 {
+    clear[hour] = 911 - 137 * (hour - 12).abs()
+    dull[hour] = clear[hour] / 3
+  }
+
+  Site { sunshine: Sunshine { clear, dull, dull_days }, charge_efficiency }
+}
+
+fn households_csv(runs: [Run]) -> Text {
+  var text =
+    "household,appliance,count,watts,days,hours,minutes_per_hour,start_watts,starts_per_hour\n"
+  for run in runs {
+    days = if run.is_daily { "daily" } else { Day.all[run.first_hour / 24 % 7].name }
+    hours = "{run.first_hour % 24}-{(Int(run.first_hour) + run.hours) % 24}"
+    start_watts = if run.has_motor { "{run.tens_of_watts * 40}" } else { "" }
+    text.add("Ada,load,,{run.tens_of_watts * 10},{days},{hours},{run.minutes},{start_watts},\n")
+  }
+
+  text
+}
+
+// The cells of each row below a table's heading.
+fn rows_of(printed: Str) -> List<List<Text>> {
+  rows = printed.cut_text("\n\n").0.lines()
+  rows[1..].map(
+    row => row.split_text("  ").filter(cell => not cell.is_blank()).map(cell => Text(cell.trim()))
+  )
+}
+
+// The verdict and the approved kit, as NOTES.md words the rules.
+fn expected_verdict(quoted: Kit?, working: [Kit]) -> (Text, Kit?) {
+  var best: Kit? = none
+  for kit in working {
+    is_better = best is not some(held)
+      or kit.price < held.price
+      or (kit.price == held.price and kit.panel_watts > held.panel_watts)
+    if is_better { best = kit }
+  }
+
+  quote = quoted else return ("not quoted", best)
+  if not working.has(quote) { return ("too small", best) }
+  if working.any(kit => kit.price < quote.price) { ("too large", best) } else { ("right", quote) }
+}
+
+test "a spreadsheet's printed verdict and needs agree with the simulation" (
+  first_run: Run,
+  more_runs: [Run?; 2],
+  offers: [Offer; 6],
+  dull_days: DullDays,
+  efficiency: Percent,
+) {
+  runs = [first_run][..] + more_runs.filter_map(run => run)
+  offered = List.filled_by(offers.size, at => offers[at].kit("K{at}"))
+  site = uneven_site(dull_days, efficiency)
+
+  household = inputs.households(households_csv(runs))[0]
+  review = Review.of(household.appliances, site, offered)
+  case = Case { household, review, site, catalog: offered }
+  var findings = Report.new()
+  findings.add(case)
+
+  working = offered.filter(kit => works(kit, runs, site))
+  (verdict, approved) = expected_verdict(review.verdict.quoted(), working)
+  expect rows_of(findings.text())[0][3..5] == [verdict, approved?.name else "no kit"]
+
+  for at, row in rows_of(report.kit_table(case)) {
+    expect (row[5] == "will do") == working.has(offered[at])
+
+    // The printed need is enough, and one watt-hour less isn't.
+    strong = Kit { ..offered[at], inverter_watts: 1000, surge_watts: 1000 }
+    if row[4].replace(",", "").trim_suffix(" Wh").to_int() is some(needed) {
+      expect works(Kit { ..strong, battery_wh: needed }, runs, site)
+      expect needed == 0 or not works(Kit { ..strong, battery_wh: needed - 1 }, runs, site)
+    } else {
+      expect row[4] == "-" and not works(Kit { ..strong, battery_wh: 1_000_000 }, runs, site)
+    }
   }
 }

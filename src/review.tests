@@ -52,6 +52,12 @@ test "of two replacements at one price, the one with more panels wins" {
   expect verdict_for("18-21", 2, offered).approved()?.name == "wide"
 }
 
+test "of two replacements with one price and size of panel, the first listed wins" {
+  twin = kit("twin", 300, 100, 900)
+  expect verdict_for("18-21", 2, catalog() + [twin]).approved()?.name == "deep"
+  expect verdict_for("18-21", 2, catalog()[..2] + [twin, catalog()[2]]).approved()?.name == "twin"
+}
+
 test "a kit that the selector shouldn't have chosen isn't approved" {
   Shortcut.select_kit.answer_next(1)
   Shortcut.select_kit.answer_next(0)
