@@ -186,6 +186,8 @@ pub proof fn adding_an_appliance_never_helps(
       <= charge(site.drains(before, kit.panel_watts, day), capacity, hour)
   } by {
     battery.more_demand_drains_more(site, before, after, kit.panel_watts, day)
+
+    // This is the induction over the hours.
     shortfall.more_drain_leaves_less(
       site.drains(before, kit.panel_watts, day),
       site.drains(after, kit.panel_watts, day),

@@ -89,6 +89,8 @@ fn hourly_choice(site: Site, demand: Demand, catalog: [Kit]) -> Kit? {
   by_panels = able_to_start.group_by(kit => kit.panel_watts)
   for panel_watts, offered in by_panels {
     invariant every kit in finalists { catalog.has(kit) and is_safe(kit, site, demand) }
+
+    // No kit that works, with the panels tried so far, is cheaper than all the finalists.
     invariant every kit in able_to_start {
       if kit.serves(site, demand) and not _rest.has(kit.panel_watts) {
         finalists.any(finalist => finalist.price <= kit.price)
@@ -96,6 +98,8 @@ fn hourly_choice(site: Site, demand: Demand, catalog: [Kit]) -> Kit? {
     }
 
     need = site.need(demand, panel_watts)
+
+    // The sizes that the selector is asked for rule out just the kits that would fail.
     prove every kit in offered {
       kit.serves(site, demand)
           == (need is :capacity(worst, _)
