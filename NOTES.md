@@ -11,7 +11,8 @@
   from the spec's description. Its margins (a day of storage, and 25% more panel) are guesses, and
   they decide what counts as the quote.
 - **When do dull days come?** The spec doesn't say. They're taken to come in one spell each week,
-  which may start on any day, and a kit has to cope with all seven starts.
+  which may start on any day, and a kit has to cope with all seven starts. The start is the same
+  every week, so a spell that ends one week isn't joined by another that begins the next.
 - **Is an hour fine enough?** The spec asks for hours, so use and sunshine are each spread evenly
   over one. A kettle that boils for five minutes at noon really borrows from the battery until the
   panels catch up, and that isn't counted. The inverter is still sized for its full power.
@@ -25,6 +26,8 @@
 5. An approved kit can run all that I have on at once, and start any of my motors meanwhile.
 6. I'm only told that my quote was too small if that kit would fail me, and too large if a cheaper
    one wouldn't.
+7. I'm approved the cheapest kit in the catalog that would serve me, and only told that none would do
+   if that's so.
 
 ## Other rules
 - A start lasts three seconds, and its extra energy counts in every hour that the motor is on.
@@ -33,6 +36,8 @@
 - Energy is counted in whole joules. Rounding never favors a kit, and the report rounds up to the Wh.
 - The quote is whatever the old Python chooses from today's catalog, given the week's average
   sunshine, dull days included.
+- If the selector is given hourly figures and chooses a kit that doesn't meet them, a dearer one than
+  is needed, or none when one would do, the run stops and no report is printed.
 - A quote that works is only changed for a cheaper kit. Between replacements of one price, the one
   with more panels wins, and then the first that's listed.
 - If the shortcut found no kit, the verdict is "not quoted", and a kit may still be approved. If none

@@ -57,20 +57,38 @@ others are ignored. All numbers but prices are whole.
 panel delivers in that hour, on a clear day and a dull one. An hour that isn't listed has no sun.
 
 ## What's proved
-These hold for the hour-by-hour figures, whichever day the dull spell starts on.
+The proofs begin with the appliances, kits and sunshine as they were read, and end at the verdict,
+before it's printed. They're about whole hours and whole joules, and a dull spell that starts on the
+same day each week, whichever day that is. A kit *works* if its battery never runs out once it starts
+full, and its inverter carries every hour's load and hardest start.
+- Each hour's figures follow the rules in NOTES.md: what an appliance draws, what the panels make,
+  and the charging loss. Rounding never favors a kit. An hour's sun and an hour's charge are each
+  rounded down to the joule, and a need is rounded up to the Wh.
 - With the same panels, adding an appliance never lowers the battery capacity that's needed. Nor does
   it get a refused kit approved. With larger panels the need can be lower, as NOTES.md explains.
 - That capacity is exactly the deepest shortfall over any stretch of time, however many midnights and
   week's ends it crosses.
-- An approved kit's panels replace the week's use, its battery never runs out once it starts full,
-  and its inverter carries every hour's load and hardest start. Nothing is proved about the Python,
-  so its choice is checked on every run before it's approved, and a bad one stops the run.
-- A quote is called too small only if that kit would fail, and too large only if it would work and
-  so would a cheaper one.
+- A quote is called too small only if that kit would fail, and right only if it works. The faults
+  found for it are its own, their figures are true, and no part that would fail is left out.
+- The search for a shortfall's biggest user finds one that uses the most in that stretch, and the
+  search for the largest kit finds one with the most panels.
+
+## What's checked on every run
+Nothing is proved about the Python. Each time that its selector is given hourly figures, its answer
+has to be the cheapest kit on offer that meets them, or no kit if none does. A wrong answer stops the
+run, and a right one is proved to pass. Given that check, these are proved of every verdict:
+- An approved kit is in the catalog, it works, and its panels replace the week's use.
+- No cheaper kit in the catalog works. So a quote is right only if nothing cheaper would do, and too
+  large only if it works and so does a cheaper kit.
+- If any kit in the catalog works, one is approved.
+
+The quote is only checked to be one of the catalog's kits, since it's whatever the old code chooses.
 
 ## What's only tested
-- One hour's arithmetic: what an appliance draws, what the panels make, and the charging loss.
-- That the approved kit is the cheapest that works, and that one is found if there is one. These are
-  compared with a plain simulation, on generated households.
-- The old Python (legacy/solar_sizing.py), reading the spreadsheets, and the report's words and
-  figures.
+- That a run reaches a verdict, and which of two kits at one price is approved.
+- The old Python (legacy/solar_sizing.py), and the averages that it's given for the quote.
+- Reading the spreadsheets, including days and hours, and gathering a household's rows.
+- The report's words, and that it prints the figures and names that were found.
+
+Generated households and catalogs are also compared with a plain simulation of each kit, as far as
+the printed verdict, approved kit and needed battery.
