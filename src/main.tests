@@ -92,6 +92,20 @@ test "each part that's too small is named, and the need is rounded up" with scen
   })
 }
 
+test "a household isn't split by how its name was typed" with scenarios {
+  (name, retyped) = each(
+    ("Mary Banda", "Mary  Banda"),
+    ("Mary Banda", "Mary\u{a0}Banda"),
+    ("Banda", "\u{200e}Banda"),
+    ("Ng'ang'a", "Ng\u{2019}ang\u{2019}a"),
+  )
+  rows = households_csv.replace("Banda,television", "{name},television")
+  with_example(() => {
+    write_file("households.csv", rows.replace("Banda,light", "{retyped},light"))
+    expect verdict_row("", name) == "{name} Home 100 260.00 too small Home 200 480.00"
+  })
+}
+
 test "a name can't put control characters in the report" with scenarios {
   with_example(() => {
     write_file("households.csv", households_csv.replace("Banda", "\"Ban\u{1b}\nda\""))
