@@ -1,6 +1,7 @@
 // These run the real main, with the real Python, on a simulated machine.
 import glue
 import server/scenarios { CommandResult, run_command, start_command, write_file }
+import ./samples
 
 const households_csv: Str = embed "../example/households.csv"
 const kits_csv: Str = embed "../example/kits.csv"
@@ -104,6 +105,88 @@ test "a household isn't split by how its name was typed" with scenarios {
     write_file("households.csv", rows.replace("Banda,light", "{retyped},light"))
     expect verdict_row("", name) == "{name} Home 100 260.00 too small Home 200 480.00"
   })
+}
+
+// Ways to type a name that a reader would take for the same one.
+table Space | typed: Str {
+  plain     | " "
+  double    | "  "
+  tab       | "\t"
+  new_line  | "\n"
+  no_break  | "\u{a0}"
+  wide      | "\u{3000}"
+}
+
+table Unseen      | typed: Str {
+  nothing         | ""
+  zero_width      | "\u{200b}"
+  direction_mark  | "\u{200e}"
+  end_of_embed    | "\u{202c}"
+  soft_hyphen     | "\u{ad}"
+  byte_order_mark | "\u{feff}"
+}
+
+table Apostrophe | typed: Str {
+  straight       | "'"
+  opening        | "\u{2018}"
+  closing        | "\u{2019}"
+  letter         | "\u{2bc}"
+}
+
+data Typing {
+  space: Space,
+  unseen: Unseen,
+  apostrophe: Apostrophe,
+  is_padded: Bool,
+  is_upper: Bool,
+  splits_accents: Bool,
+}
+
+fn Typing.of(self, name: Str) -> Text {
+  var spelled: Text = if @is_padded { " {name} " } else { name }
+  if @is_upper { spelled = unicode.upper(spelled) }
+  if @splits_accents { spelled = unicode.nfd(spelled) }
+  marked = spelled.char_list().map(c => "{@unseen.typed}{c}").join("") + @unseen.typed
+  marked.replace(" ", @space.typed).replace("'", @apostrophe.typed)
+}
+
+// Each differs from the first in one way that a reader would see.
+const distinct_names: List<Text> = [
+  "Zoé Ng'ang'a", "Zoe Ng'ang'a", "ZoéNg'ang'a", "Zoé Nganga", "Zoé Ng'ang'a 2",
+]
+
+test "names match just when they read the same, wherever they're compared" (
+  first: Typing,
+  second: Typing,
+) {
+  heading = households_csv.lines()[0]
+  rows = [first, second].flat_map(
+    typing => distinct_names.map(name => "\"{typing.of(name)}\",lamp,,5,daily,18-22,,,\n")
+  )
+  households = inputs.households("{heading}\n{rows.join("")}")
+  expect households.map(household => household.appliances.size) == distinct_names.map(_ => 2)
+
+  site = samples.sample_site(dull_days: 2)
+  catalog = inputs.catalog(kits_csv)
+  for at, name in distinct_names {
+    expect report_on_one(second.of(name), households, site, catalog)
+      == report_on_one(households[at].name, households[at..at + 1], site, catalog)
+  }
+
+  listed = kits_csv + distinct_names.map(name => "\"{first.of(name)}\",1,1,1,1,1\n").join("")
+  expect inputs.catalog(listed).size == catalog.size + distinct_names.size
+  repeat = "\"{second.of(distinct_names[0])}\",1,1,1,1,1\n"
+  line = listed.count("\n") + 1
+  expect inputs.catalog(listed + repeat) fails Invalid {
+    message: "line {line}: kit: is listed twice",
+  }
+}
+
+test "a name with nothing to see is blank" (typing: Typing) {
+  row = "\"{typing.of(" ")}\",lamp,,5,daily,18-22,,,\n"
+  expect inputs.households(households_csv + row) fails Invalid {
+    message: "line 10: household: can't be blank",
+  }
 }
 
 test "a name can't put control characters in the report" with scenarios {
