@@ -43,8 +43,9 @@
 - If the shortcut found no kit, the verdict is "not quoted", and a kit may still be approved. If none
   is, the report gives the faults of the kit with the most panels, then battery, then surge.
 - The "biggest user" is the row that takes the most energy during the shortfall.
-- Names of households and kits match whatever their case or the spaces around them. Households are
-  reported in the order in which they first appear.
+- Names of households and kits match whatever their case, the kind and number of spaces around or
+  between their words, their invisible characters or the curl of their apostrophes. A name with
+  nothing to see is blank. Households are reported in the order in which they first appear.
 - Hours that overlap in one row count once. A range such as 06:00-06:00 is refused as unclear.
 - One bad row stops the run before anything is printed. So does an empty catalog, a week with no
   sun, a kit, an hour or a heading that's listed twice, a start below an appliance's running watts,

@@ -3,6 +3,7 @@ import csv
 import unicode
 import ./appliances { Appliance, Count, Minutes, Starts, Watts, max_appliances }
 import ./kits { Kit }
+import ./names
 import ./schedule
 import ./sunshine { DullDays, Sunshine, Yield }
 
@@ -35,8 +36,7 @@ pub fn households(text: Str) -> List<Household> {
   var by_name = Map<Text, Household>()
   for_each_row<ApplianceRow>(text, row => {
     name = required_name(row.household, "household")
-    edit household =
-      by_name.get_or_insert(unicode.name_key(name), Household { name, appliances: [] })
+    edit household = by_name.get_or_insert(names.key(name), Household { name, appliances: [] })
     if household.appliances.size == max_appliances {
       fail Invalid { message: "a household can't have more than {max_appliances} rows" }
     }
@@ -69,10 +69,10 @@ fn ApplianceRow.to_appliance(self) -> Appliance {
 }
 
 pub fn catalog(text: Str) -> List<Kit> {
-  var listed = List<Kit>(), names = Set<Text>()
+  var listed = List<Kit>(), keys = Set<Text>()
   for_each_row<Kit>(text, kit => {
     name = required_name(kit.name, "kit")
-    if not names.add(unicode.name_key(name)) { fail Invalid { message: "kit: is listed twice" } }
+    if not keys.add(names.key(name)) { fail Invalid { message: "kit: is listed twice" } }
     if kit.surge_watts < kit.inverter_watts {
       fail Invalid { message: "surge_watts: can't be less than inverter_watts" }
     }
@@ -100,7 +100,7 @@ pub fn sunshine_figures(text: Str, dull_days: DullDays) -> Sunshine {
 
 fn required_name(cell: Str, column: Str) -> Text {
   name = unicode.trim(cell)
-  if name.is_empty() { fail Invalid { message: "{column}: can't be blank" } }
+  if names.key(name).is_empty() { fail Invalid { message: "{column}: can't be blank" } }
   name
 }
 

@@ -5,10 +5,10 @@ import cli
 import glue
 import io
 import system
-import unicode
 import ./battery { Percent, Site }
 import ./explain { Case }
 import ./inputs { Household, Invalid }
+import ./names
 import ./report { Report }
 import ./review { Review }
 import ./shortcut { BadSelection }
@@ -65,8 +65,8 @@ fn report_on_all(households: [Household], site: Site, catalog: [Kit]) -> Text {
 }
 
 fn report_on_one(name: Str, households: [Household], site: Site, catalog: [Kit]) -> Text {
-  key = unicode.name_key(name)
-  household = households.first_where(each => unicode.name_key(each.name) == key)
+  key = names.key(name)
+  household = households.first_where(each => names.key(each.name) == key)
     else fail Failure.bad_input("there's no household named {name}")
   reviewed = review_household(household, site, catalog)
   case = Case { household, review: reviewed, site, catalog }

@@ -1,5 +1,6 @@
 // These run the real main, with the real Python, on a simulated machine.
 import glue
+import unicode
 import server/scenarios { CommandResult, run_command, start_command, write_file }
 import ./samples
 
