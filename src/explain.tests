@@ -29,6 +29,14 @@ test "panels that lose out to charging losses" {
   ]
 }
 
+test "a weekly loss is given for the dull spell that makes it worst" {
+  // A dull Monday loses 23 Wh. On a dull Saturday the pump has to run from the battery.
+  loads = [appliance("television", 63, "daily", "18-21"), appliance("pump", 100, "sat", "10-15")]
+  expect explained(loads, [kit("S", 1, 100, 300)], efficiency: 50, dull_days: 1)[3]
+    == "After charging losses, any battery would end each week 223 Wh lower,"
+      + " if the dull days start on Saturday."
+}
+
 test "a kit that the shortcut ruled out in all three ways" {
   tools = [appliance("saw", 200, "daily", "10-13"), appliance("drill", 200, "daily", "13-15")]
   expect explained(tools, [kit("S", 1, 200, 0)]) == [
