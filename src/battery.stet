@@ -74,7 +74,8 @@ pub fn Site.need(self, demand: Demand, panel_watts: PanelWatts) -> Need {
   :capacity(worst, worst_day)
 }
 
-// A capacity is what some stretch drains and none exceeds, and a weekly loss is a real one.
+// A capacity is what some stretch drains and none exceeds. A weekly loss is what some dull spell
+// brings about and none exceeds.
 pub spec fn Site.needs(self, need: Need, demand: Demand, panel_watts: PanelWatts) -> Bool {
   match need {
     :capacity(worst, first_dull) => is_stretch_of(@drains(demand, panel_watts, first_dull), worst)
@@ -82,6 +83,7 @@ pub spec fn Site.needs(self, need: Need, demand: Demand, panel_watts: PanelWatts
         recovers_within(@drains(demand, panel_watts, day), worst.joules)
       }
     :more_panels(loss, first_dull) => 0 < loss == @drains(demand, panel_watts, first_dull).sum()
+      and every day: Day { @drains(demand, panel_watts, day).sum() <= loss }
   }
 }
 
