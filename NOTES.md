@@ -42,6 +42,7 @@
   with more panels wins, and then the first that's listed.
 - If the shortcut found no kit, the verdict is "not quoted", and a kit may still be approved. If none
   is, the report gives the faults of the kit with the most panels, then battery, then surge.
+- A shortfall or a weekly loss is given for the dull spell that makes it worst.
 - The "biggest user" is the row that takes the most energy during the shortfall.
 - Names of households and kits match whatever their case, the kind and number of spaces around or
   between their words, their invisible characters or the curl of their apostrophes. A name with

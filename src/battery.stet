@@ -12,7 +12,7 @@ pub data Site { sunshine: Sunshine, charge_efficiency: Percent }
 pub type Need =
   // The deepest shortfall, and the start of the dull spell that brings it about.
   | capacity(shortfall: Shortfall, first_dull: Day)
-  // No battery would do, since it would end each week this many joules lower.
+  // No battery would do. With the worst dull spell, it would end each week this many joules lower.
   | more_panels(weekly_loss: Int, first_dull: Day)
 
 // Sun that's used as it arrives loses nothing. Only what's left over goes through the battery.
@@ -55,23 +55,29 @@ pub fn Site.need(self, demand: Demand, panel_watts: PanelWatts) -> Need {
   claim never panics
   claim @needs(result, demand, panel_watts)
 
+  var weekly_loss = 0, losing_day = Day.mon
   var worst = Shortfall { joules: 0, start: 0, end: 0 }, worst_day = Day.mon
   for at, first_dull in Day.all {
     invariant every day: Day {
-      if Int(day) < at {
+      if Int(day) < at { @drains(demand, panel_watts, day).sum() <= weekly_loss }
+    }
+
+    invariant every day: Day {
+      if Int(day) < at and weekly_loss == 0 {
         recovers_within(@drains(demand, panel_watts, day), worst.joules)
       }
     }
 
     drains = @drains(demand, panel_watts, first_dull)
-    weekly_loss = drains.sum()
-    if weekly_loss > 0 { return :more_panels(weekly_loss, first_dull) }
+    loss = drains.sum()
+    if loss > weekly_loss { (weekly_loss, losing_day) = (loss, first_dull) }
+    if weekly_loss > 0 { continue }
 
     found = deepest(drains)
     if found.joules > worst.joules { (worst, worst_day) = (found, first_dull) }
   }
 
-  :capacity(worst, worst_day)
+  if weekly_loss > 0 { :more_panels(weekly_loss, losing_day) } else { :capacity(worst, worst_day) }
 }
 
 // A capacity is what some stretch drains and none exceeds. A weekly loss is what some dull spell
