@@ -62,6 +62,7 @@ pub fn Site.need(self, demand: Demand, panel_watts: PanelWatts) -> Need {
       if Int(day) < at { @drains(demand, panel_watts, day).sum() <= weekly_loss }
     }
 
+    // Until some spell loses energy, the worst shortfall covers every spell that's been tried.
     invariant every day: Day {
       if Int(day) < at and weekly_loss == 0 {
         recovers_within(@drains(demand, panel_watts, day), worst.joules)

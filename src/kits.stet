@@ -185,6 +185,7 @@ pub proof fn adding_an_appliance_never_helps(
     charge(site.drains(after, kit.panel_watts, day), capacity, hour)
       <= charge(site.drains(before, kit.panel_watts, day), capacity, hour)
   } by {
+    // No single hour drains less.
     battery.more_demand_drains_more(site, before, after, kit.panel_watts, day)
 
     // This is the induction over the hours.
