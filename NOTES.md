@@ -6,16 +6,33 @@
   falls when a Saturday pump forces more of them, which the spec forbids. So the capacity is worked
   out for each size of panel in the catalog, and is always printed with that size. None of those
   figures ever falls. But an added appliance can move a household to a kit with more panels, whose
-  figure is lower than the earlier kit's was. `--household` shows all the figures.
+  figure is lower than the earlier kit's was. `--household` shows all the figures. Give the example's
+  Banda a 150 W pump from 11:00 to 14:00, and Home 200 (430 Wh needed) gives way to Farm 600 (320 Wh).
+  One figure that never falls would need one size of panel to be fixed for the household.
 - **Where is the installer's own Python?** None was supplied, so legacy/solar_sizing.py was written
   from the spec's description. Its margins (a day of storage, and 25% more panel) are guesses, and
   they decide what counts as the quote.
+- **Should the quote be an input?** It's worked out afresh, from sunshine that includes the dull days,
+  so `--dull-days` changes it too. Banda's is Home 100 and too small with 2, but Home 200 and right
+  with 4. To audit what was really quoted, the households' sheet would have to name the kit.
 - **When do dull days come?** The spec doesn't say. They're taken to come in one spell each week,
   which may start on any day, and a kit has to cope with all seven starts. The start is the same
-  every week, so a spell that ends one week isn't joined by another that begins the next.
+  every week, so a spell that ends one week isn't joined by another that begins the next. With the
+  example's kits, a 60 W television from 18:00 to 22:00 is approved a 500 Wh battery. It needs 455 Wh,
+  but 670 Wh if two spells do join. Sizing for that would move households to dearer kits.
 - **Is an hour fine enough?** The spec asks for hours, so use and sunshine are each spread evenly
   over one. A kettle that boils for five minutes at noon really borrows from the battery until the
-  panels catch up, and that isn't counted. The inverter is still sized for its full power.
+  panels catch up, and that isn't counted. The inverter is still sized for its full power. So a
+  1,500 W kettle can be approved 600 W of panels and no battery, which couldn't boil it. The
+  alternative is to have every part-hour load draw its full power at once.
+- **Can motors start together?** They're taken to start one at a time. Two 100 W pumps that each start
+  at 500 W are approved a 600 W surge, but would take 1,000 W on one switch or timer.
+- **Is a name enough to tell households apart?** One whose name is misspelled in a row is split, and
+  each part may be approved too small a kit. So is one typed with and without an accent, or in Turkish
+  capitals (Işık and IŞIK). Two that share a name are sized as one. A customer number would settle both.
+- **Should a range such as `9-5` be refused?** Hours are on the 24-hour clock, so it's read as the 20
+  hours from 09:00 to 05:00, and `6-10` as the morning. Insisting on `09:00` would catch most such slips.
+- **Should a repeated heading be allowed in a column that's ignored?** Two `notes` columns stop the run.
 
 ## Rules that must always hold
 1. Adding an appliance never lowers the battery that I need with the same panels, and never gets a
@@ -47,6 +64,7 @@
 - Names of households and kits match whatever their case, the kind and number of spaces around or
   between their words, their invisible characters or the curl of their apostrophes. A name with
   nothing to see is blank. Households are reported in the order in which they first appear.
+- A price's point is always a decimal point, so 1.800 is 1.80.
 - Hours that overlap in one row count once. A range such as 06:00-06:00 is refused as unclear.
 - One bad row stops the run before anything is printed. So does an empty catalog, a week with no
   sun, a kit, an hour or a heading that's listed twice, a start below an appliance's running watts,

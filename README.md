@@ -31,11 +31,12 @@ That prints [example/report.txt](example/report.txt), which begins:
 | `--household Banda` | Shows one household, and the battery that it would need with every kit's panels. |
 
 It exits with 0 whatever the verdicts are, 1 if the Python fails or answers wrongly, 2 for bad input,
-and 3 if the output can't be written.
+and 3 if the output can't be written. It also exits with 2 if the Python wasn't shipped beside it, and
+101 if the Python's process is killed.
 
 ## The spreadsheets
 They're CSV files in UTF-8, like those in example/. Every column has to be there, in any order, and
-others are ignored. All numbers but prices are whole.
+others are ignored, though no heading may be there twice. All numbers but prices are whole.
 
 **Households** has a row for each appliance.
 
@@ -45,7 +46,7 @@ others are ignored. All numbers but prices are whole.
 | `count` | How many there are. Blank means 1. |
 | `watts` | What one draws while it runs. |
 | `days` | `daily`, or days such as `mon-fri` or `wed sat`. |
-| `hours` | Whole hours, such as `06:00-08:00 18:00-22:00`. `20:00-02:00` runs into the next day. |
+| `hours` | Whole hours on the 24-hour clock, such as `06:00-08:00 18:00-22:00`. `20:00-02:00` runs into the next day. |
 | `minutes_per_hour` | How long it runs in each of those hours, as for a fridge. Blank means 60. |
 | `start_watts` | What a motor draws as it starts. Blank means that there's no motor. |
 | `starts_per_hour` | How often it starts in each of those hours. Blank means 1. |
@@ -58,9 +59,10 @@ panel delivers in that hour, on a clear day and a dull one. An hour that isn't l
 
 ## What's proved
 The proofs begin with the appliances, kits and sunshine as they were read, and end at the verdict,
-before it's printed. They're about whole hours and whole joules, and a dull spell that starts on the
-same day each week, whichever day that is. A kit *works* if its battery never runs out once it starts
-full, and its inverter carries every hour's load and hardest start.
+before it's printed. They assume that use and sunshine are even over each hour, that motors start one
+at a time, and that the dull spell starts on the same day each week, whichever day that is. A real kit
+can fail where those don't hold, as NOTES.md shows. Here a kit *works* if its battery never runs out
+once it starts full, and its inverter carries every hour's load and hardest start.
 - Each hour's figures follow the rules in NOTES.md: what an appliance draws, what the panels make,
   and the charging loss. Rounding never favors a kit. An hour's sun and an hour's charge are each
   rounded down to the joule, and a need is rounded up to the Wh.
@@ -69,7 +71,8 @@ full, and its inverter carries every hour's load and hardest start.
 - That capacity is exactly the deepest shortfall over any stretch of time, however many midnights and
   week's ends it crosses.
 - A quote is called too small only if that kit would fail, and right only if it works. The faults
-  found for it are its own, their figures are true, and no part that would fail is left out.
+  found for it are its own, their figures are true, and no part that would fail is left out. A
+  shortfall or a weekly loss is the worst that any start of the dull spell brings about.
 - The search for a shortfall's biggest user finds one that uses the most in that stretch, and the
   search for the largest kit finds one with the most panels.
 
@@ -87,7 +90,7 @@ The quote is only checked to be one of the catalog's kits, since it's whatever t
 ## What's only tested
 - That a run reaches a verdict, and which of two kits at one price is approved.
 - The old Python (legacy/solar_sizing.py), and the averages that it's given for the quote.
-- Reading the spreadsheets, including days and hours, and gathering a household's rows.
+- Reading the spreadsheets, including days and hours, and matching names to gather a household's rows.
 - The report's words, and that it prints the figures and names that were found.
 
 Generated households and catalogs are also compared with a plain simulation of each kit, as far as
