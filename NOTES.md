@@ -1,38 +1,29 @@
 # Notes
 
 ## Open questions
-- **Which panels does "the required battery capacity" assume?** More panels refill a battery sooner,
-  so a household has no single figure. One that's worked out from the fewest panels that would do
-  falls when a Saturday pump forces more of them, which the spec forbids. So the capacity is worked
-  out for each size of panel in the catalog, and is always printed with that size. None of those
-  figures ever falls. But an added appliance can move a household to a kit with more panels, whose
-  figure is lower than the earlier kit's was. `--household` shows all the figures. Give the example's
-  Banda a 150 W pump from 11:00 to 14:00, and Home 200 (430 Wh needed) gives way to Farm 600 (320 Wh).
-  One figure that never falls would need one size of panel to be fixed for the household.
-- **Where is the installer's own Python?** None was supplied, so legacy/solar_sizing.py was written
-  from the spec's description. Its margins (a day of storage, and 25% more panel) are guesses, and
-  they decide what counts as the quote.
-- **Should the quote be an input?** It's worked out afresh, from sunshine that includes the dull days,
-  so `--dull-days` changes it too. Banda's is Home 100 and too small with 2, but Home 200 and right
-  with 4. To audit what was really quoted, the households' sheet would have to name the kit.
-- **When do dull days come?** The spec doesn't say. They're taken to come in one spell each week,
-  which may start on any day, and a kit has to cope with all seven starts. The start is the same
-  every week, so a spell that ends one week isn't joined by another that begins the next. With the
-  example's kits, a 60 W television from 18:00 to 22:00 is approved a 500 Wh battery. It needs 455 Wh,
-  but 670 Wh if two spells do join. Sizing for that would move households to dearer kits.
 - **Is an hour fine enough?** The spec asks for hours, so use and sunshine are each spread evenly
   over one. A kettle that boils for five minutes at noon really borrows from the battery until the
   panels catch up, and that isn't counted. The inverter is still sized for its full power. So a
   1,500 W kettle can be approved 600 W of panels and no battery, which couldn't boil it. The
   alternative is to have every part-hour load draw its full power at once.
-- **Can motors start together?** They're taken to start one at a time. Two 100 W pumps that each start
-  at 500 W are approved a 600 W surge, but would take 1,000 W on one switch or timer.
-- **Is a name enough to tell households apart?** One whose name is misspelled in a row is split, and
-  each part may be approved too small a kit. So is one typed with and without an accent, or in Turkish
-  capitals (Işık and IŞIK). Two that share a name are sized as one. A customer number would settle both.
 - **Should a range such as `9-5` be refused?** Hours are on the 24-hour clock, so it's read as the 20
   hours from 09:00 to 05:00, and `6-10` as the morning. Insisting on `09:00` would catch most such slips.
-- **Should a repeated heading be allowed in a column that's ignored?** Two `notes` columns stop the run.
+
+## Decided by the owner
+- **The needed battery is one figure for each size of panel,** and is printed with that size. None of
+  those figures ever falls, but an added appliance can move a household to larger panels, whose figure
+  is lower. Give the example's Banda a 150 W pump from 11:00 to 14:00, and Home 200 (430 Wh needed)
+  gives way to Farm 600 (320 Wh).
+- **The present Python and its margins stand as the old code.** The margins in legacy/solar_sizing.py
+  are a day of storage and 25% more panel.
+- **A dull spell starts on the same day each week,** and a kit has to cope with all seven starts. For
+  longer spells, raise `--dull-days`. A 60 W television from 18:00 to 22:00 is approved the example's
+  500 Wh battery. It needs 455 Wh, but 670 Wh if two spells join.
+- **Motors start one at a time.** Two 100 W pumps that each start at 500 W are approved a 600 W surge,
+  though they'd take 1,000 W on one switch or timer.
+- **Names alone tell households apart.** A misspelling, a missing accent or Turkish capitals (Işık and
+  IŞIK) split one, and two that share a name are sized as one.
+- **A repeated heading is refused,** even in a column that's ignored.
 
 ## Rules that must always hold
 1. Adding an appliance never lowers the battery that I need with the same panels, and never gets a
@@ -45,14 +36,20 @@
    one wouldn't.
 7. I'm approved the cheapest kit in the catalog that would serve me, and only told that none would do
    if that's so.
+8. A quote that my sheet names is the one that's judged, whatever the options. Naming it never changes
+   the price of the kit that I'm approved.
 
 ## Other rules
 - A start lasts three seconds, and its extra energy counts in every hour that the motor is on.
 - Motors start one at a time, while everything else in that hour draws its full running power.
 - Sun that's used as it arrives loses nothing. Only what's stored pays the charging loss.
 - Energy is counted in whole joules. Rounding never favors a kit, and the report rounds up to the Wh.
-- The quote is whatever the old Python chooses from today's catalog, given the week's average
-  sunshine, dull days included.
+- A `quoted_kit` on any of a household's rows is its quote, and the catalog's spelling is printed. Its
+  explanation begins "The quote is taken from the sheet.", and never speaks of the shortcut.
+- A `quoted_kit` that isn't in the catalog, or a second, different one for a household, stops the run,
+  even if `--household` asks for someone else.
+- Otherwise the quote is whatever the old Python chooses from today's catalog, given the week's average
+  sunshine, so `--dull-days` can change it.
 - If the selector is given hourly figures and chooses a kit that doesn't meet them, a dearer one than
   is needed, or none when one would do, the run stops and no report is printed.
 - A quote that works is only changed for a cheaper kit. Between replacements of one price, the one

@@ -89,7 +89,7 @@ test "a strange quote is reviewed like any other" {
   expect verdict_for("18-21", 0, catalog()) is :too_small(_, [:battery(..)], some(_))
 }
 
-// This is the first open question in NOTES.md.
+// This is the first decision in NOTES.md.
 test "a pump never lowers the need with the same panels, but may call for larger ones" {
   site = sample_site(dull_days: 2)
   before = [appliance("television", 100, "daily", "18-21")]
