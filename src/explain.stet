@@ -25,11 +25,11 @@ pub fn Case.explanation(self) -> List<Text> {
     :unquoted(none) => ("the shortcut found no kit, and none would do.", @refusal_of_largest())
   }
 
-  ["{@household.name}: {heading}", @shortcut_request()] + reasons
+  ["{@household.name}: {heading}", @source_of_quote()] + reasons
 }
 
-fn Case.shortcut_request(self) -> Text {
-  asked = @review.daily_sizes
+fn Case.source_of_quote(self) -> Text {
+  :shortcut(asked) = @review.source else return "The quote is taken from the sheet."
   "The shortcut asked for {watts(asked.panel_watts)} of panels, {wh(asked.battery_wh)} of battery"
     + " and {watts(asked.inverter_watts)} of inverter."
 }
@@ -88,12 +88,15 @@ fn Case.too_hard_a_start(self, kit: Kit, most: Peak) -> Text {
   "{kit.name}'s inverter surges to {watts(kit.surge_watts)}, but {cause} {at_peak(most)}."
 }
 
-// Answers each of the shortcut's requests that the kit doesn't meet, and gives the battery that it
-// needs.
 fn Case.approval(self, kit: Kit) -> List<Text> {
   :capacity(worst, _) =
     @site.need(@review.demand, kit.panel_watts) else panic("an approved kit has enough panels")
-  asked = @review.daily_sizes
+  @answers_to_shortcut(kit) + ["{shortfall_of(kit, worst)}, and it stores {wh(kit.battery_wh)}."]
+}
+
+// Answers each of the shortcut's requests that the kit doesn't meet.
+fn Case.answers_to_shortcut(self, kit: Kit) -> List<Text> {
+  :shortcut(asked) = @review.source else return []
 
   var lines = List<Text>()
   if kit.panel_watts < asked.panel_watts {
@@ -111,7 +114,7 @@ fn Case.approval(self, kit: Kit) -> List<Text> {
     lines.push("The shortcut stores a whole day's use, even what the panels supply as it's used.")
   }
 
-  lines + ["{shortfall_of(kit, worst)}, and it stores {wh(kit.battery_wh)}."]
+  lines
 }
 
 fn biggest_by(appliances: [Appliance], amount: fn(Appliance) -> Int) -> Appliance {

@@ -7,10 +7,11 @@ fn explained(
   catalog: [Kit],
   efficiency: battery.Percent = 100,
   dull_days: sunshine.DullDays = 0,
+  named: Kit? = none,
 ) -> List<Text> {
   household = Household { name: "Ada", appliances }
   site = sample_site(dull_days, charge_efficiency: efficiency)
-  review = Review.of(appliances, site, catalog)
+  review = Review.of(appliances, site, catalog, named)
   Case { household, review, site, catalog }.explanation()
 }
 
@@ -47,6 +48,19 @@ test "a kit that the shortcut ruled out in all three ways" {
     "The shortcut stores a whole day's use, even what the panels supply as it's used.",
     "S's 200 W panels leave a shortfall of 0 Wh, and it stores 0 Wh.",
   ]
+}
+
+test "a named quote's explanation doesn't speak of the shortcut" {
+  tools = [appliance("saw", 200, "daily", "10-13"), appliance("drill", 200, "daily", "13-15")]
+  offered = [kit("S", 1, 200, 0), kit("L", 3, 400, 2000)]
+  expect explained(tools, offered, named: offered[0]).is_empty()
+  expect explained(tools, offered, named: offered[1]) == [
+    "Ada: L is too large. S saves 2.00.",
+    "The quote is taken from the sheet.",
+    "S's 200 W panels leave a shortfall of 0 Wh, and it stores 0 Wh.",
+  ]
+  expect explained([appliance("iron", 301, "mon", "11-12")], offered, named: offered[0])[..2]
+    == ["Ada: S is too small, and so is every other kit.", "The quote is taken from the sheet."]
 }
 
 test "when nothing will do, the largest kit's faults are given" {

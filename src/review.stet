@@ -1,4 +1,4 @@
-// Compares the shortcut's quote with the kit that the hour-by-hour calculation chooses.
+// Compares a household's quote with the kit that the hour-by-hour calculation chooses.
 import ./appliances { Appliance, Demand }
 import ./battery { Site }
 import ./kits { Fault, Kit, peak, watt_hours }
@@ -25,9 +25,20 @@ pub fn Verdict.approved(self) -> Kit? {
   }
 }
 
-pub data Review { demand: Demand, daily_sizes: Sizes, verdict: Verdict }
+// Where the quote came from.
+pub type Source = sheet | shortcut(asked: Sizes)
 
-pub fn Review.of(appliances: [Appliance], site: Site, catalog: [Kit]) -> Review {
+pub data Review { demand: Demand, source: Source, verdict: Verdict }
+
+// `named` is the quote that the sheet names. Without one, the shortcut is asked for its quote.
+pub fn Review.of(
+  appliances: [Appliance],
+  site: Site,
+  catalog: [Kit],
+  named: Kit? = none,
+) -> Review {
+  require if named is some(kit) { catalog.has(kit) }
+
   claim if succeeds { result.demand == Demand.of(appliances) }
   claim if succeeds { result.verdict.is_fair(site, Demand.of(appliances)) }
   claim if succeeds {
@@ -42,11 +53,18 @@ pub fn Review.of(appliances: [Appliance], site: Site, catalog: [Kit]) -> Review 
     if result.verdict.quoted() is some(kit) { catalog.has(kit) }
   }
 
+  claim if succeeds and named is not none { result.verdict.quoted() == named }
+  claim if succeeds { (result.source is :sheet) == (named is not none) }
+
   demand = Demand.of(appliances)
-  daily_sizes = shortcut.daily_sizes(appliances, site.sunshine)
-  quoted = shortcut.select(daily_sizes, catalog)
+  var source = Source.sheet, quoted = named
+  if named is none {
+    asked = shortcut.daily_sizes(appliances, site.sunshine)
+    (source, quoted) = (:shortcut(asked), shortcut.select(asked, catalog))
+  }
+
   verdict = judge(site, demand, quoted, hourly_choice(site, demand, catalog))
-  Review { demand, daily_sizes, verdict }
+  Review { demand, source, verdict }
 }
 
 spec fn Verdict.is_fair(self, site: Site, demand: Demand) -> Bool {
@@ -73,6 +91,21 @@ spec fn is_cheapest(approved: Kit?, site: Site, demand: Demand, catalog: [Kit]) 
   catalog.has(choice) and every kit in catalog {
     if kit.serves(site, demand) { choice.price <= kit.price }
   }
+}
+
+// Every review's approval is safe and the cheapest, whatever was quoted. That leaves just one
+// price.
+pub proof fn the_quote_never_changes_the_price(
+  one: Kit?,
+  other: Kit?,
+  site: Site,
+  demand: Demand,
+  catalog: [Kit],
+) {
+  require is_safe(one, site, demand) and is_cheapest(one, site, demand, catalog)
+  require is_safe(other, site, demand) and is_cheapest(other, site, demand, catalog)
+
+  claim one?.price == other?.price
 }
 
 // The battery that's needed depends on the panels, so the selector is asked once for each size of

@@ -89,6 +89,16 @@ test "a strange quote is reviewed like any other" {
   expect verdict_for("18-21", 0, catalog()) is :too_small(_, [:battery(..)], some(_))
 }
 
+test "a named quote is judged in place of the shortcut's" {
+  television = appliance("television", 100, "daily", "18-21")
+  (named, verdict) = each(
+    (catalog()[1], Verdict.right(catalog()[1])),
+    (catalog()[2], Verdict.too_large(catalog()[2], catalog()[1])),
+  )
+  expect Review.of([television], sample_site(dull_days: 0), catalog(), named).verdict == verdict
+  expect Shortcut.size_system never called
+}
+
 // This is the first decision in NOTES.md.
 test "a pump never lowers the need with the same panels, but may call for larger ones" {
   site = sample_site(dull_days: 2)
