@@ -35,8 +35,9 @@ and 3 if the output can't be written. It also exits with 2 if the Python wasn't 
 101 if the Python's process is killed.
 
 ## The spreadsheets
-They're CSV files in UTF-8, like those in example/. Every column has to be there, in any order, and
-others are ignored, though no heading may be there twice. All numbers but prices are whole.
+They're CSV files in UTF-8, like those in example/. Every column but `quoted_kit` has to be there, in
+any order, and others are ignored, though no heading may be there twice. All numbers but prices are
+whole.
 
 **Households** has a row for each appliance.
 
@@ -50,6 +51,7 @@ others are ignored, though no heading may be there twice. All numbers but prices
 | `minutes_per_hour` | How long it runs in each of those hours, as for a fridge. Blank means 60. |
 | `start_watts` | What a motor draws as it starts. Blank means that there's no motor. |
 | `starts_per_hour` | How often it starts in each of those hours. Blank means 1. |
+| `quoted_kit` | The catalog's kit that was really quoted, on any of the household's rows. If none names one, or the column is missing, the old Python's choice is the quote. |
 
 **Kits** has `kit`, `price`, `panel_watts`, `battery_wh` (the usable capacity), `inverter_watts`, and
 `surge_watts`, which is what the inverter gives while a motor starts.

@@ -9,9 +9,17 @@ import ./sunshine { DullDays, Sunshine, Yield }
 
 pub data Invalid { message: Text }
 
-pub data Household { name: Text, appliances: List<Appliance> }
+// `quote` is the kit that the sheet names, if it names one.
+pub data Household { name: Text, appliances: List<Appliance>, quote: Kit? = none }
 
-// Every column has to be there even if it's blank, or a misspelled heading could hide the motors.
+// The households' sheet, before the kits that it names are looked up. The keys are from names.key.
+pub type Sheet { by_name: Map<Text, Household>, mentions: List<Mention> }
+data Mention { line: Size, household_key: Text, kit_key: Text }
+
+// Any other column has to be there even if it's blank, or a misspelled heading could hide the
+// motors.
+const optional_columns: [Str] = ["quoted_kit"]
+
 data ApplianceRow {
   household: Text,
   appliance: Text,
@@ -22,6 +30,7 @@ data ApplianceRow {
   minutes_per_hour: Minutes?,
   start_watts: Watts?,
   starts_per_hour: Starts?,
+  quoted_kit: Text?,
 }
 
 ApplianceRow is csv.Csv
@@ -32,19 +41,38 @@ SunshineRow is csv.Csv
 
 // A household's rows needn't be together. Names are matched loosely, since a household that was
 // split in two by a capital letter would be sold too small a kit.
-pub fn households(text: Str) -> List<Household> {
-  var by_name = Map<Text, Household>()
-  for_each_row<ApplianceRow>(text, row => {
+pub fn sheet(text: Str) -> Sheet {
+  var by_name = Map<Text, Household>(), mentions = List<Mention>()
+  for_each_row<ApplianceRow>(text, (row, line) => {
     name = required_name(row.household, "household")
-    edit household = by_name.get_or_insert(names.key(name), Household { name, appliances: [] })
+    household_key = names.key(name)
+    edit household = by_name.get_or_insert(household_key, Household { name, appliances: [] })
     if household.appliances.size == max_appliances {
       fail Invalid { message: "a household can't have more than {max_appliances} rows" }
     }
 
     household.appliances.push(row.to_appliance())
+    kit_key = names.key(row.quoted_kit else "")
+    if not kit_key.is_empty() { mentions.push(Mention { line, household_key, kit_key }) }
   })
 
-  by_name.values()
+  Sheet { by_name, mentions }
+}
+
+pub fn Sheet.households(take self, listed: [Kit]) -> List<Household> {
+  kits_by_name = Map.of(listed, kit => (names.key(kit.name), kit))
+  for mention in @mentions {
+    kit = kits_by_name.get(mention.kit_key)
+      else fail on_line(mention.line, "quoted_kit: isn't in the catalog")
+    edit household = @by_name.get(mention.household_key) else panic("each row has a household")
+    if household.quote is some(earlier) and earlier != kit {
+      fail on_line(mention.line, "quoted_kit: an earlier row gives this household {earlier.name}")
+    }
+
+    household.quote = kit
+  }
+
+  @by_name.values()
 }
 
 fn ApplianceRow.to_appliance(self) -> Appliance {
@@ -70,7 +98,7 @@ fn ApplianceRow.to_appliance(self) -> Appliance {
 
 pub fn catalog(text: Str) -> List<Kit> {
   var listed = List<Kit>(), keys = Set<Text>()
-  for_each_row<Kit>(text, kit => {
+  for_each_row<Kit>(text, (kit, _) => {
     name = required_name(kit.name, "kit")
     if not keys.add(names.key(name)) { fail Invalid { message: "kit: is listed twice" } }
     if kit.surge_watts < kit.inverter_watts {
@@ -87,7 +115,7 @@ pub fn catalog(text: Str) -> List<Kit> {
 // An hour that isn't listed has no sun.
 pub fn sunshine_figures(text: Str, dull_days: DullDays) -> Sunshine {
   var figures = Sunshine { clear: [0; 24], dull: [0; 24], dull_days }, hours = Set<Int>()
-  for_each_row<SunshineRow>(text, row => {
+  for_each_row<SunshineRow>(text, (row, _) => {
     if not hours.add(row.hour) { fail Invalid { message: "hour: is listed twice" } }
     figures.clear[row.hour] = row.clear
     figures.dull[row.hour] = row.dull
@@ -104,20 +132,24 @@ fn required_name(cell: Str, column: Str) -> Text {
   name
 }
 
-fn for_each_row<Row: csv.Csv + Owned>(text: Str, handle: fn(Row) fails Invalid) {
+fn on_line(line: Size, message: Str) -> Invalid { Invalid { message: "line {line}: {message}" } }
+
+// `handle` is given each row and the line that it starts on.
+fn for_each_row<Row: csv.Csv + Owned>(text: Str, handle: fn(Row, Size) fails Invalid) {
   {
     var reader = csv.named_reader(text, ',')
     reader.rename_columns(name => name.trim().lower_ascii())
     for column in csv.column_names<Row>() {
-      if not reader.names.has(column) {
+      if not reader.names.has(column) and not optional_columns.has(column) {
         fail Invalid { message: "there's no column named {column}" }
       }
     }
 
+    options = csv.RecordOptions { allow_missing: optional_columns, trim_cells: true }
     while reader.next() {
       if reader.row.all(cell => cell.is_blank()) { continue }
-      row = reader.decode<Row>(csv.RecordOptions { trim_cells: true })
-      handle(row) catch e { fail Invalid { message: "line {reader.line}: {e.message}" } }
+      row = reader.decode<Row>(options)
+      handle(row, reader.line) catch e { fail on_line(reader.line, e.message) }
     }
   } catch e {
     fail match e {

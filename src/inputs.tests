@@ -10,6 +10,12 @@ fn message_of(read: fn() fails Invalid) -> Text {
   "accepted"
 }
 
+fn households(text: Str) -> List<Household> { sheet(text).households(offered()) }
+
+fn offered() -> List<Kit> {
+  [samples.kit("Home 100", 1, 1, 1), samples.kit("Max", 2, 2, 2)]
+}
+
 fn household_error(rows: Str) -> Text { message_of(() => _ = households(appliance_header + rows)) }
 fn kit_error(rows: Str) -> Text { message_of(() => _ = catalog(kit_header + rows)) }
 
@@ -37,6 +43,28 @@ test "a household's rows are gathered, however its name is typed" {
     Household { name: "Émile", appliances: [radio, fridge] },
     Household { name: "Bo", appliances: [radio] },
   ]
+}
+
+// Each row is a household's name and its quoted_kit.
+fn quotes_in(rows: [Str]) -> List<Kit?> {
+  lines = rows.map(row => row.replace(",", ",tv,,5,daily,18-22,,,,") + "\n")
+  text = appliance_header.replace("\n", ", Quoted_Kit\n") + lines.join("")
+  households(text).map(household => household.quote)
+}
+
+test "a kit that's named on any of a household's rows is its quote" {
+  expect quotes_in(["A,", "B,MAX", "C, ", "a,home  100", "A,", "b,Max", "C,\u{a0}\u{200e}"])
+    == [some(offered()[0]), some(offered()[1]), none]
+}
+
+test "a quoted kit that's unknown, or a household's second, is refused with its line" {
+  expect quotes_in(["A,", "B,Home 150", "B,Max"]) fails Invalid {
+    message: "line 3: quoted_kit: isn't in the catalog",
+  }
+
+  expect quotes_in(["A,home 100", "B,Max", "A,", "a,Max"]) fails Invalid {
+    message: "line 5: quoted_kit: an earlier row gives this household Home 100",
+  }
 }
 
 test "a misspelled heading is refused" {

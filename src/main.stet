@@ -40,11 +40,17 @@ type Failure = python_failed(Text) | bad_input(Text) | write_failed(Text)
 
 fn read<T: Owned>(file: cli.File, parse: fn(Str) -> T fails Invalid) -> T {
   text = io.read_text(file.path()) catch e { fail Failure.bad_input("{e.unquoted()}") }
-  parse(text) catch e { fail Failure.bad_input("{file}: {e.message}") }
+  parse(text) catch e { fail invalid_in(file, e) }
+}
+
+fn invalid_in(file: cli.File, invalid: Invalid) -> Failure {
+  :bad_input("{file}: {invalid.message}")
 }
 
 fn review_household(household: Household, site: Site, catalog: [Kit]) -> Review {
-  Review.of(household.appliances, site, catalog) catch e {
+  claim if succeeds and household.quote is not none { result.verdict.quoted() == household.quote }
+
+  Review.of(household.appliances, site, catalog, household.quote) catch e {
     reason = match e {
       glue.LibraryError(error) => "the old Python failed: {error.message}"
       BadSelection(mistake) => mistake.message
@@ -77,8 +83,9 @@ fn report_on_one(name: Str, households: [Household], site: Site, catalog: [Kit])
 }
 
 fn run(options: Options) {
-  households = read(options.households, text => inputs.households(text))
+  sheet = read(options.households, text => inputs.sheet(text))
   catalog = read(options.kits, text => inputs.catalog(text))
+  households = sheet.households(catalog) catch e { fail invalid_in(options.households, e) }
   site = Site {
     sunshine: read(options.sunshine, text => inputs.sunshine_figures(text, options.dull_days)),
     charge_efficiency: options.charge_efficiency,

@@ -26,6 +26,8 @@ fn verdict_row(options: Str, household: Str) -> Text {
   row.words().list().join(" ")
 }
 
+fn with_quotes(rows: Str) -> Text { "{households_csv.lines()[0]},quoted_kit\n{rows}\n" }
+
 test "the example" with scenarios {
   with_example(() => {
     expect run_command(example) == CommandResult { stdout: example_report }
@@ -91,6 +93,66 @@ test "each part that's too small is named, and the need is rounded up" with scen
   with_example(() => {
     write_file("households.csv", households_csv + "Émile,pump,,301,mon,20-21,,302,\n")
     expect run_command("{example} --household ÉMILE").stdout.ends_with("\n\n{expected}\n")
+  })
+}
+
+const quoted_rows = """
+  Banda,television,,60,daily,18:00-22:00,,,,
+  Banda,light,4,5,daily,18:00-22:00,,,,home  100
+  Tembo,television,,60,daily,18:00-22:00,,,,
+  Tembo,light,4,5,daily,18:00-22:00,,,,
+  Achieng,light,3,5,daily,18:00-22:00,,,,Shop 400
+  Achieng,phone charger,,5,daily,12:00-14:00,,,,SHOP 400
+  """
+
+test "tougher weather doesn't hide a bad quote that the sheet names" with scenarios {
+  expected = """
+    Household  Quoted     Price  Verdict    Approved   Price
+    Banda      Home 100  260.00  too small  Home 200  480.00
+    Tembo      Home 200  480.00  right      Home 200  480.00
+    Achieng    Shop 400  980.00  too large  Light 50  120.00
+
+    Banda: Home 100 is too small. Use Home 200.
+      The quote is taken from the sheet.
+      Home 100's 100 W panels can't replace the week's use of 2,240 Wh.
+      After charging losses, any battery would end each week 410 Wh lower, if the dull days start on Monday.
+      Home 200's 200 W panels leave a shortfall of 540 Wh, and it stores 1,000 Wh.
+
+    Achieng: Shop 400 is too large. Light 50 saves 860.00.
+      The quote is taken from the sheet.
+      Light 50's 50 W panels leave a shortfall of 69 Wh, and it stores 200 Wh.
+    """
+  with_example(() => {
+    write_file("households.csv", with_quotes(quoted_rows))
+    expect run_command("{example} --dull-days 4") == CommandResult { stdout: "{expected}\n" }
+  })
+}
+
+test "a named quote is judged whatever the options, and the same kit is approved" with scenarios {
+  with_example(() => {
+    write_file("households.csv", with_quotes(quoted_rows))
+    for dull_days in 0..=7 {
+      options = "--dull-days {dull_days} --charge-efficiency {100 - dull_days * 5}"
+      named = verdict_row("{options} --household banda", "Banda")
+      expect named.starts_with("Banda Home 100 260.00 ")
+
+      // Tembo has Banda's appliances, but names no kit.
+      unnamed = verdict_row(options, "Tembo")
+      expect named.words().list().last_items(3) == unnamed.words().list().last_items(3)
+    }
+  })
+}
+
+test "a bad quoted_kit stops the run, whichever household is asked for" with scenarios {
+  (name, problem) = each(
+    ("Home 150", "line 2: quoted_kit: isn't in the catalog"),
+    ("Home 200", "line 4: quoted_kit: an earlier row gives this household Home 200"),
+  )
+  options = each("", "--household Tembo")
+  with_example(() => {
+    write_file("households.csv", with_quotes("Banda,fan,,9,daily,13-14,,,,{name}\n{quoted_rows}"))
+    expect run_command("{example} {options}")
+      == CommandResult { exit_code: 2, stderr: "evening-load: households.csv: {problem}\n" }
   })
 }
 
@@ -164,7 +226,7 @@ test "names match just when they read the same, wherever they're compared" (
   rows = [first, second].flat_map(
     typing => distinct_names.map(name => "\"{typing.of(name)}\",lamp,,5,daily,18-22,,,\n")
   )
-  households = inputs.households("{heading}\n{rows.join("")}")
+  households = inputs.sheet("{heading}\n{rows.join("")}").households([])
   expect households.map(household => household.appliances.size) == distinct_names.map(_ => 2)
 
   site = samples.sample_site(dull_days: 2)
@@ -176,6 +238,12 @@ test "names match just when they read the same, wherever they're compared" (
 
   listed = kits_csv + distinct_names.map(name => "\"{first.of(name)}\",1,1,1,1,1\n").join("")
   expect inputs.catalog(listed).size == catalog.size + distinct_names.size
+  for name in distinct_names {
+    quoting = with_quotes("Ada,lamp,,5,daily,18-22,,,,\"{second.of(name)}\"")
+    quote = inputs.sheet(quoting).households(inputs.catalog(listed))[0].quote
+    expect quote?.name == unicode.trim(first.of(name))
+  }
+
   repeat = "\"{second.of(distinct_names[0])}\",1,1,1,1,1\n"
   line = listed.count("\n") + 1
   expect inputs.catalog(listed + repeat) fails Invalid {
@@ -185,7 +253,7 @@ test "names match just when they read the same, wherever they're compared" (
 
 test "a name with nothing to see is blank" (typing: Typing) {
   row = "\"{typing.of(" ")}\",lamp,,5,daily,18-22,,,\n"
-  expect inputs.households(households_csv + row) fails Invalid {
+  expect inputs.sheet(households_csv + row) fails Invalid {
     message: "line 10: household: can't be blank",
   }
 }

@@ -142,13 +142,14 @@ fn uneven_site(dull_days: DullDays, charge_efficiency: Percent) -> Site {
   Site { sunshine: Sunshine { clear, dull, dull_days }, charge_efficiency }
 }
 
-fn households_csv(runs: [Run]) -> Text {
-  var text =
-    "household,appliance,count,watts,days,hours,minutes_per_hour,start_watts,starts_per_hour\n"
+fn households_csv(runs: [Run], quoted_kit: Str) -> Text {
+  var text = "quoted_kit,"
+    + "household,appliance,count,watts,days,hours,minutes_per_hour,start_watts,starts_per_hour\n"
   for run in runs {
     days = if run.is_daily { "daily" } else { Day.all[run.first_hour / 24 % 7].name }
     hours = "{run.first_hour % 24}-{(Int(run.first_hour) + run.hours) % 24}"
     start_watts = if run.has_motor { "{run.tens_of_watts * 40}" } else { "" }
+    text.add("{quoted_kit},")
     text.add("Ada,load,,{run.tens_of_watts * 10},{days},{hours},{run.minutes},{start_watts},\n")
   }
 
@@ -184,19 +185,22 @@ test "a spreadsheet's printed verdict and needs agree with the simulation" (
   offers: [Offer; 6],
   dull_days: DullDays,
   efficiency: Percent,
+  named: Grade?,
 ) {
   runs = [first_run][..] + more_runs.filter_map(run => run)
   offered = List.filled_by(offers.size, at => offers[at].kit("K{at}"))
   site = uneven_site(dull_days, efficiency)
 
-  household = inputs.households(households_csv(runs))[0]
-  review = Review.of(household.appliances, site, offered)
+  quote = named.map(at => offered[at])
+  household = inputs.sheet(households_csv(runs, quote?.name else "")).households(offered)[0]
+  review = Review.of(household.appliances, site, offered, household.quote)
   case = Case { household, review, site, catalog: offered }
   var findings = Report.new()
   findings.add(case)
 
   working = offered.filter(kit => works(kit, runs, site))
-  (verdict, approved) = expected_verdict(review.verdict.quoted(), working)
+  (verdict, approved) = expected_verdict(quote else review.verdict.quoted(), working)
+  if quote is some(kit) { expect rows_of(findings.text())[0][1] == kit.name }
   expect rows_of(findings.text())[0][3..5] == [verdict, approved?.name else "no kit"]
 
   for at, row in rows_of(report.kit_table(case)) {
