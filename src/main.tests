@@ -156,6 +156,28 @@ test "a bad quoted_kit stops the run, whichever household is asked for" with sce
   })
 }
 
+const direct_kits_csv = """
+  kit,price,panel_watts,battery_wh,inverter_watts,surge_watts
+  Direct,500,800,0,1500,3000
+  Max 800,1800,800,4000,1500,3000
+  """
+
+test "a kit with no battery isn't approved for a kettle that it can't boil" with scenarios {
+  expected = """
+    Household  Quoted      Price  Verdict  Approved     Price
+    Phiri      Max 800  1,800.00  right    Max 800   1,800.00
+
+    Kit         Price  Panels   Battery  Needed  Result
+    Direct     500.00   800 W      0 Wh    0 Wh  too small: no battery
+    Max 800  1,800.00   800 W  4,000 Wh    0 Wh  will do
+    """
+  with_example(() => {
+    write_file("kits.csv", direct_kits_csv)
+    write_file("households.csv", households_csv + "Phiri,kettle,1,1400,daily,12:00-13:00,5,,\n")
+    expect run_command("{example} --household Phiri") == CommandResult { stdout: "{expected}\n" }
+  })
+}
+
 test "a household isn't split by how its name was typed" with scenarios {
   (name, retyped) = each(
     ("Mary Banda", "Mary  Banda"),
