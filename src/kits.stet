@@ -84,8 +84,20 @@ fn Kit.energy_fault(self, site: Site, demand: Demand) -> Fault? {
 
 // What a household is promised: the power never goes off.
 pub spec fn Kit.serves(self, site: Site, demand: Demand) -> Bool {
-  @never_runs_out(site, demand) and every hour in 0..hours_per_week {
-    demand.running_watts[hour] <= @inverter_watts and demand.starting_watts[hour] <= @surge_watts
+  @never_runs_out(site, demand)
+    and @meets_brief_loads(site, demand)
+    and every hour in 0..hours_per_week {
+      demand.running_watts[hour] <= @inverter_watts and demand.starting_watts[hour] <= @surge_watts
+    }
+}
+
+// Only a battery can spread a brief load or a start over the hour. Without one, the panels have to
+// give all of it at once, whichever days are dull.
+pub spec fn Kit.meets_brief_loads(self, site: Site, demand: Demand) -> Bool {
+  @battery_wh > 0 or every day: Day {
+    every hour in 0..hours_per_week {
+      demand.starting_watts[hour] * 1000 <= @panel_watts * site.sunshine.yield_in(day, hour)
+    }
   }
 }
 

@@ -61,7 +61,13 @@ fn catalog() -> List<Kit> {
   all
 }
 
-fn keeps_power_on(kit: Kit, runs: [Run], site: Site, first_dull: Int) -> Bool {
+fn keeps_power_on(
+  kit: Kit,
+  runs: [Run],
+  site: Site,
+  first_dull: Int,
+  counts_brief_loads: Bool,
+) -> Bool {
   full = kit.battery_wh * 3600
   var stored = full, week_ends = List<Int>()
   for hour in 0..3 * 168 {
@@ -85,6 +91,8 @@ fn keeps_power_on(kit: Kit, runs: [Run], site: Site, first_dull: Int) -> Bool {
       return false
     }
 
+    is_direct = counts_brief_loads and kit.battery_wh == 0
+    if is_direct and kit.panel_watts * sun / 1000 < watts + extra_watts { return false }
     if hour % 168 == 167 { week_ends.push(stored) }
   }
 
@@ -92,8 +100,8 @@ fn keeps_power_on(kit: Kit, runs: [Run], site: Site, first_dull: Int) -> Bool {
   week_ends[2] == week_ends[1]
 }
 
-fn works(kit: Kit, runs: [Run], site: Site) -> Bool {
-  [0, 1, 2, 3, 4, 5, 6].all(day => keeps_power_on(kit, runs, site, day))
+fn works(kit: Kit, runs: [Run], site: Site, counts_brief_loads: Bool = true) -> Bool {
+  [0, 1, 2, 3, 4, 5, 6].all(day => keeps_power_on(kit, runs, site, day, counts_brief_loads))
 }
 
 test "the approved kit is the cheapest that keeps the power on" (
@@ -115,9 +123,32 @@ test "the approved kit is the cheapest that keeps the power on" (
   }
 }
 
+// The sun never sets here, so a kit with no battery has a chance with any household. In some hours
+// the dull sky is the brighter one.
+fn polar_site(dull_days: DullDays) -> Site {
+  var clear: [Yield; 24] = [0; 24], dull: [Yield; 24] = [0; 24]
+  for hour in 0..24 {
+    (clear[hour], dull[hour]) = (203 + hour * 31, 707 - hour * 23)
+  }
+
+  Site { sunshine: Sunshine { clear, dull, dull_days }, charge_efficiency: 85 }
+}
+
+test "of kits with no battery, the cheapest that keeps the power on is approved" (
+  runs: [Run; 2],
+  dull_days: DullDays,
+) {
+  site = polar_site(dull_days)
+  offered = [11, 47, 101, 167, 251, 409, 653, 1009, 2003].map(
+    panel_watts => samples.kit("{panel_watts}", kits.Price.units(panel_watts), panel_watts, 0)
+  )
+  verdict = Review.of(runs.map(run => run.appliance()), site, offered).verdict
+  expect verdict.approved()?.name == offered.first_where(kit => works(kit, runs, site))?.name
+}
+
 // With few grades, kits often tie on price or on panels.
 type Grade = Int where 0 <= it <= 2
-data Offer { price: Grade, panels: Grade, battery: Grade, inverter: Grade, surge: Grade }
+data Offer { price: Grade, panels: Grade, battery: Grade?, inverter: Grade, surge: Grade }
 
 fn Offer.kit(self, name: Str) -> Kit {
   inverter_watts = [60, 150, 400][@inverter]
@@ -125,7 +156,7 @@ fn Offer.kit(self, name: Str) -> Kit {
     name,
     price: kits.Price.units(@price * 100),
     panel_watts: [23, 131, 997][@panels],
-    battery_wh: [40, 250, 3000][@battery],
+    battery_wh: if @battery is some(grade) { [40, 250, 3000][grade] } else { 0 },
     inverter_watts,
     surge_watts: inverter_watts * (@surge + 1),
   }
@@ -206,11 +237,17 @@ test "a spreadsheet's printed verdict and needs agree with the simulation" (
   for at, row in rows_of(report.kit_table(case)) {
     expect (row[5] == "will do") == working.has(offered[at])
 
-    // The printed need is enough, and one watt-hour less isn't.
+    // The printed need is enough, and one watt-hour less isn't. It only counts each hour's average.
     strong = Kit { ..offered[at], inverter_watts: 1000, surge_watts: 1000 }
     if row[4].replace(",", "").trim_suffix(" Wh").to_int() is some(needed) {
-      expect works(Kit { ..strong, battery_wh: needed }, runs, site)
-      expect needed == 0 or not works(Kit { ..strong, battery_wh: needed - 1 }, runs, site)
+      expect works(Kit { ..strong, battery_wh: needed }, runs, site, counts_brief_loads: false)
+      expect needed == 0
+        or not works(
+          Kit { ..strong, battery_wh: needed - 1 },
+          runs,
+          site,
+          counts_brief_loads: false,
+        )
     } else {
       expect row[4] == "-" and not works(Kit { ..strong, battery_wh: 1_000_000 }, runs, site)
     }

@@ -20,7 +20,7 @@ pub fn Sunshine.joules_in(self, panel_watts: PanelWatts, first_dull: Day, hour: 
 }
 
 // A spell that passes the week's end goes on from Monday.
-spec fn Sunshine.yield_in(self, first_dull: Day, hour: Size) -> Int {
+pub spec fn Sunshine.yield_in(self, first_dull: Day, hour: Size) -> Int {
   today = hour / 24 % 7
   spell_end = Int(first_dull) + @dull_days
   is_dull = Int(first_dull) <= today < spell_end or today + 7 < spell_end
