@@ -1,11 +1,6 @@
 # Notes
 
 ## Open questions
-- **Is an hour fine enough?** The spec asks for hours, so use and sunshine are each spread evenly
-  over one. A kettle that boils for five minutes at noon really borrows from the battery until the
-  panels catch up, and that isn't counted. The inverter is still sized for its full power. So a
-  1,500 W kettle can be approved 600 W of panels and no battery, which couldn't boil it. The
-  alternative is to have every part-hour load draw its full power at once.
 - **Should a range such as `9-5` be refused?** Hours are on the 24-hour clock, so it's read as the 20
   hours from 09:00 to 05:00, and `6-10` as the morning. Insisting on `09:00` would catch most such slips.
 
@@ -38,10 +33,17 @@
    if that's so.
 8. A quote that my sheet names is the one that's judged, whatever the options. Naming it never changes
    the price of the kit that I'm approved.
+9. A kit with no battery is never approved if its panels alone can't run and start all that I have on.
 
 ## Other rules
 - A start lasts three seconds, and its extra energy counts in every hour that the motor is on.
 - Motors start one at a time, while everything else in that hour draws its full running power.
+- A kit with no battery has to meet each hour's full load and hardest start under that hour's weaker
+  sky: only clear with 0 dull days, and only dull with 7. The panels' watts are rounded down, and equal
+  is enough.
+- That fault is `no battery`. It's only given if there's no `panels` or `battery` fault, and in their
+  place, for the hour with the widest gap, the first from Monday 00:00 on a tie. It doesn't change the
+  Needed column, which can say 0 Wh beside it.
 - Sun that's used as it arrives loses nothing. Only what's stored pays the charging loss.
 - Energy is counted in whole joules. Rounding never favors a kit, and the report rounds up to the Wh.
 - A `quoted_kit` on any of a household's rows is its quote, and the catalog's spelling is printed. Its

@@ -63,8 +63,12 @@ panel delivers in that hour, on a clear day and a dull one. An hour that isn't l
 The proofs begin with the appliances, kits and sunshine as they were read, and end at the verdict,
 before it's printed. They assume that use and sunshine are even over each hour, that motors start one
 at a time, and that the dull spell starts on the same day each week, whichever day that is. A real kit
-can fail where those don't hold, as NOTES.md shows. Here a kit *works* if its battery never runs out
-once it starts full, and its inverter carries every hour's load and hardest start.
+can fail where those don't hold, as NOTES.md shows. **With any battery at all, brief loads are only
+averaged over the hour,** so a 1 Wh battery passes for a five-minute kettle that the panels can't boil.
+
+Here a kit *works* if its battery never runs out once it starts full, and its inverter carries every
+hour's load and hardest start. If it has no battery, its panels also have to give that load and start
+in full, in every hour, whichever days are dull.
 - Each hour's figures follow the rules in NOTES.md: what an appliance draws, what the panels make,
   and the charging loss. Rounding never favors a kit. An hour's sun and an hour's charge are each
   rounded down to the joule, and a need is rounded up to the Wh.
@@ -74,7 +78,8 @@ once it starts full, and its inverter carries every hour's load and hardest star
   week's ends it crosses.
 - A quote is called too small only if that kit would fail, and right only if it works. The faults
   found for it are its own, their figures are true, and no part that would fail is left out. A
-  shortfall or a weekly loss is the worst that any start of the dull spell brings about.
+  shortfall or a weekly loss is the worst that any start of the dull spell brings about. With no
+  battery, the hour that's given is the first with the widest gap between the load and the panels.
 - The search for a shortfall's biggest user finds one that uses the most in that stretch, and the
   search for the largest kit finds one with the most panels.
 

@@ -2,7 +2,7 @@
 import ./appliances { Appliance }
 import ./battery { Site }
 import ./inputs { Household }
-import ./kits { Fault, Kit, Peak, peak, watt_hours }
+import ./kits { Fault, Gap, Kit, Peak, peak, watt_hours }
 import ./review { Review }
 import ./shortfall { Shortfall }
 import ./week { Day, hour_name }
@@ -51,6 +51,7 @@ fn Case.refusal(self, kit: Kit, faults: [Fault]) -> List<Text> {
   faults.flat_map(fault => match fault {
     :panels(weekly_loss, first_dull) => @too_few_panels(kit, weekly_loss, first_dull)
     :battery(worst, first_dull) => @too_small_a_battery(kit, worst, first_dull)
+    :no_battery(gap) => [too_wide_a_gap(kit, gap)]
     :inverter(most) => [
       "{kit.name}'s inverter gives {watts(kit.inverter_watts)}, but the load is {at_peak(most)}.",
     ]
@@ -79,6 +80,11 @@ fn Case.too_small_a_battery(self, kit: Kit, worst: Shortfall, first_dull: Day) -
 fn Case.weather(self, first_dull: Day) -> Text {
   has_spell = 0 < @site.sunshine.dull_days < 7
   if has_spell { ", if the dull days start on {first_dull.title}" } else { "" }
+}
+
+fn too_wide_a_gap(kit: Kit, gap: Gap) -> Text {
+  "{kit.name} has no battery, and its panels give only {watts(gap.given_watts)}"
+    + " on {hour_name(gap.hour)}, when the load reaches {watts(gap.load_watts)}."
 }
 
 fn Case.too_hard_a_start(self, kit: Kit, most: Peak) -> Text {

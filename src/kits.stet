@@ -31,10 +31,14 @@ pub Kit is csv.Csv { name as "kit" }
 
 pub data Peak { watts: Int, hour: Size }
 
+// An hour in which the load, with its hardest start, is more than the panels can be counted on for.
+pub data Gap { load_watts: Int, given_watts: Int, hour: Size }
+
 // A way in which a kit would let a household down.
 pub type Fault =
   | panels(weekly_loss: Int, first_dull: Day)
   | battery(shortfall: Shortfall, first_dull: Day)
+  | no_battery(Gap)
   | inverter(Peak)
   | surge(Peak)
 
@@ -42,6 +46,7 @@ pub type Fault =
 pub fn peak(watts: [Int; hours_per_week]) -> Peak {
   claim result.hour < hours_per_week and result.watts == watts[result.hour]
   claim every hour in 0..hours_per_week { watts[hour] <= result.watts }
+  claim every hour in 0..result.hour { watts[hour] < result.watts }
 
   hour = watts.find_max_by(each => each) else panic("a week has hours")
   Peak { watts: watts[hour], hour }
@@ -54,7 +59,11 @@ pub fn Kit.faults(self, site: Site, demand: Demand) -> List<Fault> {
   claim @has_exactly(result, site, demand)
 
   var faults = List<Fault>()
-  if @energy_fault(site, demand) is some(fault) { faults.push(fault) }
+  if @energy_fault(site, demand) is some(fault) {
+    faults.push(fault)
+  } else if @widest_gap(site, demand) is some(gap) {
+    faults.push(:no_battery(gap))
+  }
 
   running = peak(demand.running_watts)
   if running.watts > @inverter_watts { faults.push(:inverter(running)) }
@@ -80,6 +89,23 @@ fn Kit.energy_fault(self, site: Site, demand: Demand) -> Fault? {
       :battery(worst, first_dull)
     :capacity(..) => none
   }
+}
+
+// The first hour with the widest gap. Any battery at all is taken to bridge one.
+pub fn Kit.widest_gap(self, site: Site, demand: Demand) -> Gap? {
+  claim (result is none) == @meets_brief_loads(site, demand)
+  claim if result is some(gap) { @has_widest(gap, site, demand) }
+
+  if @battery_wh > 0 { return none }
+  var unmet = [0; hours_per_week]
+  for hour in 0..hours_per_week {
+    unmet[hour] = demand.starting_watts[hour] - site.sunshine.least_watts_in(@panel_watts, hour)
+  }
+
+  widest = peak(unmet)
+  if widest.watts <= 0 { return none }
+  load_watts = demand.starting_watts[widest.hour]
+  Gap { load_watts, given_watts: load_watts - widest.watts, hour: widest.hour }
 }
 
 // What a household is promised: the power never goes off.
@@ -117,6 +143,8 @@ pub spec fn Kit.replaces_use(self, site: Site, demand: Demand) -> Bool {
 pub spec fn Kit.has_exactly(self, faults: [Fault], site: Site, demand: Demand) -> Bool {
   (every fault in faults { @has(fault, site, demand) })
     and (@never_runs_out(site, demand) or faults.any(fault => fault is :panels(..) | :battery(..)))
+    and (@meets_brief_loads(site, demand)
+      or faults.any(fault => fault is :panels(..) | :battery(..) | :no_battery(_)))
     and (is_within(demand.running_watts, @inverter_watts)
       or faults.any(fault => fault is :inverter(_)))
     and (is_within(demand.starting_watts, @surge_watts) or faults.any(fault => fault is :surge(_)))
@@ -128,9 +156,23 @@ spec fn Kit.has(self, fault: Fault, site: Site, demand: Demand) -> Bool {
     :panels(loss, first_dull) => site.needs(:more_panels(loss, first_dull), demand, @panel_watts)
     :battery(worst, first_dull) => site.needs(:capacity(worst, first_dull), demand, @panel_watts)
       and worst.joules > @battery_wh * joules_per_wh
+    :no_battery(gap) => @never_runs_out(site, demand) and @has_widest(gap, site, demand)
     :inverter(most) => most.watts > @inverter_watts and most.is_highest_of(demand.running_watts)
     :surge(most) => most.watts > @surge_watts and most.is_highest_of(demand.starting_watts)
   }
+}
+
+spec fn Kit.has_widest(self, gap: Gap, site: Site, demand: Demand) -> Bool {
+  width = gap.load_watts - gap.given_watts
+  @battery_wh == 0
+    and width > 0
+    and gap.hour < hours_per_week
+    and gap.load_watts == demand.starting_watts[gap.hour]
+    and gap.given_watts == site.sunshine.least_watts_in(@panel_watts, gap.hour)
+    and every hour in 0..hours_per_week {
+      other = demand.starting_watts[hour] - site.sunshine.least_watts_in(@panel_watts, hour)
+      if hour < gap.hour { other < width } else { other <= width }
+    }
 }
 
 spec fn Peak.is_highest_of(self, watts: [Int; hours_per_week]) -> Bool {
@@ -171,6 +213,24 @@ pub proof fn need_decides(kit: Kit, site: Site, demand: Demand, need: Need) {
         battery.recovery_needs_the_energy(site, demand, kit.panel_watts, day)
       }
     }
+  }
+}
+
+// Whatever the hour and the weather, any motor can start while all the rest is running.
+pub proof fn panels_alone_run_everything(
+  kit: Kit,
+  site: Site,
+  all: [Appliance],
+  day: Day,
+  hour: Size,
+) {
+  require all.size <= max_appliances and hour < hours_per_week
+  require kit.battery_wh == 0 and kit.serves(site, Demand.of(all))
+
+  spec running = all.sum(appliance => appliance.watts_in(hour))
+  claim every motor in all {
+    (running + motor.extra_start_watts_in(hour)) * 1000
+      <= kit.panel_watts * site.sunshine.yield_in(day, hour)
   }
 }
 

@@ -178,6 +178,42 @@ test "a kit with no battery isn't approved for a kettle that it can't boil" with
   })
 }
 
+test "a kit with no battery is judged under the weaker sky that the week has" with scenarios {
+  rows = """
+    Level,fan,,184,daily,11:00-13:00,30,,,Direct
+    Over,fan,,185,daily,11:00-13:00,30,,,Direct
+    Motor,pump,,100,wed sat,10:00-13:00,,400,,Direct
+    """
+  with_dull_days = """
+    Household  Quoted   Price  Verdict    Approved     Price
+    Level      Direct  500.00  right      Direct      500.00
+    Over       Direct  500.00  too small  Max 800   1,800.00
+    Motor      Direct  500.00  too small  Max 800   1,800.00
+
+    Over: Direct is too small. Use Max 800.
+      The quote is taken from the sheet.
+      Direct has no battery, and its panels give only 184 W on Monday 11:00, when the load reaches 185 W.
+      Max 800's 800 W panels leave a shortfall of 0 Wh, and it stores 4,000 Wh.
+
+    Motor: Direct is too small. Use Max 800.
+      The quote is taken from the sheet.
+      Direct has no battery, and its panels give only 168 W on Wednesday 10:00, when the load reaches 400 W.
+      Max 800's 800 W panels leave a shortfall of 0 Wh, and it stores 4,000 Wh.
+    """
+  all_clear = """
+    Household  Quoted   Price  Verdict  Approved   Price
+    Level      Direct  500.00  right    Direct    500.00
+    Over       Direct  500.00  right    Direct    500.00
+    Motor      Direct  500.00  right    Direct    500.00
+    """
+  with_example(() => {
+    write_file("kits.csv", direct_kits_csv)
+    write_file("households.csv", with_quotes(rows))
+    expect run_command(example) == CommandResult { stdout: "{with_dull_days}\n" }
+    expect run_command("{example} --dull-days 0") == CommandResult { stdout: "{all_clear}\n" }
+  })
+}
+
 test "a household isn't split by how its name was typed" with scenarios {
   (name, retyped) = each(
     ("Mary Banda", "Mary  Banda"),

@@ -57,6 +57,7 @@ fn part_name(fault: Fault) -> Text {
   match fault {
     :panels(..) => "panels"
     :battery(..) => "battery"
+    :no_battery(_) => "no battery"
     :inverter(_) => "inverter"
     :surge(_) => "surge"
   }

@@ -109,14 +109,15 @@ pub proof fn the_quote_never_changes_the_price(
 }
 
 // The battery that's needed depends on the panels, so the selector is asked once for each size of
-// panel. It knows nothing of motors, so it's only offered the kits that can start them.
+// panel. It knows nothing of motors or brief loads, so it's only offered the kits that meet them.
 fn hourly_choice(site: Site, demand: Demand, catalog: [Kit]) -> Kit? {
   claim if succeeds { is_safe(result, site, demand) }
   claim if succeeds { is_cheapest(result, site, demand, catalog) }
 
   inverter_watts = peak(demand.running_watts).watts
   surge_watts = peak(demand.starting_watts).watts
-  able_to_start = catalog.filter(kit => kit.surge_watts >= surge_watts)
+  able_to_start =
+    catalog.filter(kit => kit.surge_watts >= surge_watts and kit.widest_gap(site, demand) is none)
 
   var finalists = List<Kit>()
   by_panels = able_to_start.group_by(kit => kit.panel_watts)

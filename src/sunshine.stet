@@ -19,6 +19,21 @@ pub fn Sunshine.joules_in(self, panel_watts: PanelWatts, first_dull: Day, hour: 
   panel_watts * hour_yield * 3600 / 1000
 }
 
+// The least that the panels give in this hour, whichever days are dull, rounded down to the watt.
+pub fn Sunshine.least_watts_in(self, panel_watts: PanelWatts, hour: Size) -> Int {
+  claim every day: Day { result * 1000 <= panel_watts * @yield_in(day, hour) }
+  claim any day: Day { panel_watts * @yield_in(day, hour) < (result + 1) * 1000 }
+
+  (clear, dull) = (@clear[hour % 24], @dull[hour % 24])
+  weakest = match @dull_days {
+    0 => clear
+    7 => dull
+    else => min(clear, dull)
+  }
+
+  panel_watts * weakest / 1000
+}
+
 // A spell that passes the week's end goes on from Monday.
 pub spec fn Sunshine.yield_in(self, first_dull: Day, hour: Size) -> Int {
   today = hour / 24 % 7
@@ -42,6 +57,13 @@ test "part of a joule isn't credited to the panels" {
   // One watt of panel makes 3.6 J in a dull hour, and 3,596.4 J in a clear one.
   sunshine = Sunshine { clear: [999; 24], dull: [1; 24], dull_days: 1 }
   expect sunshine.joules_in(1, :mon, 0) == 3 and sunshine.joules_in(1, :tue, 0) == 3596
+}
+
+test "the least that panels give is under the weaker sky that the week has" {
+  (dull_days, watts) = each((0, [49, 9]), (1, [9, 9]), (6, [9, 9]), (7, [9, 49]))
+  var sunshine = Sunshine { clear: [499; 24], dull: [99; 24], dull_days }
+  (sunshine.clear[1], sunshine.dull[1]) = (99, 499)
+  expect [sunshine.least_watts_in(100, 24), sunshine.least_watts_in(100, 25)] == watts
 }
 
 test "a week's hours add up to its yield" (sunshine: Sunshine, first_dull: Day) {
