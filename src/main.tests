@@ -337,6 +337,39 @@ test "bad input is named, and nothing is reported" with scenarios {
   })
 }
 
+test "a shop's 9-5 isn't taken for twenty hours" with scenarios {
+  with_example(() => {
+    write_file("households.csv", households_csv + "Shop,television,,80,daily,9-5,,,\n")
+    expect run_command(example) == CommandResult {
+      exit_code: 2,
+      stderr: "evening-load: households.csv: line 10: hours: could be morning or evening,"
+        + " so use two digits on the 24-hour clock, such as 09:00-17:00\n",
+    }
+  })
+}
+
+test "hours that are plainly on the 24-hour clock are read" with scenarios {
+  rows = """
+    Shop,television,,80,daily,9-17,,,
+    Guard,light,2,5,daily,09-05,,,
+    Bar,light,2,5,daily,18-2,,,
+    Baker,light,2,5,daily,0-6,,,
+    Tailor,light,2,5,daily,10-12,,,
+    """
+  expected = """
+    Household  Quoted     Price  Verdict  Approved   Price
+    Shop       Home 200  480.00  right    Home 200  480.00
+    Guard      Home 100  260.00  right    Home 100  260.00
+    Bar        Light 50  120.00  right    Light 50  120.00
+    Baker      Light 50  120.00  right    Light 50  120.00
+    Tailor     Light 50  120.00  right    Light 50  120.00
+    """
+  with_example(() => {
+    write_file("households.csv", "{households_csv.lines()[0]}\n{rows}")
+    expect run_command(example) == CommandResult { stdout: "{expected}\n" }
+  })
+}
+
 test "a wrong answer from Python stops the run" with scenarios {
   with_example(() => {
     shortcut.Shortcut.select_kit.answer_next(99)
