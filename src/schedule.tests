@@ -51,6 +51,36 @@ test "any range is read as a clock and a calendar would count it" (
   expect hours_on(days, hours) == expected.sorted()
 }
 
+fn spellings(hour: Int) -> List<Text> {
+  ["{hour}", "{hour}:00", hour.zero_pad(2), "{hour.zero_pad(2)}:00"]
+}
+
+// How the hours are read, or why they aren't.
+fn reading(hours: Str) -> Text { "{hours_on("mon", hours) catch e { return e.message }}" }
+
+test "a range is refused just if it might be on a 12-hour clock, however it's written" {
+  for start in 0..=24 {
+    for end in 0..=24 {
+      in_full = "{start.zero_pad(2)}:00-{end.zero_pad(2)}:00"
+      for from in spellings(start) {
+        for to in spellings(end) {
+          // A 12-hour clock shows 1 to 12. Two digits for both are taken to mean the other clock.
+          might_be = 1 <= start <= 12
+            and 1 <= end <= 12
+            and [from, to].any(hour => hour.cut(':').0.size == 1)
+          for others in ["", "20-21 "] {
+            if might_be {
+              expect reading("{others}{from}-{to}").contains("24-hour")
+            } else {
+              expect reading("{others}{from}-{to}") == reading(others + in_full)
+            }
+          }
+        }
+      }
+    }
+  }
+}
+
 test "ranges that overlap count once" { expect hours_on("mon mon", "1-3 2-4") == [1, 2, 3] }
 
 test "unclear days are refused" {
