@@ -1,8 +1,7 @@
 # Notes
 
 ## Open questions
-- **Should a range such as `9-5` be refused?** Hours are on the 24-hour clock, so it's read as the 20
-  hours from 09:00 to 05:00, and `6-10` as the morning. Insisting on `09:00` would catch most such slips.
+None.
 
 ## Decided by the owner
 - **The needed battery is one figure for each size of panel,** and is printed with that size. None of
@@ -65,6 +64,8 @@
   nothing to see is blank. Households are reported in the order in which they first appear.
 - A price's point is always a decimal point, so 1.800 is 1.80.
 - Hours that overlap in one row count once. A range such as 06:00-06:00 is refused as unclear.
+- A range whose hours are both from 1 to 12 is refused if either has one digit, as in `9-5` or
+  `6:00-10:00`. With two digits each it's on the 24-hour clock, so `09-05` and `10-06` are 20 hours.
 - One bad row stops the run before anything is printed. So does an empty catalog, a week with no
   sun, a kit, an hour or a heading that's listed twice, a start below an appliance's running watts,
   `starts_per_hour` without `start_watts`, or a surge rating below the inverter's.

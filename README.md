@@ -47,7 +47,7 @@ whole.
 | `count` | How many there are. Blank means 1. |
 | `watts` | What one draws while it runs. |
 | `days` | `daily`, or days such as `mon-fri` or `wed sat`. |
-| `hours` | Whole hours on the 24-hour clock, such as `06:00-08:00 18:00-22:00`. `20:00-02:00` runs into the next day. |
+| `hours` | Whole hours on the 24-hour clock, such as `06:00-08:00 18:00-22:00`. `20:00-02:00` runs into the next day. `9-5` and `6-10` are refused as unclear, so write `09-17` or `06-10`. |
 | `minutes_per_hour` | How long it runs in each of those hours, as for a fridge. Blank means 60. |
 | `start_watts` | What a motor draws as it starts. Blank means that there's no motor. |
 | `starts_per_hour` | How often it starts in each of those hours. Blank means 1. |

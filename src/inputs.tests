@@ -25,12 +25,12 @@ fn sunshine_error(rows: Str, dull_days: DullDays = 2) -> Text {
 
 test "a household's rows are gathered, however its name is typed" {
   rows = """
-    Émile,radio,,5,daily,6-8,,,
-    Bo,radio,,5,daily,6-8,,,
+    Émile,radio,,5,daily,06-08,,,
+    Bo,radio,,5,daily,06-08,,,
     ,,,,,,,,
      émile ,fridge,2,80,mon,0-24,20,480,3
     """
-  radio = appliance("radio", 5, "daily", "6-8")
+  radio = appliance("radio", 5, "daily", "06-08")
   fridge = Appliance {
     ..appliance("fridge", 80, "mon", "0-24"),
     count: 2,
@@ -74,26 +74,26 @@ test "a misspelled heading is refused" {
 }
 
 test "a bad appliance is refused with its line and column" {
-  expect household_error("A,tv,,0,daily,6-8,,,") == "line 2: watts: must be 1 to 100000"
-  expect household_error("A,tv,,5,daily,6-8,61,,") == "line 2: minutes_per_hour: must be 1 to 60"
+  expect household_error("A,tv,,0,daily,06-08,,,") == "line 2: watts: must be 1 to 100000"
+  expect household_error("A,tv,,5,daily,06-08,61,,") == "line 2: minutes_per_hour: must be 1 to 60"
   expect household_error("A,tv,,5,daily").starts_with("line 2: ")
-  expect household_error(" ,tv,,5,daily,6-8,,,") == "line 2: household: can't be blank"
-  expect household_error("A,tv,,5,weekly,6-8,,,").starts_with("line 2: days: expected")
-  expect household_error("A,pump,,50,daily,6-8,,49,")
+  expect household_error(" ,tv,,5,daily,06-08,,,") == "line 2: household: can't be blank"
+  expect household_error("A,tv,,5,weekly,06-08,,,").starts_with("line 2: days: expected")
+  expect household_error("A,pump,,50,daily,06-08,,49,")
     == "line 2: start_watts: can't be less than watts"
-  expect household_error("A,pump,,50,daily,6-8,,,2")
+  expect household_error("A,pump,,50,daily,06-08,,,2")
     == "line 2: start_watts: is needed with starts_per_hour"
 }
 
 test "a row that has lost a cell is refused, and not skipped" {
-  expect household_error(",tv,,5,daily,6-8,,,").starts_with("line 2: household: ")
-  expect household_error("A, ,,5,daily,6-8,,,") == "line 2: appliance: can't be blank"
-  expect household_error("A,tv,,,daily,6-8,,,").starts_with("line 2: watts: ")
+  expect household_error(",tv,,5,daily,06-08,,,").starts_with("line 2: household: ")
+  expect household_error("A, ,,5,daily,06-08,,,") == "line 2: appliance: can't be blank"
+  expect household_error("A,tv,,,daily,06-08,,,").starts_with("line 2: watts: ")
   expect kit_error(" ,1,1,1,1,1") == "line 2: kit: can't be blank"
 }
 
 test "spaces around headings and cells are ignored" {
-  text = appliance_header + "A,tv,2,5,daily,6-8,,,"
+  text = appliance_header + "A,tv,2,5,daily,06-08,,,"
   expect households(text.replace(",", " , ")) == households(text)
   expect catalog(kit_header + "\u{a0}S , 9.5 , 50 , 99 , 300 , 600")
     == [samples.kit("S", 9.50, 50, 99)]
@@ -107,16 +107,16 @@ test "a heading that's there twice is refused, since either column could be mean
 
 // test/largest.py runs the largest figures that are accepted.
 test "a figure just past its limit is refused" {
-  expect household_error("A,tv,1001,5,daily,6-8,,,") == "line 2: count: must be 1 to 1000"
-  expect household_error("A,tv,,100001,daily,6-8,,,") == "line 2: watts: must be 1 to 100000"
-  expect household_error("A,tv,,5,daily,6-8,,9,61") == "line 2: starts_per_hour: must be 1 to 60"
+  expect household_error("A,tv,1001,5,daily,06-08,,,") == "line 2: count: must be 1 to 1000"
+  expect household_error("A,tv,,100001,daily,06-08,,,") == "line 2: watts: must be 1 to 100000"
+  expect household_error("A,tv,,5,daily,06-08,,9,61") == "line 2: starts_per_hour: must be 1 to 60"
   expect kit_error("S,1,1000000001,1,1,1") == "line 2: panel_watts: must be 1 to 1000000000"
   expect kit_error("S,1,1,1000000001,1,1") == "line 2: battery_wh: must be 0 to 1000000000"
   expect sunshine_error("12,2001,0") == "line 2: clear: must be 0 to 2000"
 }
 
 test "a household can't have more rows than the sums have room for" {
-  row = "A,tv,,5,mon,6-7,,,\n"
+  row = "A,tv,,5,mon,06-07,,,\n"
   expect household_error(row.repeat(10_000)) == "accepted"
   expect household_error(row.repeat(10_001))
     == "line 10002: a household can't have more than 10000 rows"

@@ -22,7 +22,7 @@ test "the inverter has to carry the peak, and start the motors" {
   expect large.faults(site, Demand.of([pump])).is_empty()
   expect large.faults(site, Demand.of([Appliance { ..pump, extra_start_watts: 301 }]))
     == [:surge(Peak { watts: 601, hour: 36 })]
-  expect large.faults(site, Demand.of([appliance("iron", 301, "mon", "9-10")]))
+  expect large.faults(site, Demand.of([appliance("iron", 301, "mon", "09-10")]))
     == [:inverter(Peak { watts: 301, hour: 9 })]
 }
 

@@ -329,7 +329,7 @@ test "bad input is named, and nothing is reported" with scenarios {
     expect run_command(example.replace("kits.csv", "gone.csv"))
       == CommandResult { exit_code: 2, stderr: "evening-load: gone.csv: no such file or folder\n" }
 
-    write_file("households.csv", households_csv + "Fofana,radio,,0,daily,6-8,,,\n")
+    write_file("households.csv", households_csv + "Fofana,radio,,0,daily,06-08,,,\n")
     expect run_command(example) == CommandResult {
       exit_code: 2,
       stderr: "evening-load: households.csv: line 10: watts: must be 1 to 100000\n",

@@ -178,7 +178,8 @@ fn households_csv(runs: [Run], quoted_kit: Str) -> Text {
     + "household,appliance,count,watts,days,hours,minutes_per_hour,start_watts,starts_per_hour\n"
   for run in runs {
     days = if run.is_daily { "daily" } else { Day.all[run.first_hour / 24 % 7].name }
-    hours = "{run.first_hour % 24}-{(Int(run.first_hour) + run.hours) % 24}"
+    start = Int(run.first_hour) % 24
+    hours = "{start.zero_pad(2)}-{((start + run.hours) % 24).zero_pad(2)}"
     start_watts = if run.has_motor { "{run.tens_of_watts * 40}" } else { "" }
     text.add("{quoted_kit},")
     text.add("Ada,load,,{run.tens_of_watts * 10},{days},{hours},{run.minutes},{start_watts},\n")

@@ -7,6 +7,7 @@ pub type Schedule = [Bool; hours_per_week]
 pub table Problem | message: Str {
   bad_days        | "days: expected daily, or days such as mon-fri or sat sun"
   bad_hours       | "hours: expected whole hours, such as 18:00-22:00, or 00:00-24:00 for all day"
+  unclear_hours   | "hours: could be morning or evening, so use two digits on the 24-hour clock, such as 09:00-17:00"
 }
 
 // Hours that pass midnight run on into the next day, and Sunday's run on into Monday.
@@ -23,7 +24,7 @@ pub fn parse(days: Str, hours: Str) -> Schedule {
 }
 
 // Reads one or more ranges, with spaces between them.
-fn parse_list(text: Str, parse_range: fn(Str) -> (Int, Int)?) -> Set<Int>? {
+fn parse_list<E>(text: Str, parse_range: fn(Str) -> (Int, Int)? fails E) -> Set<Int>? {
   var members = Set<Int>()
   for word in text.words() {
     (start, end) = try parse_range(word)
@@ -47,6 +48,11 @@ fn parse_hours(word: Str) -> (Int, Int)? {
   (start_text, some(end_text)) = word.cut('-') else return none
   start = try parse_hour(start_text)
   end = try parse_hour(end_text)
+
+  // Whoever writes 9-5 or 6-10 may be thinking of a 12-hour clock.
+  has_one_digit = [start_text, end_text].any(text => text.trim_suffix(":00").size == 1)
+  if has_one_digit and 1 <= start <= 12 and 1 <= end <= 12 { fail Problem.unclear_hours }
+
   if start == end or start == 24 { return none }
   (start, if end < start { end + 24 } else { end })
 }

@@ -9,7 +9,7 @@ fn hours_on(days: Str, hours: Str) -> List<Int> {
 
 test "days and hours" {
   expect hours_on("mon", "18:00-20:00") == [18, 19]
-  expect hours_on("Tue-WED", "6-7 23-24") == [30, 47, 54, 71]
+  expect hours_on("Tue-WED", "06-07 23-24") == [30, 47, 54, 71]
   expect hours_on("mon sun", "12:00-13:00") == [12, 156]
   expect hours_on("daily", "00:00-24:00").size == 168
 }
@@ -81,13 +81,17 @@ test "a range is refused just if it might be on a 12-hour clock, however it's wr
   }
 }
 
-test "ranges that overlap count once" { expect hours_on("mon mon", "1-3 2-4") == [1, 2, 3] }
+test "ranges that overlap count once" { expect hours_on("mon mon", "01-03 02-04") == [1, 2, 3] }
 
 test "unclear days are refused" {
-  expect parse(each("", "monday", "mon-", "-fri", "mon-wed-fri", "mon,tue"), "1-2") fails :bad_days
+  expect parse(
+    each("", "monday", "mon-", "-fri", "mon-wed-fri", "mon,tue"),
+    "01-02",
+  ) fails :bad_days
 }
 
 test "unclear hours are refused" {
-  hours = each("", "18", "6-6", "24-0", "24-2", "18-25", "18:30-19:00", "-1-2", "6 - 8", "6pm-9pm")
+  hours =
+    each("", "18", "06-06", "24-0", "24-2", "18-25", "18:30-19:00", "-1-2", "6 - 8", "6pm-9pm")
   expect parse("daily", hours) fails :bad_hours
 }

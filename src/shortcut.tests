@@ -9,7 +9,7 @@ test "the shortcut treats a noon pump like an evening television" {
 
 test "the shortcut averages use and sunshine over the week" {
   // 700 Wh a week is 100 a day, and the site has 27 hours of full sun a week.
-  irons = Appliance { ..appliance("iron", 700, "sat", "9-10"), count: 2, minutes_per_hour: 30 }
+  irons = Appliance { ..appliance("iron", 700, "sat", "09-10"), count: 2, minutes_per_hour: 30 }
   expect daily_sizes([irons], sample_site(dull_days: 2).sunshine)
     == Sizes { panel_watts: 33, battery_wh: 100, inverter_watts: 1400 }
 }
