@@ -3,6 +3,7 @@
 A solar installer's old Python sizes a kit from a day's total energy, so it treats a noon water pump
 like an evening television. This command works through the week hour by hour instead. It calls the
 old kit selector with both results, shows who was quoted too small or too large a kit, and says why.
+If the households' sheet names the kit that was really quoted, that's the one that it judges.
 
 ## Running it
 Building needs Python 3.11 or later and a C compiler. Ship the whole of out/.
@@ -80,6 +81,7 @@ in full, in every hour, whichever days are dull.
   found for it are its own, their figures are true, and no part that would fail is left out. A
   shortfall or a weekly loss is the worst that any start of the dull spell brings about. With no
   battery, the hour that's given is the first with the widest gap between the load and the panels.
+- If a quote was read from the sheet, that's the kit that's judged, whatever the options.
 - The search for a shortfall's biggest user finds one that uses the most in that stretch, and the
   search for the largest kit finds one with the most panels.
 
@@ -91,13 +93,15 @@ run, and a right one is proved to pass. Given that check, these are proved of ev
 - No cheaper kit in the catalog works. So a quote is right only if nothing cheaper would do, and too
   large only if it works and so does a cheaper kit.
 - If any kit in the catalog works, one is approved.
+- The approved kit's price is the same whichever kit was quoted, and whether or not the sheet names it.
 
-The quote is only checked to be one of the catalog's kits, since it's whatever the old code chooses.
+The old code's quote is only checked to be one of the catalog's kits, since it's whatever it chooses.
 
 ## What's only tested
 - That a run reaches a verdict, and which of two kits at one price is approved.
 - The old Python (legacy/solar_sizing.py), and the averages that it's given for the quote.
-- Reading the spreadsheets, including days and hours, and matching names to gather a household's rows.
+- Reading the spreadsheets, including days and hours and which ranges are unclear, and matching names
+  to gather a household's rows and find its `quoted_kit`.
 - The report's words, and that it prints the figures and names that were found.
 
 Generated households and catalogs are also compared with a plain simulation of each kit, as far as

@@ -8,9 +8,9 @@ import subprocess
 EXAMPLE = pathlib.Path(__file__).resolve().parent.parent / "example"
 
 
-def write(name, rows):
+def write(name, rows, more_columns=""):
     """Writes the rows under the heading of the example's file of that name."""
-    heading = (EXAMPLE / name).read_text().splitlines()[0]
+    heading = (EXAMPLE / name).read_text().splitlines()[0] + more_columns
     pathlib.Path(name).write_text("\n".join([heading, *rows]) + "\n")
 
 
@@ -31,6 +31,14 @@ assert "too small: panels, inverter, surge" in report, report
 write("sunshine.csv", ["12,0,1"])
 report = run("kits.csv", "sunshine.csv", "--dull-days", "1")
 assert "asked for 210,000,000,000,000,000 W of panels" in report, report
+
+# The largest panels, with no battery, are quoted on every row for a load that's brief enough.
+write("households.csv", ["Giant,kettle,1000,10000,daily,0-24,1,,,vast"] * 10_000, ",quoted_kit")
+write("kits.csv", ["Vast,1,1000000000,0,1000000000,1000000000"])
+write("sunshine.csv", [f"{hour},2000,2000" for hour in range(24)])
+report = run("kits.csv", "sunshine.csv", "--household", "Giant")
+assert "only 2,000,000,000 W on Monday 00:00, when the load reaches 100,000,000,000 W" in report, report
+assert "too small: no battery, inverter, surge" in report, report
 
 # Each copy of an example household gets the original's verdict.
 COPIES = 2000
