@@ -58,6 +58,7 @@ pub fn Site.need(self, demand: Demand, panel_watts: PanelWatts) -> Need {
   var weekly_loss = 0, losing_day = Day.mon
   var worst = Shortfall { joules: 0, start: 0, end: 0 }, worst_day = Day.mon
   for at, first_dull in Day.all {
+    // No spell that's been tried loses more than the weekly loss.
     invariant every day: Day {
       if Int(day) < at { @drains(demand, panel_watts, day).sum() <= weekly_loss }
     }
