@@ -49,8 +49,8 @@ None.
   explanation begins "The quote is taken from the sheet.", and never speaks of the shortcut.
 - A `quoted_kit` that isn't in the catalog, or a second, different one for a household, stops the run,
   even if `--household` asks for someone else.
-- Otherwise the quote is whatever the old Python chooses from today's catalog, given the week's average
-  sunshine, so `--dull-days` can change it.
+- If no row names a kit, or the column's heading is misspelled, the quote is whatever the old Python
+  chooses from today's catalog, given the week's average sunshine. So `--dull-days` can change it.
 - If the selector is given hourly figures and chooses a kit that doesn't meet them, a dearer one than
   is needed, or none when one would do, the run stops and no report is printed.
 - A quote that works is only changed for a cheaper kit. Between replacements of one price, the one
