@@ -20,16 +20,17 @@ None.
 - **A repeated heading is refused,** even in a column that's ignored.
 
 ## Rules that must always hold
-1. Adding an appliance never lowers the battery that I need with the same panels, and never gets a
-   refused kit approved.
-2. A shortfall that continues across midnight or the week's end is counted as one.
-3. No kit is approved whose panels can't replace my week's use under the supplied sunshine.
-4. An approved kit's battery never runs out, and I'm not told that I need more battery than I do.
+1. Adding an appliance, or another month to one, never lowers the battery that I need with the same
+   panels, and never gets a refused kit approved.
+2. A shortfall that continues across midnight, the week's end or one turn of the month is counted as one.
+3. No kit is approved whose panels can't replace my week's use under the supplied sunshine, in any month.
+4. An approved kit serves me in every month, and as each month turns into the next. Its battery never
+   runs out in any of those, and I'm not told that I need more battery than I do.
 5. An approved kit can run all that I have on at once, and start any of my motors meanwhile.
-6. I'm only told that my quote was too small if that kit would fail me, and too large if a cheaper
-   one wouldn't.
-7. I'm approved the cheapest kit in the catalog that would serve me, and only told that none would do
-   if that's so.
+6. I'm only told that my quote was too small if that kit would fail me at some time of year, and too
+   large if a cheaper one never would.
+7. I'm approved the cheapest kit in the catalog that would serve me all year, and only told that none
+   would do if that's so.
 8. A quote that my sheet names is the one that's judged, whatever the options. Naming it never changes
    the price of the kit that I'm approved.
 9. A kit with no battery is never approved if its panels alone can't run and start all that I have on.
@@ -40,9 +41,23 @@ None.
 - A kit with no battery has to meet each hour's full load and hardest start under that hour's weaker
   sky: only clear with 0 dull days, and only dull with 7. The panels' watts are rounded down, and equal
   is enough.
-- That fault is `no battery`. It's only given if there's no `panels` or `battery` fault, and in their
-  place, for the hour with the widest gap, the first from Monday 00:00 on a tie. It doesn't change the
-  Needed column, which can say 0 Wh beside it.
+- That fault is `no battery`. It's only given if no month or turn has a `panels` or `battery` fault,
+  and in their place, for the hour with the widest gap, the first from Monday 00:00 on a tie. It doesn't
+  change the Needed column, which can say 0 Wh beside it.
+- Each month is its own repeating week. At a turn, the old month's week has been repeating, and the new
+  one's takes over at any of the seven midnights, with the dull spell on the same weekdays.
+- Each hour has its own month's use and sun. So a December row for 20:00-02:00 stops at the midnight
+  when January begins, and a January row is already on then.
+- The needed battery is the deepest shortfall of any month or turn, and is `-` if the panels fall short
+  in any month.
+- A household is seasonal if any of its rows, or any sunshine row, leaves out a month, even if the
+  months come out alike. Only then does its report speak of months.
+- A refusal lists, from January, each month whose own week the kit fails, and each turn that it fails
+  between two months that it doesn't. December into January comes last. All twelve are `every month`.
+- Each fault is given once, at its worst, and `panels` in any month hides `battery`. Figures are compared
+  before they're rounded. On a tie, a month goes before a turn, and then the first from January. Within
+  a turn, it's the first dull spell from Monday, and then the first midnight from Monday 00:00.
+- A shortfall's ends are named by weekday alone, though across a turn it can last more than a week.
 - Sun that's used as it arrives loses nothing. Only what's stored pays the charging loss.
 - Energy is counted in whole joules. Rounding never favors a kit, and the report rounds up to the Wh.
 - A `quoted_kit` on any of a household's rows is its quote, and the catalog's spelling is printed. Its
@@ -50,7 +65,8 @@ None.
 - A `quoted_kit` that isn't in the catalog, or a second, different one for a household, stops the run,
   even if `--household` asks for someone else.
 - If no row names a kit, or the column's heading is misspelled, the quote is whatever the old Python
-  chooses from today's catalog, given the week's average sunshine. So `--dull-days` can change it.
+  chooses from today's catalog. It's given every appliance as if used all year, and the unrounded mean
+  of the twelve months' sunshine. So `--dull-days` can change it.
 - If the selector is given hourly figures and chooses a kit that doesn't meet them, a dearer one than
   is needed, or none when one would do, the run stops and no report is printed.
 - A quote that works is only changed for a cheaper kit. Between replacements of one price, the one
@@ -63,12 +79,17 @@ None.
   between their words, their invisible characters or the curl of their apostrophes. A name with
   nothing to see is blank. Households are reported in the order in which they first appear.
 - A price's point is always a decimal point, so 1.800 is 1.80.
-- Hours that overlap in one row count once. A range such as 06:00-06:00 is refused as unclear.
+- Months are written by their first three letters, and `jan-jan` is January alone. If the `months`
+  heading is misspelled, every row counts all year.
+- Hours or months that overlap in one row count once. A range such as 06:00-06:00 is refused as
+  unclear.
 - A range whose hours are both from 1 to 12 is refused if either has one digit, as in `9-5` or
   `6:00-10:00`. With two digits each it's on the 24-hour clock, so `09-05` and `10-06` are 20 hours.
-- One bad row stops the run before anything is printed. So does an empty catalog, a week with no
-  sun, a kit, an hour or a heading that's listed twice, a start below an appliance's running watts,
-  `starts_per_hour` without `start_watts`, or a surge rating below the inverter's.
+- One bad row stops the run before anything is printed. So does an empty catalog, a kit or a heading
+  that's listed twice, an hour that's listed twice for any month, a start below an appliance's running
+  watts, `starts_per_hour` without `start_watts`, or a surge rating below the inverter's.
+- A month whose week has no sun stops the run too, and the first is named. For a sheet without months,
+  that's January.
 - To keep the arithmetic exact, a household has at most 10,000 rows, a row at most 1,000 appliances
   of 100,000 W with 60 starts an hour, a kit's ratings are at most a billion, and an hour's sunshine
   is at most 2,000.
