@@ -1,4 +1,6 @@
-// When an appliance runs, read from days such as "mon-fri" and hours such as "18:00-22:00".
+// When a row counts, read from days such as "mon-fri", hours such as "18:00-22:00" and months such
+// as "nov-feb".
+import ./months { Month, Months, every_month }
 import ./week { Day, hours_per_week }
 
 // Whether the appliance is on in each hour of the week.
@@ -8,6 +10,7 @@ pub table Problem | message: Str {
   bad_days        | "days: expected daily, or days such as mon-fri or sat sun"
   bad_hours       | "hours: expected whole hours, such as 18:00-22:00, or 00:00-24:00 for all day"
   unclear_hours   | "hours: could be morning or evening, so use two digits on the 24-hour clock, such as 09:00-17:00"
+  bad_months      | "months: expected months such as nov-feb or jun aug, or a blank for all year"
 }
 
 // Hours that pass midnight run on into the next day, and Sunday's run on into Monday.
@@ -23,6 +26,15 @@ pub fn parse(days: Str, hours: Str) -> Schedule {
   schedule
 }
 
+pub fn parse_months(text: Str) -> Months {
+  if text.is_blank() { return every_month }
+  listed = parse_list(text.lower_ascii(), parse_month_range) else fail Problem.bad_months
+
+  var counted: Months = [false; 12]
+  for month in listed { counted[month % 12] = true }
+  counted
+}
+
 // Reads one or more ranges, with spaces between them.
 fn parse_list<E>(text: Str, parse_range: fn(Str) -> (Int, Int)? fails E) -> Set<Int>? {
   var members = Set<Int>()
@@ -34,13 +46,21 @@ fn parse_list<E>(text: Str, parse_range: fn(Str) -> (Int, Int)? fails E) -> Set<
   if members.is_empty() { none } else { members }
 }
 
-// The range leaves out its end, and goes on into a second week for days such as fri-mon.
 fn parse_days(word: Str) -> (Int, Int)? {
   if word == "daily" { return (0, 7) }
+  parse_names(word, 7, name => Int(try Day.from_name(name)))
+}
+
+fn parse_month_range(word: Str) -> (Int, Int)? {
+  parse_names(word, 12, name => Int(try Month.from_name(name)))
+}
+
+// The range leaves out its end, and goes on into a second cycle for fri-mon or nov-feb.
+fn parse_names(word: Str, cycle: Int, position_of: fn(Str) -> Int?) -> (Int, Int)? {
   (first_name, last_name) = word.cut('-')
-  first = Int(try Day.from_name(first_name))
-  last = Int(try Day.from_name(last_name else first_name))
-  (first, if last < first { last + 8 } else { last + 1 })
+  first = try position_of(first_name)
+  last = try position_of(last_name else first_name)
+  (first, if last < first { last + cycle + 1 } else { last + 1 })
 }
 
 // A range such as 06:00-06:00 is refused, since it could mean all day or never.

@@ -95,3 +95,37 @@ test "unclear hours are refused" {
     each("", "18", "06-06", "24-0", "24-2", "18-25", "18:30-19:00", "-1-2", "6 - 8", "6pm-9pm")
   expect parse("daily", hours) fails :bad_hours
 }
+
+fn months_in(text: Str) -> Text {
+  counted = parse_months(text)
+  Month.all.filter(month => counted[Int(month)]).map(month => month.name).join(" ")
+}
+
+test months_in {
+  "jan-mar"         => "jan feb mar"
+  "nov-feb"         => "jan feb nov dec"
+  "jun aug"         => "jun aug"
+  "Dec  JUN-jul"    => "jun jul dec"
+  "may-may"         => "may"
+  "jan-mar feb feb" => "jan feb mar"
+}
+
+test "a blank, or a range that leaves out no month, is all year" {
+  expect parse_months(each("", " ", "jan-dec", "jul-jun", "jan-jun jul-dec")) == every_month
+}
+
+test "anything else in place of months is refused" {
+  text = each(
+    "summer",
+    "daily",
+    "january",
+    "1-3",
+    "jan-",
+    "-jan",
+    "jan - mar",
+    "jan,feb",
+    "jan-feb-mar",
+    "jan mon",
+  )
+  expect parse_months(text) fails Problem.bad_months
+}
