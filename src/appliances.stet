@@ -1,4 +1,5 @@
-// What a household's appliances draw in each hour of the week.
+// What a household's appliances draw in each hour of a month's week.
+import ./months { Month, Months, every_month }
 import ./schedule { Schedule }
 import ./shortfall { max_joules_per_hour }
 import ./week { hours_per_week }
@@ -19,6 +20,7 @@ pub data Appliance {
   count: Count = 1,
   watts: Watts,
   schedule: Schedule,
+  months: Months = every_month,
   minutes_per_hour: Minutes = 60,
 
   // What a motor draws as it starts, over and above `watts`.
@@ -26,38 +28,42 @@ pub data Appliance {
   starts_per_hour: Starts = 1,
 }
 
-pub fn Appliance.joules_in(self, hour: Size) -> Int {
+pub fn Appliance.joules_in(self, month: Month, hour: Size) -> Int {
   claim result >= 0
 
   // It draws its watts for each second that it runs, and the extra for three seconds at each start.
   spec running_seconds = @minutes_per_hour * 60
   spec starting_seconds = @starts_per_hour * 3
   claim result
-    == @number_on(hour) * @watts * running_seconds
-      + @number_on(hour) * (@extra_start_watts else 0) * starting_seconds
+    == @number_on(month, hour) * @watts * running_seconds
+      + @number_on(month, hour) * (@extra_start_watts else 0) * starting_seconds
 
-  if not @schedule[hour % hours_per_week] { return 0 }
+  if not @is_on(month, hour) { return 0 }
   running = @watts * @minutes_per_hour * 60
   starting = (@extra_start_watts else 0) * @starts_per_hour * seconds_per_start
   @count * (running + starting)
 }
 
 // The inverter carries the full power, however few minutes it's drawn for.
-pub fn Appliance.watts_in(self, hour: Size) -> Int {
-  claim result == @number_on(hour) * @watts
+pub fn Appliance.watts_in(self, month: Month, hour: Size) -> Int {
+  claim result == @number_on(month, hour) * @watts
 
-  if @schedule[hour % hours_per_week] { @count * @watts } else { 0 }
+  if @is_on(month, hour) { @count * @watts } else { 0 }
 }
 
 // Only one of the row's motors starts at a time.
-pub fn Appliance.extra_start_watts_in(self, hour: Size) -> Int {
-  claim result == min(@number_on(hour), 1) * (@extra_start_watts else 0)
+pub fn Appliance.extra_start_watts_in(self, month: Month, hour: Size) -> Int {
+  claim result == min(@number_on(month, hour), 1) * (@extra_start_watts else 0)
 
-  if @schedule[hour % hours_per_week] { @extra_start_watts else 0 } else { 0 }
+  if @is_on(month, hour) { @extra_start_watts else 0 } else { 0 }
 }
 
-spec fn Appliance.number_on(self, hour: Size) -> Int {
-  if @schedule[hour % hours_per_week] { @count } else { 0 }
+fn Appliance.is_on(self, month: Month, hour: Size) -> Bool {
+  @months[Int(month)] and @schedule[hour % hours_per_week]
+}
+
+spec fn Appliance.number_on(self, month: Month, hour: Size) -> Int {
+  if @months[Int(month)] and @schedule[hour % hours_per_week] { @count } else { 0 }
 }
 
 // The figures for each hour of the week.
@@ -69,19 +75,20 @@ pub data Demand {
   starting_watts: [Int; hours_per_week],
 }
 
-pub fn Demand.of(appliances: [Appliance]) -> Demand {
+pub fn Demand.of(appliances: [Appliance], month: Month) -> Demand {
   require appliances.size <= max_appliances
 
   claim every hour in 0..hours_per_week {
-    result.joules[hour] == appliances.sum(appliance => appliance.joules_in(hour))
+    result.joules[hour] == appliances.sum(appliance => appliance.joules_in(month, hour))
   }
 
   claim every hour in 0..hours_per_week {
-    result.running_watts[hour] == appliances.sum(appliance => appliance.watts_in(hour))
+    result.running_watts[hour] == appliances.sum(appliance => appliance.watts_in(month, hour))
   }
 
   claim every hour in 0..hours_per_week {
-    result.starting_watts[hour] == result.running_watts[hour] + hardest_start(appliances, hour)
+    result.starting_watts[hour]
+      == result.running_watts[hour] + hardest_start(appliances, month, hour)
   }
 
   var demand = Demand {
@@ -91,20 +98,25 @@ pub fn Demand.of(appliances: [Appliance]) -> Demand {
   }
 
   for hour in 0..hours_per_week {
-    demand.joules[hour] = appliances.sum(appliance => appliance.joules_in(hour))
-    demand.running_watts[hour] = appliances.sum(appliance => appliance.watts_in(hour))
-    demand.starting_watts[hour] = demand.running_watts[hour] + hardest_start(appliances, hour)
+    demand.joules[hour] = appliances.sum(appliance => appliance.joules_in(month, hour))
+    demand.running_watts[hour] = appliances.sum(appliance => appliance.watts_in(month, hour))
+    demand.starting_watts[hour] =
+      demand.running_watts[hour] + hardest_start(appliances, month, hour)
   }
 
   demand
 }
 
-fn hardest_start(appliances: [Appliance], hour: Size) -> Int {
-  claim every appliance in appliances { appliance.extra_start_watts_in(hour) <= result }
-  claim result == 0 or appliances.any(appliance => appliance.extra_start_watts_in(hour) == result)
+fn hardest_start(appliances: [Appliance], month: Month, hour: Size) -> Int {
+  claim every appliance in appliances { appliance.extra_start_watts_in(month, hour) <= result }
+  claim result == 0
+    or appliances.any(appliance => appliance.extra_start_watts_in(month, hour) == result)
 
   var hardest = 0
-  for appliance in appliances { hardest = max(hardest, appliance.extra_start_watts_in(hour)) }
+  for appliance in appliances {
+    hardest = max(hardest, appliance.extra_start_watts_in(month, hour))
+  }
+
   hardest
 }
 
@@ -117,9 +129,14 @@ pub spec fn Demand.is_at_most(self, other: Demand) -> Bool {
 }
 
 // This holds wherever in the list the appliance is added.
-pub proof fn adding_never_lowers_demand(fewer: [Appliance], more: [Appliance], added_at: Size) {
+pub proof fn adding_never_lowers_demand(
+  fewer: [Appliance],
+  more: [Appliance],
+  added_at: Size,
+  month: Month,
+) {
   require more.size <= max_appliances
   require added_at < more.size and fewer == more.without(added_at)
 
-  claim Demand.of(fewer).is_at_most(Demand.of(more))
+  claim Demand.of(fewer, month).is_at_most(Demand.of(more, month))
 }

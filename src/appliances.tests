@@ -1,10 +1,13 @@
 import ./schedule
 
 test "an hour's demand adds up what's on" {
-  demand = Demand.of([
-    Appliance { name: "light", count: 4, watts: 5, schedule: schedule.parse("mon", "18-20") },
-    Appliance { name: "television", watts: 60, schedule: schedule.parse("mon", "19-21") },
-  ])
+  demand = Demand.of(
+    [
+      Appliance { name: "light", count: 4, watts: 5, schedule: schedule.parse("mon", "18-20") },
+      Appliance { name: "television", watts: 60, schedule: schedule.parse("mon", "19-21") },
+    ],
+    :jan,
+  )
 
   expect demand.running_watts[17..22] == [0, 20, 80, 60, 0]
   expect demand.starting_watts == demand.running_watts
@@ -21,7 +24,7 @@ test "a motor's starts take energy, and it draws full power however briefly it r
     starts_per_hour: 4,
   }
 
-  demand = Demand.of([fridge])
+  demand = Demand.of([fridge], :jan)
   expect demand.joules[0] == 100 * 1200 + 500 * 4 * 3
   expect demand.running_watts[0] == 100 and demand.starting_watts[0] == 600
 }
@@ -36,7 +39,7 @@ test "each of a row's motors takes energy to start, but they start one at a time
     starts_per_hour: 2,
   }
 
-  demand = Demand.of([fans])
+  demand = Demand.of([fans], :jan)
   expect demand.joules[..2] == [120 * 3600 + 6 * 60 * 3, 0]
   expect demand.starting_watts[..2] == [180, 0]
 }
@@ -57,5 +60,18 @@ test "only the hardest start among the motors that are on counts" {
     extra_start_watts: 800,
   }
 
-  expect Demand.of([fans, pump]).starting_watts[10..14] == [0, 140, 1080, 140]
+  expect Demand.of([fans, pump], :jan).starting_watts[10..14] == [0, 140, 1080, 140]
+}
+
+test "an appliance only draws in its own months" {
+  pump = Appliance {
+    name: "pump",
+    watts: 200,
+    schedule: schedule.parse("mon", "12-13"),
+    months: schedule.parse_months("nov-feb"),
+    extra_start_watts: 800,
+  }
+
+  expect Demand.of([pump], each(:nov, :feb)).starting_watts[12] == 1000
+  expect Demand.of([pump], each(:mar, :oct)) == Demand.of([], :jan)
 }

@@ -3,7 +3,7 @@ import ./samples { appliance, sample_site }
 const wh = 3600
 
 fn daily(watts: appliances.Watts, hours: Str) -> Demand {
-  Demand.of([appliance("load", watts, "daily", hours)])
+  Demand.of([appliance("load", watts, "daily", hours)], :jan)
 }
 
 test "a noon pump needs no battery, and an evening television of the same energy does" {
@@ -20,7 +20,7 @@ test "a dull spell carries the shortfall from one evening to the next" {
 }
 
 test "the dull spell is tried on the household's busiest day" {
-  demand = Demand.of([appliance("pump", 100, "thu", "11-13")])
+  demand = Demand.of([appliance("pump", 100, "thu", "11-13")], :jan)
   expect sample_site(dull_days: 1).need(demand, 100)
     == :capacity(Shortfall { joules: 160 * wh, start: 83, end: 85 }, :thu)
 }

@@ -88,8 +88,9 @@ fn too_wide_a_gap(kit: Kit, gap: Gap) -> Text {
 }
 
 fn Case.too_hard_a_start(self, kit: Kit, most: Peak) -> Text {
-  motor = biggest_by(@household.appliances, appliance => appliance.extra_start_watts_in(most.hour))
-  is_starting = motor.extra_start_watts_in(most.hour) > 0
+  motor =
+    biggest_by(@household.appliances, appliance => appliance.extra_start_watts_in(:jan, most.hour))
+  is_starting = motor.extra_start_watts_in(:jan, most.hour) > 0
   cause = if is_starting { "starting the {motor.name} takes" } else { "the load is" }
   "{kit.name}'s inverter surges to {watts(kit.surge_watts)}, but {cause} {at_peak(most)}."
 }
@@ -138,12 +139,12 @@ fn joules_during(appliance: Appliance, stretch: Shortfall) -> Int {
   claim result == used_in(stretch, appliance)
 
   var joules = 0
-  for hour in stretch.start..stretch.end { joules += appliance.joules_in(hour) }
+  for hour in stretch.start..stretch.end { joules += appliance.joules_in(:jan, hour) }
   joules
 }
 
 spec fn used_in(stretch: Shortfall, appliance: Appliance) -> Int {
-  range_list(stretch.start, stretch.end).sum(hour => appliance.joules_in(hour))
+  range_list(stretch.start, stretch.end).sum(hour => appliance.joules_in(:jan, hour))
 }
 
 fn shortfall_of(kit: Kit, worst: Shortfall) -> Text {

@@ -225,11 +225,11 @@ pub proof fn panels_alone_run_everything(
   hour: Size,
 ) {
   require all.size <= max_appliances and hour < hours_per_week
-  require kit.battery_wh == 0 and kit.serves(site, Demand.of(all))
+  require kit.battery_wh == 0 and kit.serves(site, Demand.of(all, :jan))
 
-  spec running = all.sum(appliance => appliance.watts_in(hour))
+  spec running = all.sum(appliance => appliance.watts_in(:jan, hour))
   claim every motor in all {
-    (running + motor.extra_start_watts_in(hour)) * 1000
+    (running + motor.extra_start_watts_in(:jan, hour)) * 1000
       <= kit.panel_watts * site.sunshine.yield_in(day, hour)
   }
 }
@@ -244,13 +244,13 @@ pub proof fn adding_an_appliance_never_helps(
   require more.size <= max_appliances
   require added_at < more.size and fewer == more.without(added_at)
 
-  spec before = Demand.of(fewer)
-  spec after = Demand.of(more)
+  spec before = Demand.of(fewer, :jan)
+  spec after = Demand.of(more, :jan)
   claim site.need(before, kit.panel_watts).is_at_most(site.need(after, kit.panel_watts))
   claim if kit.serves(site, after) { kit.serves(site, before) }
 
   // More appliances make more demand, which drains more, which leaves less in the battery.
-  appliances.adding_never_lowers_demand(fewer, more, added_at)
+  appliances.adding_never_lowers_demand(fewer, more, added_at, :jan)
   battery.more_demand_never_needs_less(site, before, after, kit.panel_watts)
   spec capacity = kit.battery_wh * joules_per_wh
   prove every day: Day, hour: Int {

@@ -39,14 +39,14 @@ pub fn Review.of(
 ) -> Review {
   require if named is some(kit) { catalog.has(kit) }
 
-  claim if succeeds { result.demand == Demand.of(appliances) }
-  claim if succeeds { result.verdict.is_fair(site, Demand.of(appliances)) }
+  claim if succeeds { result.demand == Demand.of(appliances, :jan) }
+  claim if succeeds { result.verdict.is_fair(site, Demand.of(appliances, :jan)) }
   claim if succeeds {
-    is_safe(result.verdict.approved(), site, Demand.of(appliances))
+    is_safe(result.verdict.approved(), site, Demand.of(appliances, :jan))
   }
 
   claim if succeeds {
-    is_cheapest(result.verdict.approved(), site, Demand.of(appliances), catalog)
+    is_cheapest(result.verdict.approved(), site, Demand.of(appliances, :jan), catalog)
   }
 
   claim if succeeds {
@@ -56,7 +56,7 @@ pub fn Review.of(
   claim if succeeds and named is not none { result.verdict.quoted() == named }
   claim if succeeds { (result.source is :sheet) == (named is not none) }
 
-  demand = Demand.of(appliances)
+  demand = Demand.of(appliances, :jan)
   var source = Source.sheet, quoted = named
   if named is none {
     asked = shortcut.daily_sizes(appliances, site.sunshine)

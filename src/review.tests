@@ -113,6 +113,6 @@ test "a pump never lowers the need with the same panels, but may call for larger
 }
 
 fn needed_wh(site: Site, loads: [Appliance], panel_watts: sunshine.PanelWatts) -> Int? {
-  :capacity(worst, _) = site.need(Demand.of(loads), panel_watts) else return none
+  :capacity(worst, _) = site.need(Demand.of(loads, :jan), panel_watts) else return none
   watt_hours(worst.joules)
 }
