@@ -15,6 +15,16 @@ pub type Need =
   // No battery would do. With the worst dull spell, it would end each week this many joules lower.
   | more_panels(weekly_loss: Int, first_dull: Day)
 
+// Any weekly loss is worse than any shortfall.
+pub fn Need.exceeds(self, other: Need) -> Bool {
+  match (self, other) {
+    (:capacity(mine, _), :capacity(theirs, _)) => mine.joules > theirs.joules
+    (:capacity(..), :more_panels(..)) => false
+    (:more_panels(..), :capacity(..)) => true
+    (:more_panels(mine, _), :more_panels(theirs, _)) => mine > theirs
+  }
+}
+
 // Sun that's used as it arrives loses nothing. Only what's left over goes through the battery.
 fn drain(used: Joules, made: Joules, charge_efficiency: Percent) -> Drain {
   // A battery never gives back more than was put in.

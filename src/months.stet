@@ -1,4 +1,4 @@
-// The months of the year.
+// The months of the year, and values that depend on them.
 
 pub table Month | title: Str {
   jan           | "January"
@@ -18,3 +18,31 @@ pub table Month | title: Str {
 // Whether a row counts in each month.
 pub type Months = [Bool; 12]
 pub const every_month: Months = [true; 12]
+
+pub fn Month.next(self) -> Month { Month.all[(Int(self) + 1) % 12] }
+
+// A value for each month. One that holds all year is kept once, so it's only worked on once.
+pub type ByMonth<T> = all_year(T) | monthly([T; 12])
+
+pub fn ByMonth.in_month(self, month: Month) -> read T {
+  match self {
+    :all_year(value) => value
+    :monthly(values) => values[Int(month)]
+  }
+}
+
+// A month's own repeating week, or its turn into the next month at an hour that's a midnight.
+pub type When = during(Month) | turning(from: Month, midnight: Size)
+
+// The month in which the time begins.
+pub fn When.month(self) -> Month {
+  match self {
+    :during(month) | :turning(month, _) => month
+  }
+}
+
+pub fn When.month_at(self, hour: Size) -> Month {
+  if self is :turning(month, midnight) and hour >= midnight { month.next() } else { @month() }
+}
+
+pub data Dated<T> { when: When, value: T }

@@ -4,6 +4,7 @@ import ./battery { Percent, Site }
 import ./kits { Kit, Price, Rating }
 import ./schedule
 import ./sunshine { DullDays, PanelWatts, Sunshine, Yield }
+import ./year { Sites }
 
 // A clear day has full sun from 10:00 to 15:00, and a dull day a fifth of that.
 pub fn sample_site(dull_days: DullDays, charge_efficiency: Percent = 100) -> Site {
@@ -12,8 +13,17 @@ pub fn sample_site(dull_days: DullDays, charge_efficiency: Percent = 100) -> Sit
   Site { sunshine: Sunshine { clear, dull, dull_days }, charge_efficiency }
 }
 
-pub fn appliance(name: Str, watts: Watts, days: Str, hours: Str) -> Appliance {
-  Appliance { name, watts, schedule: schedule.parse(days, hours) }
+pub fn sample_sites(dull_days: DullDays, charge_efficiency: Percent = 100) -> Sites {
+  :all_year(sample_site(dull_days, charge_efficiency))
+}
+
+pub fn appliance(name: Str, watts: Watts, days: Str, hours: Str, months: Str = "") -> Appliance {
+  Appliance {
+    name,
+    watts,
+    schedule: schedule.parse(days, hours),
+    months: schedule.parse_months(months),
+  }
 }
 
 // The inverter gives 300 W, and 600 W while a motor starts.
