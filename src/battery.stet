@@ -105,12 +105,12 @@ pub spec fn Site.needs(self, need: Need, demand: Demand, panel_watts: PanelWatts
   }
 }
 
-spec fn is_stretch_of(drains: Drains, stretch: Shortfall) -> Bool {
+pub spec fn is_stretch_of(drains: Drains, stretch: Shortfall) -> Bool {
   stretch.start <= stretch.end
     and stretch.joules == drained_between(drains, stretch.start, stretch.end)
 }
 
-spec fn recovers_within(drains: Drains, joules: Int) -> Bool {
+pub spec fn recovers_within(drains: Drains, joules: Int) -> Bool {
   drains.sum() <= 0 and covers(drains, joules)
 }
 

@@ -1,13 +1,13 @@
 // Says why a household's recommendation changed, in words that a field agent can pass on.
 import ./appliances { Appliance }
-import ./battery { Site }
 import ./inputs { Household }
-import ./kits { Fault, Gap, Kit, Peak, peak, watt_hours }
+import ./kits { Fault, Gap, Kit, Peak, running_peak, watt_hours }
+import ./months { Dated, Month, When }
 import ./review { Review }
 import ./shortfall { Shortfall }
 import ./week { Day, hour_name }
 
-pub data Case { household: read Household, review: read Review, site: read Site, catalog: [Kit] }
+pub data Case { household: read Household, review: read Review, catalog: [Kit] }
 
 // A heading and then the reasons, or nothing if the quote was right.
 pub fn Case.explanation(self) -> List<Text> {
@@ -36,7 +36,7 @@ fn Case.source_of_quote(self) -> Text {
 
 fn Case.refusal_of_largest(self) -> List<Text> {
   largest = largest_kit(@catalog)
-  @refusal(largest, largest.faults(@site, @review.demand))
+  @refusal(largest, largest.faults(@review.year))
 }
 
 fn largest_kit(catalog: [Kit]) -> Kit {
@@ -47,29 +47,43 @@ fn largest_kit(catalog: [Kit]) -> Kit {
     else panic("a catalog has kits")
 }
 
-fn Case.refusal(self, kit: Kit, faults: [Fault]) -> List<Text> {
-  faults.flat_map(fault => match fault {
-    :panels(weekly_loss, first_dull) => @too_few_panels(kit, weekly_loss, first_dull)
-    :battery(worst, first_dull) => @too_small_a_battery(kit, worst, first_dull)
+fn Case.refusal(self, kit: Kit, faults: [Dated<Fault>]) -> List<Text> {
+  faults.flat_map(fault => match fault.value {
+    :panels(weekly_loss, first_dull) =>
+      @too_few_panels(kit, fault.when.month(), weekly_loss, first_dull)
+    :battery(worst, first_dull) => @too_small_a_battery(kit, fault.when, worst, first_dull)
     :no_battery(gap) => [too_wide_a_gap(kit, gap)]
     :inverter(most) => [
       "{kit.name}'s inverter gives {watts(kit.inverter_watts)}, but the load is {at_peak(most)}.",
     ]
-    :surge(most) => [@too_hard_a_start(kit, most)]
+    :surge(most) => [@too_hard_a_start(kit, fault.when.month(), most)]
   })
 }
 
-fn Case.too_few_panels(self, kit: Kit, weekly_loss: Int, first_dull: Day) -> List<Text> {
-  weather = @weather(first_dull)
+fn Case.too_few_panels(
+  self,
+  kit: Kit,
+  month: Month,
+  weekly_loss: Int,
+  first_dull: Day,
+) -> List<Text> {
+  weather = @weather(month, first_dull)
+  used = @review.year.demand(month).joules.sum()
   [
-    "{panels_of(kit)} can't replace the week's use of {energy(@review.demand.joules.sum())}.",
+    "{panels_of(kit)} can't replace the week's use of {energy(used)}.",
     "After charging losses, any battery would end each week {energy(weekly_loss)} lower{weather}.",
   ]
 }
 
-fn Case.too_small_a_battery(self, kit: Kit, worst: Shortfall, first_dull: Day) -> List<Text> {
-  weather = @weather(first_dull)
-  biggest = biggest_user(@household.appliances, worst)
+fn Case.too_small_a_battery(
+  self,
+  kit: Kit,
+  when: When,
+  worst: Shortfall,
+  first_dull: Day,
+) -> List<Text> {
+  weather = @weather(when.month(), first_dull)
+  biggest = biggest_user(@household.appliances, when, worst)
   [
     "{shortfall_of(kit, worst)}, and it stores only {wh(kit.battery_wh)}.",
     "That builds up from {hour_name(worst.start)} to {hour_name(worst.end)}{weather}.",
@@ -77,8 +91,8 @@ fn Case.too_small_a_battery(self, kit: Kit, worst: Shortfall, first_dull: Day) -
   ]
 }
 
-fn Case.weather(self, first_dull: Day) -> Text {
-  has_spell = 0 < @site.sunshine.dull_days < 7
+fn Case.weather(self, month: Month, first_dull: Day) -> Text {
+  has_spell = 0 < @review.year.site(month).sunshine.dull_days < 7
   if has_spell { ", if the dull days start on {first_dull.title}" } else { "" }
 }
 
@@ -87,17 +101,17 @@ fn too_wide_a_gap(kit: Kit, gap: Gap) -> Text {
     + " on {hour_name(gap.hour)}, when the load reaches {watts(gap.load_watts)}."
 }
 
-fn Case.too_hard_a_start(self, kit: Kit, most: Peak) -> Text {
+fn Case.too_hard_a_start(self, kit: Kit, month: Month, most: Peak) -> Text {
   motor =
-    biggest_by(@household.appliances, appliance => appliance.extra_start_watts_in(:jan, most.hour))
-  is_starting = motor.extra_start_watts_in(:jan, most.hour) > 0
+    biggest_by(@household.appliances, appliance => appliance.extra_start_watts_in(month, most.hour))
+  is_starting = motor.extra_start_watts_in(month, most.hour) > 0
   cause = if is_starting { "starting the {motor.name} takes" } else { "the load is" }
   "{kit.name}'s inverter surges to {watts(kit.surge_watts)}, but {cause} {at_peak(most)}."
 }
 
 fn Case.approval(self, kit: Kit) -> List<Text> {
   :capacity(worst, _) =
-    @site.need(@review.demand, kit.panel_watts) else panic("an approved kit has enough panels")
+    @review.year.need(kit.panel_watts).value else panic("an approved kit has enough panels")
   @answers_to_shortcut(kit) + ["{shortfall_of(kit, worst)}, and it stores {wh(kit.battery_wh)}."]
 }
 
@@ -111,7 +125,7 @@ fn Case.answers_to_shortcut(self, kit: Kit) -> List<Text> {
   }
 
   if kit.inverter_watts < asked.inverter_watts {
-    most = peak(@review.demand.running_watts).watts
+    most = running_peak(@review.year).value.watts
     lines.push(
       "The shortcut runs every appliance at once, but the load is never over {watts(most)}."
     )
@@ -128,23 +142,28 @@ fn biggest_by(appliances: [Appliance], amount: fn(Appliance) -> Int) -> Applianc
   appliances.max_by(amount) else panic("a household has appliances")
 }
 
-fn biggest_user(appliances: [Appliance], stretch: Shortfall) -> Appliance {
+fn biggest_user(appliances: [Appliance], when: When, stretch: Shortfall) -> Appliance {
   claim appliances.has(result)
-  claim every other in appliances { used_in(stretch, other) <= used_in(stretch, result) }
+  claim every other in appliances {
+    used_in(when, stretch, other) <= used_in(when, stretch, result)
+  }
 
-  biggest_by(appliances, appliance => joules_during(appliance, stretch))
+  biggest_by(appliances, appliance => joules_during(appliance, when, stretch))
 }
 
-fn joules_during(appliance: Appliance, stretch: Shortfall) -> Int {
-  claim result == used_in(stretch, appliance)
+fn joules_during(appliance: Appliance, when: When, stretch: Shortfall) -> Int {
+  claim result == used_in(when, stretch, appliance)
 
   var joules = 0
-  for hour in stretch.start..stretch.end { joules += appliance.joules_in(:jan, hour) }
+  for hour in stretch.start..stretch.end {
+    joules += appliance.joules_in(when.month_at(hour), hour)
+  }
+
   joules
 }
 
-spec fn used_in(stretch: Shortfall, appliance: Appliance) -> Int {
-  range_list(stretch.start, stretch.end).sum(hour => appliance.joules_in(:jan, hour))
+spec fn used_in(when: When, stretch: Shortfall, appliance: Appliance) -> Int {
+  range_list(stretch.start, stretch.end).sum(hour => appliance.joules_in(when.month_at(hour), hour))
 }
 
 fn shortfall_of(kit: Kit, worst: Shortfall) -> Text {

@@ -1,6 +1,7 @@
 // The example's report, in main.tests, has the commonest explanations. These are the rest.
-import ./samples { appliance, kit, sample_site }
+import ./samples { appliance, kit, sample_sites }
 import ./sunshine
+import ./battery
 
 fn explained(
   appliances: [Appliance],
@@ -10,9 +11,9 @@ fn explained(
   named: Kit? = none,
 ) -> List<Text> {
   household = Household { name: "Ada", appliances }
-  site = sample_site(dull_days, charge_efficiency: efficiency)
-  review = Review.of(appliances, site, catalog, named)
-  Case { household, review, site, catalog }.explanation()
+  sites = sample_sites(dull_days, charge_efficiency: efficiency)
+  review = Review.of(appliances, sites, catalog, named)
+  Case { household, review, catalog }.explanation()
 }
 
 fn television() -> Appliance { appliance("television", 100, "daily", "18-21") }

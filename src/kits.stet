@@ -1,10 +1,13 @@
-// Decides whether a kit would serve a household.
+// Decides whether a kit would serve a household all year.
 import csv
 import ./appliances { Appliance, Demand, max_appliances }
 import ./battery { Need, Site }
+import ./months { Dated, Month, When }
 import ./shortfall { Shortfall, charge }
 import ./sunshine { PanelWatts }
+import ./turn { charge_across }
 import ./week { Day, hours_per_week }
+import ./year { Sites, Year }
 
 const joules_per_wh = 3600
 
@@ -34,6 +37,8 @@ pub data Peak { watts: Int, hour: Size }
 // An hour in which the load, with its hardest start, is more than the panels can be counted on for.
 pub data Gap { load_watts: Int, given_watts: Int, hour: Size }
 
+fn Gap.watts(self) -> Int { @load_watts - @given_watts }
+
 // A way in which a kit would let a household down.
 pub type Fault =
   | panels(weekly_loss: Int, first_dull: Day)
@@ -43,7 +48,7 @@ pub type Fault =
   | surge(Peak)
 
 // The first hour with the highest draw.
-pub fn peak(watts: [Int; hours_per_week]) -> Peak {
+fn peak(watts: [Int; hours_per_week]) -> Peak {
   claim result.hour < hours_per_week and result.watts == watts[result.hour]
   claim every hour in 0..hours_per_week { watts[hour] <= result.watts }
   claim every hour in 0..result.hour { watts[hour] < result.watts }
@@ -52,37 +57,55 @@ pub fn peak(watts: [Int; hours_per_week]) -> Peak {
   Peak { watts: watts[hour], hour }
 }
 
-// A kit is approved if it has no faults.
-pub fn Kit.faults(self, site: Site, demand: Demand) -> List<Fault> {
-  claim result.is_empty() == @serves(site, demand)
-  claim if result.is_empty() { @replaces_use(site, demand) }
-  claim @has_exactly(result, site, demand)
+pub fn running_peak(year: Year) -> Dated<Peak> {
+  month = year.worst_month(each => peak(year.demand(each).running_watts).watts)
+  Dated { when: :during(month), value: peak(year.demand(month).running_watts) }
+}
 
-  var faults = List<Fault>()
-  if @energy_fault(site, demand) is some(fault) {
+pub fn starting_peak(year: Year) -> Dated<Peak> {
+  month = year.worst_month(each => peak(year.demand(each).starting_watts).watts)
+  Dated { when: :during(month), value: peak(year.demand(month).starting_watts) }
+}
+
+// A kit is approved if it has no faults. Each is given once, for the time of year when it's worst.
+pub fn Kit.faults(self, year: Year) -> List<Dated<Fault>> {
+  claim result.is_empty() == @serves(year)
+  claim if result.is_empty() { @replaces_use(year) }
+  claim @has_exactly(result, year)
+
+  var faults = List<Dated<Fault>>()
+  if @energy_fault(year) is some(fault) {
     faults.push(fault)
-  } else if @widest_gap(site, demand) is some(gap) {
-    faults.push(:no_battery(gap))
+  } else if @widest_gap(year) is some(gap) {
+    faults.push(Dated { when: gap.when, value: :no_battery(gap.value) })
   }
 
-  running = peak(demand.running_watts)
-  if running.watts > @inverter_watts { faults.push(:inverter(running)) }
+  running = running_peak(year)
+  if running.value.watts > @inverter_watts {
+    faults.push(Dated { when: running.when, value: :inverter(running.value) })
+  }
 
-  starting = peak(demand.starting_watts)
-  if starting.watts > @surge_watts { faults.push(:surge(starting)) }
+  starting = starting_peak(year)
+  if starting.value.watts > @surge_watts {
+    faults.push(Dated { when: starting.when, value: :surge(starting.value) })
+  }
 
   faults
 }
 
-fn Kit.energy_fault(self, site: Site, demand: Demand) -> Fault? {
-  claim (result is none) == @never_runs_out(site, demand)
-  claim if result is none { @replaces_use(site, demand) }
+fn Kit.energy_fault(self, year: Year) -> Dated<Fault>? {
+  claim (result is none) == @never_runs_out(year)
+  claim if result is none { @replaces_use(year) }
   claim if result is some(fault) {
-    fault is :panels(..) | :battery(..) and @has(fault, site, demand)
+    fault.value is :panels(..) | :battery(..) and @has(fault, year)
   }
 
-  need = site.need(demand, @panel_watts)
-  proof need_decides(self, site, demand, need)
+  need = year.need(@panel_watts)
+  proof need_decides(self, year, need)
+  Dated { when: need.when, value: try @fault_for(need.value) }
+}
+
+fn Kit.fault_for(self, need: Need) -> Fault? {
   match need {
     :more_panels(weekly_loss, first_dull) => :panels(weekly_loss, first_dull)
     :capacity(worst, first_dull) if worst.joules > @battery_wh * joules_per_wh =>
@@ -91,10 +114,18 @@ fn Kit.energy_fault(self, site: Site, demand: Demand) -> Fault? {
   }
 }
 
+pub fn Kit.widest_gap(self, year: Year) -> Dated<Gap>? {
+  claim (result is none) == @meets_brief_loads(year)
+  claim if result is some(gap) { @has_widest(gap.when, gap.value, year) }
+
+  month = year.worst_month(each => @gap_in_week(year.site(each), year.demand(each))?.watts() else 0)
+  Dated { when: :during(month), value: try @gap_in_week(year.site(month), year.demand(month)) }
+}
+
 // The first hour with the widest gap. Any battery at all is taken to bridge one.
-pub fn Kit.widest_gap(self, site: Site, demand: Demand) -> Gap? {
-  claim (result is none) == @meets_brief_loads(site, demand)
-  claim if result is some(gap) { @has_widest(gap, site, demand) }
+fn Kit.gap_in_week(self, site: Site, demand: Demand) -> Gap? {
+  claim (result is none) == @meets_brief_loads_in_week(site, demand)
+  claim if result is some(gap) { @has_widest_in_week(gap, site, demand) }
 
   if @battery_wh > 0 { return none }
   var unmet = [0; hours_per_week]
@@ -108,18 +139,31 @@ pub fn Kit.widest_gap(self, site: Site, demand: Demand) -> Gap? {
   Gap { load_watts, given_watts: load_watts - widest.watts, hour: widest.hour }
 }
 
-// What a household is promised: the power never goes off.
-pub spec fn Kit.serves(self, site: Site, demand: Demand) -> Bool {
-  @never_runs_out(site, demand)
-    and @meets_brief_loads(site, demand)
+// What a household is promised: the power never goes off, in any month or as it turns into the
+// next.
+pub spec fn Kit.serves(self, year: Year) -> Bool {
+  every month: Month {
+    @serves_week(year.site(month), year.demand(month)) and @lasts_turn(year, month)
+  }
+}
+
+spec fn Kit.serves_week(self, site: Site, demand: Demand) -> Bool {
+  @lasts_week(site, demand)
+    and @meets_brief_loads_in_week(site, demand)
     and every hour in 0..hours_per_week {
       demand.running_watts[hour] <= @inverter_watts and demand.starting_watts[hour] <= @surge_watts
     }
 }
 
+pub spec fn Kit.meets_brief_loads(self, year: Year) -> Bool {
+  every month: Month {
+    @meets_brief_loads_in_week(year.site(month), year.demand(month))
+  }
+}
+
 // Only a battery can spread a brief load or a start over the hour. Without one, the panels have to
 // give all of it at once, whichever days are dull.
-pub spec fn Kit.meets_brief_loads(self, site: Site, demand: Demand) -> Bool {
+spec fn Kit.meets_brief_loads_in_week(self, site: Site, demand: Demand) -> Bool {
   @battery_wh > 0 or every day: Day {
     every hour in 0..hours_per_week {
       demand.starting_watts[hour] * 1000 <= @panel_watts * site.sunshine.yield_in(day, hour)
@@ -127,7 +171,14 @@ pub spec fn Kit.meets_brief_loads(self, site: Site, demand: Demand) -> Bool {
   }
 }
 
-spec fn Kit.never_runs_out(self, site: Site, demand: Demand) -> Bool {
+spec fn Kit.never_runs_out(self, year: Year) -> Bool {
+  every month: Month {
+    @lasts_week(year.site(month), year.demand(month)) and @lasts_turn(year, month)
+  }
+}
+
+// The week repeats forever.
+spec fn Kit.lasts_week(self, site: Site, demand: Demand) -> Bool {
   every day: Day, hour: Int {
     if hour >= 0 {
       charge(site.drains(demand, @panel_watts, day), @battery_wh * joules_per_wh, hour) >= 0
@@ -135,34 +186,68 @@ spec fn Kit.never_runs_out(self, site: Site, demand: Demand) -> Bool {
   }
 }
 
-pub spec fn Kit.replaces_use(self, site: Site, demand: Demand) -> Bool {
-  every day: Day { demand.joules.sum() <= site.made_in_week(@panel_watts, day) }
-}
-
-// Each of these faults is true of the kit, and no part that would fail is left out.
-pub spec fn Kit.has_exactly(self, faults: [Fault], site: Site, demand: Demand) -> Bool {
-  (every fault in faults { @has(fault, site, demand) })
-    and (@never_runs_out(site, demand) or faults.any(fault => fault is :panels(..) | :battery(..)))
-    and (@meets_brief_loads(site, demand)
-      or faults.any(fault => fault is :panels(..) | :battery(..) | :no_battery(_)))
-    and (is_within(demand.running_watts, @inverter_watts)
-      or faults.any(fault => fault is :inverter(_)))
-    and (is_within(demand.starting_watts, @surge_watts) or faults.any(fault => fault is :surge(_)))
-}
-
-// A fault's figures are the ones that a field agent passes on.
-spec fn Kit.has(self, fault: Fault, site: Site, demand: Demand) -> Bool {
-  match fault {
-    :panels(loss, first_dull) => site.needs(:more_panels(loss, first_dull), demand, @panel_watts)
-    :battery(worst, first_dull) => site.needs(:capacity(worst, first_dull), demand, @panel_watts)
-      and worst.joules > @battery_wh * joules_per_wh
-    :no_battery(gap) => @never_runs_out(site, demand) and @has_widest(gap, site, demand)
-    :inverter(most) => most.watts > @inverter_watts and most.is_highest_of(demand.running_watts)
-    :surge(most) => most.watts > @surge_watts and most.is_highest_of(demand.starting_watts)
+// This month's week repeats until any midnight, and the next month's from then on.
+spec fn Kit.lasts_turn(self, year: Year, month: Month) -> Bool {
+  every day: Day, midnight: Int, hour: Int {
+    if midnight >= 0 and midnight % 24 == 0 and hour >= 0 {
+      earlier = year.drains(month, @panel_watts, day)
+      later = year.drains(month.next(), @panel_watts, day)
+      charge_across(earlier, later, midnight, @battery_wh * joules_per_wh, hour) >= 0
+    }
   }
 }
 
-spec fn Kit.has_widest(self, gap: Gap, site: Site, demand: Demand) -> Bool {
+pub spec fn Kit.replaces_use(self, year: Year) -> Bool {
+  every month: Month, day: Day {
+    year.demand(month).joules.sum() <= year.site(month).made_in_week(@panel_watts, day)
+  }
+}
+
+// Each of these faults is true of the kit, and no part that would fail is left out.
+pub spec fn Kit.has_exactly(self, faults: [Dated<Fault>], year: Year) -> Bool {
+  (every fault in faults { @has(fault, year) })
+    and (@never_runs_out(year) or faults.any(fault => fault.value is :panels(..) | :battery(..)))
+    and (@meets_brief_loads(year)
+      or faults.any(fault => fault.value is :panels(..) | :battery(..) | :no_battery(_)))
+    and (runs_within(year, @inverter_watts) or faults.any(fault => fault.value is :inverter(_)))
+    and (starts_within(year, @surge_watts) or faults.any(fault => fault.value is :surge(_)))
+}
+
+// A fault's figures are the ones that a field agent passes on. They're true of its time of year,
+// and no other time is worse.
+spec fn Kit.has(self, fault: Dated<Fault>, year: Year) -> Bool {
+  match fault.value {
+    :panels(loss, first_dull) =>
+      year.needs(fault.when, :more_panels(loss, first_dull), @panel_watts)
+    :battery(worst, first_dull) => year.needs(
+      fault.when,
+      :capacity(worst, first_dull),
+      @panel_watts,
+    ) and worst.joules > @battery_wh * joules_per_wh
+    :no_battery(gap) => @never_runs_out(year) and @has_widest(fault.when, gap, year)
+    :inverter(most) => most.watts > @inverter_watts
+      and fault.when is :during(month)
+      and most.is_in(year.demand(month).running_watts)
+      and runs_within(year, most.watts)
+    :surge(most) => most.watts > @surge_watts
+      and fault.when is :during(month)
+      and most.is_in(year.demand(month).starting_watts)
+      and starts_within(year, most.watts)
+  }
+}
+
+spec fn Kit.has_widest(self, when: When, gap: Gap, year: Year) -> Bool {
+  when is :during(worst)
+    and @has_widest_in_week(gap, year.site(worst), year.demand(worst))
+    and every month: Month {
+      every hour in 0..hours_per_week {
+        given = year.site(month).sunshine.least_watts_in(@panel_watts, hour)
+        year.demand(month).starting_watts[hour] - given <= gap.load_watts - gap.given_watts
+      }
+    }
+}
+
+spec fn Kit.has_widest_in_week(self, gap: Gap, site: Site, demand: Demand) -> Bool {
   width = gap.load_watts - gap.given_watts
   @battery_wh == 0
     and width > 0
@@ -175,8 +260,16 @@ spec fn Kit.has_widest(self, gap: Gap, site: Site, demand: Demand) -> Bool {
     }
 }
 
-spec fn Peak.is_highest_of(self, watts: [Int; hours_per_week]) -> Bool {
-  @hour < hours_per_week and @watts == watts[@hour] and is_within(watts, @watts)
+spec fn Peak.is_in(self, watts: [Int; hours_per_week]) -> Bool {
+  @hour < hours_per_week and @watts == watts[@hour]
+}
+
+spec fn runs_within(year: Year, limit: Int) -> Bool {
+  every month: Month { is_within(year.demand(month).running_watts, limit) }
+}
+
+spec fn starts_within(year: Year, limit: Int) -> Bool {
+  every month: Month { is_within(year.demand(month).starting_watts, limit) }
 }
 
 spec fn is_within(watts: [Int; hours_per_week], limit: Int) -> Bool {
@@ -184,33 +277,40 @@ spec fn is_within(watts: [Int; hours_per_week], limit: Int) -> Bool {
 }
 
 // A battery lasts forever if it holds the capacity that's needed, and runs out if it doesn't.
-pub proof fn need_decides(kit: Kit, site: Site, demand: Demand, need: Need) {
-  require site.needs(need, demand, kit.panel_watts)
+pub proof fn need_decides(kit: Kit, year: Year, need: Dated<Need>) {
+  require year.needs(need.when, need.value, kit.panel_watts)
 
   spec capacity = kit.battery_wh * joules_per_wh
-  claim kit.never_runs_out(site, demand)
-    == (need is :capacity(worst, _) and worst.joules <= capacity)
-  claim if need is :capacity(..) { kit.replaces_use(site, demand) }
+  claim kit.never_runs_out(year) == (need.value is :capacity(worst, _) and worst.joules <= capacity)
+  claim if need.value is :capacity(..) { kit.replaces_use(year) }
 
-  match need {
+  match need.value {
     :more_panels(_, first_dull) => {
-      shortfall.weekly_loss_empties(site.drains(demand, kit.panel_watts, first_dull), capacity)
+      shortfall.weekly_loss_empties(
+        year.drains(need.when.month(), kit.panel_watts, first_dull),
+        capacity,
+      )
     }
     :capacity(worst, first_dull) => {
-      spec drains = site.drains(demand, kit.panel_watts, first_dull)
+      spec drains = year.drains(need.when.month(), kit.panel_watts, first_dull)
       shortfall.stretch_lowers_charge(drains, capacity, worst.start, worst.end)
-      prove every day: Day, hour: Int {
+      prove every month: Month, day: Day, hour: Int {
         if hour >= 0 and worst.joules <= capacity {
-          charge(site.drains(demand, kit.panel_watts, day), capacity, hour) >= 0
+          charge(year.drains(month, kit.panel_watts, day), capacity, hour) >= 0
         }
       } by {
-        shortfall.covered_battery_lasts(site.drains(demand, kit.panel_watts, day), capacity, hour)
+        shortfall.covered_battery_lasts(year.drains(month, kit.panel_watts, day), capacity, hour)
       }
 
-      prove every day: Day {
-        demand.joules.sum() <= site.made_in_week(kit.panel_watts, day)
+      prove every month: Month, day: Day {
+        year.demand(month).joules.sum() <= year.site(month).made_in_week(kit.panel_watts, day)
       } by {
-        battery.recovery_needs_the_energy(site, demand, kit.panel_watts, day)
+        battery.recovery_needs_the_energy(
+          year.site(month),
+          year.demand(month),
+          kit.panel_watts,
+          day,
+        )
       }
     }
   }
@@ -219,23 +319,24 @@ pub proof fn need_decides(kit: Kit, site: Site, demand: Demand, need: Need) {
 // Whatever the hour and the weather, any motor can start while all the rest is running.
 pub proof fn panels_alone_run_everything(
   kit: Kit,
-  site: Site,
+  sites: Sites,
   all: [Appliance],
+  month: Month,
   day: Day,
   hour: Size,
 ) {
   require all.size <= max_appliances and hour < hours_per_week
-  require kit.battery_wh == 0 and kit.serves(site, Demand.of(all, :jan))
+  require kit.battery_wh == 0 and kit.serves(Year.of(all, sites))
 
-  spec running = all.sum(appliance => appliance.watts_in(:jan, hour))
+  spec running = all.sum(appliance => appliance.watts_in(month, hour))
   claim every motor in all {
-    (running + motor.extra_start_watts_in(:jan, hour)) * 1000
-      <= kit.panel_watts * site.sunshine.yield_in(day, hour)
+    (running + motor.extra_start_watts_in(month, hour)) * 1000
+      <= kit.panel_watts * sites.in_month(month).sunshine.yield_in(day, hour)
   }
 }
 
 pub proof fn adding_an_appliance_never_helps(
-  site: Site,
+  sites: Sites,
   kit: Kit,
   fewer: [Appliance],
   more: [Appliance],
@@ -244,28 +345,12 @@ pub proof fn adding_an_appliance_never_helps(
   require more.size <= max_appliances
   require added_at < more.size and fewer == more.without(added_at)
 
-  spec before = Demand.of(fewer, :jan)
-  spec after = Demand.of(more, :jan)
-  claim site.need(before, kit.panel_watts).is_at_most(site.need(after, kit.panel_watts))
-  claim if kit.serves(site, after) { kit.serves(site, before) }
+  spec before = Year.of(fewer, sites)
+  spec after = Year.of(more, sites)
+  claim before.need(kit.panel_watts).value.is_at_most(after.need(kit.panel_watts).value)
+  claim if kit.serves(after) { kit.serves(before) }
 
-  // More appliances make more demand, which drains more, which leaves less in the battery.
-  appliances.adding_never_lowers_demand(fewer, more, added_at, :jan)
-  battery.more_demand_never_needs_less(site, before, after, kit.panel_watts)
-  spec capacity = kit.battery_wh * joules_per_wh
-  prove every day: Day, hour: Int {
-    charge(site.drains(after, kit.panel_watts, day), capacity, hour)
-      <= charge(site.drains(before, kit.panel_watts, day), capacity, hour)
-  } by {
-    // No single hour drains less.
-    battery.more_demand_drains_more(site, before, after, kit.panel_watts, day)
-
-    // This is the induction over the hours.
-    shortfall.more_drain_leaves_less(
-      site.drains(before, kit.panel_watts, day),
-      site.drains(after, kit.panel_watts, day),
-      capacity,
-      hour,
-    )
+  prove every month: Month { before.demand(month).is_at_most(after.demand(month)) } by {
+    appliances.adding_never_lowers_demand(fewer, more, added_at, month)
   }
 }

@@ -14,6 +14,7 @@ import ./review { Review }
 import ./shortcut { BadSelection }
 import ./sunshine { DullDays }
 import ./kits { Kit }
+import ./year { Sites }
 
 // Sizes each household's solar kit hour by hour, and shows where the daily shortcut quoted one
 // that's too small or too large.
@@ -47,10 +48,10 @@ fn invalid_in(file: cli.File, invalid: Invalid) -> Failure {
   :bad_input("{file}: {invalid.message}")
 }
 
-fn review_household(household: Household, site: Site, catalog: [Kit]) -> Review {
+fn review_household(household: Household, sites: Sites, catalog: [Kit]) -> Review {
   claim if succeeds and household.quote is not none { result.verdict.quoted() == household.quote }
 
-  Review.of(household.appliances, site, catalog, household.quote) catch e {
+  Review.of(household.appliances, sites, catalog, household.quote) catch e {
     reason = match e {
       glue.LibraryError(error) => "the old Python failed: {error.message}"
       BadSelection(mistake) => mistake.message
@@ -60,22 +61,22 @@ fn review_household(household: Household, site: Site, catalog: [Kit]) -> Review 
   }
 }
 
-fn report_on_all(households: [Household], site: Site, catalog: [Kit]) -> Text {
+fn report_on_all(households: [Household], sites: Sites, catalog: [Kit]) -> Text {
   var findings = Report.new()
   for household in households {
-    reviewed = review_household(household, site, catalog)
-    findings.add(Case { household, review: reviewed, site, catalog })
+    reviewed = review_household(household, sites, catalog)
+    findings.add(Case { household, review: reviewed, catalog })
   }
 
   findings.text()
 }
 
-fn report_on_one(name: Str, households: [Household], site: Site, catalog: [Kit]) -> Text {
+fn report_on_one(name: Str, households: [Household], sites: Sites, catalog: [Kit]) -> Text {
   key = names.key(name)
   household = households.first_where(each => names.key(each.name) == key)
     else fail Failure.bad_input("there's no household named {name}")
-  reviewed = review_household(household, site, catalog)
-  case = Case { household, review: reviewed, site, catalog }
+  reviewed = review_household(household, sites, catalog)
+  case = Case { household, review: reviewed, catalog }
 
   var findings = Report.new()
   findings.add(case)
@@ -86,15 +87,15 @@ fn run(options: Options) {
   sheet = read(options.households, text => inputs.sheet(text))
   catalog = read(options.kits, text => inputs.catalog(text))
   households = sheet.households(catalog) catch e { fail invalid_in(options.households, e) }
-  site = Site {
+  sites = Sites.all_year(Site {
     sunshine: read(options.sunshine, text => inputs.sunshine_figures(text, options.dull_days)),
     charge_efficiency: options.charge_efficiency,
-  }
+  })
 
   output = if options.household is some(name) {
-    report_on_one(name, households, site, catalog)
+    report_on_one(name, households, sites, catalog)
   } else {
-    report_on_all(households, site, catalog)
+    report_on_all(households, sites, catalog)
   }
 
   io.with_stdout(add => add(output)) catch e {

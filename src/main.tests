@@ -287,11 +287,11 @@ test "names match just when they read the same, wherever they're compared" (
   households = inputs.sheet("{heading}\n{rows.join("")}").households([])
   expect households.map(household => household.appliances.size) == distinct_names.map(_ => 2)
 
-  site = samples.sample_site(dull_days: 2)
+  sites = samples.sample_sites(dull_days: 2)
   catalog = inputs.catalog(kits_csv)
   for at, name in distinct_names {
-    expect report_on_one(second.of(name), households, site, catalog)
-      == report_on_one(households[at].name, households[at..at + 1], site, catalog)
+    expect report_on_one(second.of(name), households, sites, catalog)
+      == report_on_one(households[at].name, households[at..at + 1], sites, catalog)
   }
 
   listed = kits_csv + distinct_names.map(name => "\"{first.of(name)}\",1,1,1,1,1\n").join("")

@@ -114,7 +114,7 @@ test "the approved kit is the cheapest that keeps the power on" (
   working = catalog().filter(kit => works(kit, household, site))
   cheapest = working.map(kit => kit.price).min()
 
-  verdict = Review.of(household.map(run => run.appliance()), site, catalog()).verdict
+  verdict = Review.of(household.map(run => run.appliance()), :all_year(site), catalog()).verdict
   expect verdict.approved()?.price == cheapest
   if verdict.approved() is some(kit) { expect working.has(kit) }
   if verdict.quoted() is some(quoted) {
@@ -142,7 +142,7 @@ test "of kits with no battery, the cheapest that keeps the power on is approved"
   offered = [11, 47, 101, 167, 251, 409, 653, 1009, 2003].map(
     panel_watts => samples.kit("{panel_watts}", kits.Price.units(panel_watts), panel_watts, 0)
   )
-  verdict = Review.of(runs.map(run => run.appliance()), site, offered).verdict
+  verdict = Review.of(runs.map(run => run.appliance()), :all_year(site), offered).verdict
   expect verdict.approved()?.name == offered.first_where(kit => works(kit, runs, site))?.name
 }
 
@@ -225,8 +225,8 @@ test "a spreadsheet's printed verdict and needs agree with the simulation" (
 
   quote = named.map(at => offered[at])
   household = inputs.sheet(households_csv(runs, quote?.name else "")).households(offered)[0]
-  review = Review.of(household.appliances, site, offered, household.quote)
-  case = Case { household, review, site, catalog: offered }
+  review = Review.of(household.appliances, :all_year(site), offered, household.quote)
+  case = Case { household, review, catalog: offered }
   var findings = Report.new()
   findings.add(case)
 

@@ -32,19 +32,19 @@ pub fn Report.text(self) -> Text {
 
 // Every kit in the catalog, with the battery that this household would need with its panels.
 pub fn kit_table(case: Case) -> Text {
-  demand = case.review.demand
+  year = case.review.year
   var rows: List<List<Text>> = [["Kit", "Price", "Panels", "Battery", "Needed", "Result"]]
   for kit in case.catalog {
-    needed = match case.site.need(demand, kit.panel_watts) {
+    needed = match year.need(kit.panel_watts).value {
       :capacity(worst, _) => energy(worst.joules)
       :more_panels(..) => "-"
     }
 
-    faults = kit.faults(case.site, demand)
+    faults = kit.faults(year)
     outcome = if faults.is_empty() {
       "will do"
     } else {
-      "too small: " + faults.map(part_name).join(", ")
+      "too small: " + faults.map(fault => part_name(fault.value)).join(", ")
     }
 
     rows.push(kit_cells(kit) + [watts(kit.panel_watts), wh(kit.battery_wh), needed, outcome])

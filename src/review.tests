@@ -1,4 +1,4 @@
-import ./samples { appliance, kit, sample_site }
+import ./samples { appliance, kit, sample_sites }
 import ./shortcut { BadSelection, Shortcut }
 import ./sunshine
 
@@ -7,7 +7,7 @@ fn catalog() -> List<Kit> {
 }
 
 fn verdict_for(hours: Str, dull_days: sunshine.DullDays, offered: [Kit]) -> Verdict {
-  Review.of([appliance("load", 100, "daily", hours)], sample_site(dull_days), offered).verdict
+  Review.of([appliance("load", 100, "daily", hours)], sample_sites(dull_days), offered).verdict
 }
 
 test "an evening television is quoted the right kit if every day is clear" {
@@ -16,7 +16,7 @@ test "an evening television is quoted the right kit if every day is clear" {
 
 test "dull days make that quote too small" {
   verdict = verdict_for("18-21", 2, catalog())
-  expect verdict is :too_small(_, [:battery(..)], _)
+  expect verdict is :too_small(_, [Dated { value: :battery(..), .. }], _)
   expect verdict.quoted()?.name == "basic" and verdict.approved()?.name == "deep"
   expect verdict_for("18-21", 2, catalog()[..2]) is :too_small(_, _, none)
 }
@@ -24,9 +24,10 @@ test "dull days make that quote too small" {
 test "a quote is given all of its own faults, and not another kit's" {
   pump = Appliance { ..appliance("pump", 100, "daily", "18-21"), extra_start_watts: 501 }
   strong = Kit { ..kit("strong", 400, 100, 800), surge_watts: 601 }
-  verdict = Review.of([pump], sample_site(dull_days: 2), catalog() + [strong]).verdict
+  verdict = Review.of([pump], sample_sites(dull_days: 2), catalog() + [strong]).verdict
   expect verdict.quoted()?.name == "basic" and verdict.approved() == strong
-  expect verdict is :too_small(_, [:battery(..), :surge(_)], _)
+  expect verdict
+    is :too_small(_, [Dated { value: :battery(..), .. }, Dated { value: :surge(_), .. }], _)
 }
 
 test "a noon pump is quoted too large a kit" {
@@ -86,7 +87,8 @@ test "a strange quote is reviewed like any other" {
   expect verdict_for("18-21", 0, catalog()) == :too_large(catalog()[2], catalog()[1])
 
   Shortcut.select_kit.answer_next(0)
-  expect verdict_for("18-21", 0, catalog()) is :too_small(_, [:battery(..)], some(_))
+  expect verdict_for("18-21", 0, catalog())
+    is :too_small(_, [Dated { value: :battery(..), .. }], some(_))
 }
 
 test "a named quote is judged in place of the shortcut's" {
@@ -95,24 +97,24 @@ test "a named quote is judged in place of the shortcut's" {
     (catalog()[1], Verdict.right(catalog()[1])),
     (catalog()[2], Verdict.too_large(catalog()[2], catalog()[1])),
   )
-  expect Review.of([television], sample_site(dull_days: 0), catalog(), named).verdict == verdict
+  expect Review.of([television], sample_sites(dull_days: 0), catalog(), named).verdict == verdict
   expect Shortcut.size_system never called
 }
 
 // This is the first decision in NOTES.md.
 test "a pump never lowers the need with the same panels, but may call for larger ones" {
-  site = sample_site(dull_days: 2)
+  sites = sample_sites(dull_days: 2)
   before = [appliance("television", 100, "daily", "18-21")]
   after = before[..] + [appliance("pump", 50, "daily", "12-13")]
   offered = [kit("deep", 300, 100, 700), kit("wide", 400, 500, 300)]
-  expect Review.of(before, site, offered).verdict.approved()?.name == "deep"
-  expect Review.of(after, site, offered).verdict.approved()?.name == "wide"
+  expect Review.of(before, sites, offered).verdict.approved()?.name == "deep"
+  expect Review.of(after, sites, offered).verdict.approved()?.name == "wide"
 
-  expect needed_wh(site, before, 100) == 700 and needed_wh(site, after, 100) == 800
-  expect needed_wh(site, before, 500) == 300 and needed_wh(site, after, 500) == 300
+  expect needed_wh(sites, before, 100) == 700 and needed_wh(sites, after, 100) == 800
+  expect needed_wh(sites, before, 500) == 300 and needed_wh(sites, after, 500) == 300
 }
 
-fn needed_wh(site: Site, loads: [Appliance], panel_watts: sunshine.PanelWatts) -> Int? {
-  :capacity(worst, _) = site.need(Demand.of(loads, :jan), panel_watts) else return none
+fn needed_wh(sites: Sites, loads: [Appliance], panel_watts: sunshine.PanelWatts) -> Int? {
+  :capacity(worst, _) = Year.of(loads, sites).need(panel_watts).value else return none
   watt_hours(worst.joules)
 }

@@ -9,7 +9,7 @@ from stet import Kit, Sizes, Usage
 RATINGS = ("panel_watts", "battery_wh", "inverter_watts")
 
 
-def size_system(usages: list[Usage], weekly_yield: int) -> Sizes:
+def size_system(usages: list[Usage], weekly_yields: list[int]) -> Sizes:
     # The old code rounds up, so a float's tiny excess would cost a whole watt. Fractions are exact.
     appliances = [
         {
@@ -19,7 +19,8 @@ def size_system(usages: list[Usage], weekly_yield: int) -> Sizes:
         }
         for usage in usages
     ]
-    return Sizes(**solar_sizing.size_system(appliances, Fraction(weekly_yield, 7 * 1000)))
+    sun_hours = Fraction(sum(weekly_yields), len(weekly_yields) * 7 * 1000)
+    return Sizes(**solar_sizing.size_system(appliances, sun_hours))
 
 
 def select_kit(sizes: Sizes, offered: list[Kit]) -> int | None:

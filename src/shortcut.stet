@@ -3,7 +3,8 @@
 import glue
 import ./appliances { Appliance }
 import ./kits { Kit }
-import ./sunshine { Sunshine }
+import ./months { Month }
+import ./year { Sites }
 
 // All that the shortcut knows of an appliance, which leaves out when it runs.
 pub data Usage { watts: Int, count: Int, minutes_per_week: Int }
@@ -12,8 +13,8 @@ pub data Usage { watts: Int, count: Int, minutes_per_week: Int }
 pub data Sizes { panel_watts: Int, battery_wh: Int, inverter_watts: Int }
 
 pub port Shortcut {
-  // `weekly_yield` is in watt-hours for each kilowatt of panel.
-  size_system(usages: [Usage], weekly_yield: Int) readonly -> Sizes fails glue.LibraryError
+  // The yields are each month's week's, in watt-hours for each kilowatt of panel.
+  size_system(usages: [Usage], weekly_yields: [Int]) readonly -> Sizes fails glue.LibraryError
 
   // Returns a position in `offered`.
   select_kit(sizes: Sizes, offered: [Kit]) readonly -> Int? fails glue.LibraryError
@@ -26,14 +27,18 @@ pub table BadSelection | message: Str {
   overlooked           | "the old selector found no kit, though one would do"
 }
 
-pub fn daily_sizes(appliances: [Appliance], sunshine: Sunshine) -> Sizes {
+// The shortcut knows nothing of months, so every appliance counts as if it were used all year.
+pub fn daily_sizes(appliances: [Appliance], sites: Sites) -> Sizes {
   usages = appliances.map(appliance => Usage {
     watts: appliance.watts,
     count: appliance.count,
     minutes_per_week: appliance.schedule.count(is_on => is_on) * appliance.minutes_per_hour,
   })
 
-  Shortcut.size_system(usages, sunshine.weekly_yield())
+  Shortcut.size_system(
+    usages,
+    Month.all.map(month => sites.in_month(month).sunshine.weekly_yield()),
+  )
 }
 
 pub fn select(sizes: Sizes, offered: [Kit]) -> Kit? {

@@ -1,15 +1,53 @@
 // Finds the deepest shortfall across the midnight at which one repeating week gives way to another.
 // Hours are counted from a Monday, and both weeks keep to the same weekdays.
-import ./shortfall { Drains, Shortfall }
+import ./shortfall { Drains, Shortfall, charge, drained_between }
 import ./week { hours_per_week }
 
 // A stretch that begins in the old week, which ends at `midnight`, and goes on in the new one.
 pub data Crossing { shortfall: Shortfall, midnight: Size }
 
+// What's in a battery that started full, if the later week takes over at `midnight`.
+pub spec fn charge_across(
+  earlier: Drains,
+  later: Drains,
+  midnight: Int,
+  capacity: Int,
+  hour: Int,
+) -> Int {
+  if hour <= 0 or hour <= midnight { return charge(earlier, capacity, hour) }
+  held = charge_across(earlier, later, midnight, capacity, hour - 1)
+  min(capacity, held - later[(hour - 1) % hours_per_week])
+}
+
+// No stretch through any midnight drains more than this, however many weeks it spans on each side.
+pub spec fn covers_turn(earlier: Drains, later: Drains, joules: Int) -> Bool {
+  every start: Int, midnight: Int, end: Int {
+    if 0 <= start <= midnight <= end and midnight % 24 == 0 {
+      drained_between(earlier, start, midnight) + drained_between(later, midnight, end) <= joules
+    }
+  }
+}
+
+pub spec fn is_stretch_across(
+  earlier: Drains,
+  later: Drains,
+  midnight: Int,
+  stretch: Shortfall,
+) -> Bool {
+  midnight % 24 == 0
+    and stretch.start <= midnight <= stretch.end
+    and stretch.joules
+      == drained_between(earlier, stretch.start, midnight)
+        + drained_between(later, midnight, stretch.end)
+}
+
 // Whatever came before and whatever comes after, the deepest stretch through a midnight is the
 // deepest that ends there, followed by the deepest that starts there.
 pub fn deepest_across(earlier: Drains, later: Drains) -> Crossing {
   require earlier.sum() <= 0 and later.sum() <= 0
+
+  claim is_stretch_across(earlier, later, result.midnight, result.shortfall)
+  claim covers_turn(earlier, later, result.shortfall.joules)
 
   before = deepest_until_midnights(earlier)
   after = deepest_from_midnights(later)

@@ -1,11 +1,11 @@
 // A household's twelve repeating weeks, and the battery that it needs to get through them all.
 import arrays
 import ./appliances { Appliance, Demand, max_appliances }
-import ./battery { Need, Site }
-import ./months { ByMonth, Dated, Month, every_month }
-import ./shortfall { Drains }
+import ./battery { Need, Site, is_stretch_of, recovers_within }
+import ./months { ByMonth, Dated, Month, When, every_month }
+import ./shortfall { Drains, Shortfall }
 import ./sunshine { PanelWatts }
-import ./turn { deepest_across }
+import ./turn { covers_turn, deepest_across, is_stretch_across }
 import ./week { Day }
 
 pub type Sites = ByMonth<Site>
@@ -13,6 +13,9 @@ pub data Year { sites: Sites, demands: ByMonth<Demand> }
 
 pub fn Year.of(appliances: [Appliance], sites: Sites) -> Year {
   require appliances.size <= max_appliances
+
+  claim result.sites == sites
+  claim every month: Month { result.demand(month) == Demand.of(appliances, month) }
 
   if appliances.all(appliance => appliance.months == every_month) {
     return Year { sites, demands: :all_year(Demand.of(appliances, :jan)) }
@@ -40,7 +43,9 @@ pub fn Year.drains(self, month: Month, panel_watts: PanelWatts, first_dull: Day)
 // The greatest need of any month or turn. On a tie, a month goes before a turn, and then the first
 // from January.
 pub fn Year.need(self, panel_watts: PanelWatts) -> Dated<Need> {
-  var worst = Dated { when: months.When.during(:jan), value: @need_in(:jan, panel_watts) }
+  claim @needs(result.when, result.value, panel_watts)
+
+  var worst = Dated { when: When.during(:jan), value: @need_in(:jan, panel_watts) }
   if not @is_seasonal() { return worst }
 
   for month in Month.all[1..] {
@@ -57,7 +62,7 @@ pub fn Year.need(self, panel_watts: PanelWatts) -> Dated<Need> {
   worst
 }
 
-pub fn Year.need_in(self, month: Month, panel_watts: PanelWatts) -> Need {
+fn Year.need_in(self, month: Month, panel_watts: PanelWatts) -> Need {
   @site(month).need(@demand(month), panel_watts)
 }
 
@@ -78,4 +83,38 @@ fn Year.crossing(self, month: Month, panel_watts: PanelWatts, first_dull: Day) -
     @drains(month, panel_watts, first_dull),
     @drains(month.next(), panel_watts, first_dull),
   )
+}
+
+// A capacity is what some stretch of that month or turn drains, and none in the year exceeds. A
+// weekly loss is what that month brings about, and none exceeds.
+pub spec fn Year.needs(self, when: When, need: Need, panel_watts: PanelWatts) -> Bool {
+  match need {
+    :capacity(worst, first_dull) => @has_stretch(when, worst, panel_watts, first_dull)
+      and every month: Month, day: Day {
+        drains = @drains(month, panel_watts, day)
+        recovers_within(drains, worst.joules)
+          and covers_turn(drains, @drains(month.next(), panel_watts, day), worst.joules)
+      }
+    :more_panels(loss, first_dull) => when is :during(losing)
+      and 0 < loss == @drains(losing, panel_watts, first_dull).sum()
+      and every month: Month, day: Day { @drains(month, panel_watts, day).sum() <= loss }
+  }
+}
+
+spec fn Year.has_stretch(
+  self,
+  when: When,
+  stretch: Shortfall,
+  panel_watts: PanelWatts,
+  day: Day,
+) -> Bool {
+  match when {
+    :during(month) => is_stretch_of(@drains(month, panel_watts, day), stretch)
+    :turning(month, midnight) => is_stretch_across(
+      @drains(month, panel_watts, day),
+      @drains(month.next(), panel_watts, day),
+      midnight,
+      stretch,
+    )
+  }
 }

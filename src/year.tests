@@ -1,7 +1,5 @@
 import arrays
-import ./months { When }
 import ./samples { appliance, sample_site, sample_sites }
-import ./shortfall { Shortfall }
 
 const wh = 3600
 
