@@ -48,16 +48,42 @@ fn largest_kit(catalog: [Kit]) -> Kit {
 }
 
 fn Case.refusal(self, kit: Kit, faults: [Dated<Fault>]) -> List<Text> {
-  faults.flat_map(fault => match fault.value {
-    :panels(weekly_loss, first_dull) =>
-      @too_few_panels(kit, fault.when.month(), weekly_loss, first_dull)
+  reasons = faults.flat_map(fault => @reason(kit, fault))
+  if @failing_times(kit) is some(times) {
+    ["{kit.name} fails in {times}."] + reasons
+  } else {
+    reasons
+  }
+}
+
+// When a refused kit fails. It's only said of a seasonal household.
+pub fn Case.failing_times(self, kit: Kit) -> Text? {
+  if not @review.year.is_seasonal() { return none }
+  times = kit.failing_times(@review.year)
+  if times.count(when => when is :during(_)) == Month.all.size { return "every month" }
+  times.map(when => when.title()).join(", ")
+}
+
+fn Case.reason(self, kit: Kit, fault: Dated<Fault>) -> List<Text> {
+  month = fault.when.month()
+  var lines = match fault.value {
+    :panels(weekly_loss, first_dull) => @too_few_panels(kit, month, weekly_loss, first_dull)
     :battery(worst, first_dull) => @too_small_a_battery(kit, fault.when, worst, first_dull)
     :no_battery(gap) => [too_wide_a_gap(kit, gap)]
     :inverter(most) => [
       "{kit.name}'s inverter gives {watts(kit.inverter_watts)}, but the load is {at_peak(most)}.",
     ]
-    :surge(most) => [@too_hard_a_start(kit, fault.when.month(), most)]
-  })
+    :surge(most) => [@too_hard_a_start(kit, month, most)]
+  }
+
+  lines[0] = @dated(fault.when, lines[0])
+  lines
+}
+
+fn Case.dated(self, when: When, line: Str) -> Text {
+  if not @review.year.is_seasonal() { return line }
+  opening = if when is :during(_) { "In" } else { "From" }
+  "{opening} {when.title()}, {line}"
 }
 
 fn Case.too_few_panels(
@@ -110,9 +136,10 @@ fn Case.too_hard_a_start(self, kit: Kit, month: Month, most: Peak) -> Text {
 }
 
 fn Case.approval(self, kit: Kit) -> List<Text> {
-  :capacity(worst, _) =
-    @review.year.need(kit.panel_watts).value else panic("an approved kit has enough panels")
-  @answers_to_shortcut(kit) + ["{shortfall_of(kit, worst)}, and it stores {wh(kit.battery_wh)}."]
+  need = @review.year.need(kit.panel_watts)
+  :capacity(worst, _) = need.value else panic("an approved kit has enough panels")
+  margin = "{shortfall_of(kit, worst)}, and it stores {wh(kit.battery_wh)}."
+  @answers_to_shortcut(kit) + [@dated(need.when, margin)]
 }
 
 // Answers each of the shortcut's requests that the kit doesn't meet.

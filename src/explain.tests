@@ -150,3 +150,65 @@ test "the load that a smaller inverter carries leaves out motor starts" {
   expect explained([saw, appliance("drill", 200, "mon", "11-12")], [kit("S", 1, 300, 300)])[2]
     == "The shortcut runs every appliance at once, but the load is never over 200 W."
 }
+
+test "a turn is listed in its place, but only if neither of its months is" {
+  // Each turn from a party into the chicks takes 690 Wh. The pump fails in July and in October.
+  loads = [
+    appliance("sound system", 75, "sun", "18-24", "may jul sep dec"),
+    appliance("chick lamp", 40, "mon", "0-6", "jun aug oct jan"),
+    Appliance { ..appliance("pump", 50, "wed", "12-13", "feb jul oct"), extra_start_watts: 600 },
+  ]
+  small = kit("S", 1, 100, 500)
+  expect explained(loads, [small], named: small)[2..] == [
+    "S fails in February, May into June, July, October, December into January.",
+    "From May into June, S's 100 W panels leave a shortfall of 690 Wh, and it stores only 500 Wh.",
+    "That builds up from Sunday 18:00 to Monday 06:00.",
+    "The biggest user in that time is the sound system.",
+    "In February, S's inverter surges to 600 W, but starting the pump takes 650 W on Wednesday 12:00.",
+  ]
+}
+
+test "across a turn, an appliance only uses energy in its own month's hours" {
+  // Over the whole stretch, either heater would use more than the lamp.
+  loads = [
+    appliance("old heater", 30, "sun", "22-04", "mar"),
+    appliance("new heater", 30, "sun", "20-02", "apr"),
+    appliance("radio", 20, "sun", "15-22", "mar"),
+    appliance("lamp", 25, "mon", "02-08", "apr"),
+  ]
+  expect explained(loads, [kit("S", 1, 100, 400)])[2..] == [
+    "S fails in March into April.",
+    "From March into April, S's 100 W panels leave a shortfall of 410 Wh, and it stores only 400 Wh.",
+    "That builds up from Sunday 15:00 to Monday 08:00.",
+    "The biggest user in that time is the lamp.",
+  ]
+}
+
+test "the largest kit's faults are dated too, with that month's use and motors" {
+  loads = [
+    appliance("heater", 700, "daily", "20-21", "jul"),
+    Appliance { ..appliance("mill", 100, "mon", "20-21", "aug"), extra_start_watts: 100 },
+  ]
+  expect explained(loads, [kit("S", 1, 100, 300)])[2..] == [
+    "S fails in July.",
+    "In July, S's 100 W panels can't replace the week's use of 4,900 Wh.",
+    "After charging losses, any battery would end each week 1,400 Wh lower.",
+    "In July, S's inverter gives 300 W, but the load is 700 W on Monday 20:00.",
+    "In July, S's inverter surges to 600 W, but the load is 700 W on Monday 20:00.",
+  ]
+}
+
+test "only all twelve months are every month" {
+  (listed, times) = each(
+    ("feb-dec", "every month"),
+    (
+      "feb-nov",
+      "January, February, March, April, May, June, July, August, September, October, November",
+    ),
+  )
+  irons = [
+    appliance("iron", 301, "mon", "11-12", "jan"),
+    appliance("iron", 301, "mon", "11-12", listed),
+  ]
+  expect explained(irons, [kit("S", 1, 500, 500)])[2] == "S fails in {times}."
+}

@@ -1,4 +1,5 @@
 // Decides whether a kit would serve a household all year.
+import arrays
 import csv
 import ./appliances { Appliance, Demand, max_appliances }
 import ./battery { Need, Site }
@@ -91,6 +92,23 @@ pub fn Kit.faults(self, year: Year) -> List<Dated<Fault>> {
   }
 
   faults
+}
+
+// From January, each month whose own week the kit fails, and each turn that it fails between two
+// months that it doesn't.
+pub fn Kit.failing_times(self, year: Year) -> List<When> {
+  is_served = arrays.map(Month.all, month => @faults(year.only(month)).is_empty())
+  var times = List<When>()
+  for month in Month.all {
+    if not is_served[Int(month)] {
+      times.push(:during(month))
+    } else if is_served[Int(month.next())] {
+      need = year.need_across(month, @panel_watts)
+      if @fault_for(need.value) is not none { times.push(need.when) }
+    }
+  }
+
+  times
 }
 
 fn Kit.energy_fault(self, year: Year) -> Dated<Fault>? {

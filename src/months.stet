@@ -45,4 +45,11 @@ pub fn When.month_at(self, hour: Size) -> Month {
   if self is :turning(month, midnight) and hour >= midnight { month.next() } else { @month() }
 }
 
+pub fn When.title(self) -> Text {
+  match self {
+    :during(month) => month.title
+    :turning(month, _) => "{month.title} into {month.next().title}"
+  }
+}
+
 pub data Dated<T> { when: When, value: T }

@@ -44,7 +44,9 @@ pub fn kit_table(case: Case) -> Text {
     outcome = if faults.is_empty() {
       "will do"
     } else {
-      "too small: " + faults.map(fault => part_name(fault.value)).join(", ")
+      parts = faults.map(fault => part_name(fault.value)).join(", ")
+      times = case.failing_times(kit).map(listed => " ({listed})") else ""
+      "too small: {parts}{times}"
     }
 
     rows.push(kit_cells(kit) + [watts(kit.panel_watts), wh(kit.battery_wh), needed, outcome])

@@ -30,6 +30,11 @@ pub fn Year.demand(self, month: Month) -> read Demand { @demands.in_month(month)
 // Whether any of the household's rows, or any sunshine row, leaves out a month.
 pub fn Year.is_seasonal(self) -> Bool { @sites is :monthly(_) or @demands is :monthly(_) }
 
+// A year in which this month's week never stops repeating.
+pub fn Year.only(self, month: Month) -> Year {
+  Year { sites: :all_year(@site(month)), demands: :all_year(@demand(month)) }
+}
+
 // The first of the months that measure highest.
 pub fn Year.worst_month(self, measure: fn(Month) -> Int) -> Month {
   if not @is_seasonal() { return :jan }
