@@ -3,6 +3,7 @@ import csv
 import unicode
 import ./appliances { Appliance, Count, Minutes, Starts, Watts, max_appliances }
 import ./kits { Kit }
+import ./months { ByMonth, Month, Months, every_month }
 import ./names
 import ./schedule
 import ./sunshine { DullDays, Sunshine, Yield }
@@ -18,7 +19,7 @@ data Mention { line: Size, household_key: Text, kit_key: Text }
 
 // Any other column has to be there even if it's blank, or a misspelled heading could hide the
 // motors.
-const optional_columns: [Str] = ["quoted_kit"]
+const optional_columns: [Str] = ["quoted_kit", "months"]
 
 data ApplianceRow {
   household: Text,
@@ -30,13 +31,14 @@ data ApplianceRow {
   minutes_per_hour: Minutes?,
   start_watts: Watts?,
   starts_per_hour: Starts?,
+  months: Text?,
   quoted_kit: Text?,
 }
 
 ApplianceRow is csv.Csv
 
 type HourOfDay = Int where 0 <= it <= 23
-data SunshineRow { hour: HourOfDay, clear: Yield, dull: Yield }
+data SunshineRow { hour: HourOfDay, clear: Yield, dull: Yield, months: Text? }
 SunshineRow is csv.Csv
 
 // A household's rows needn't be together. Names are matched loosely, since a household that was
@@ -90,6 +92,7 @@ fn ApplianceRow.to_appliance(self) -> Appliance {
     count: @count else 1,
     watts: @watts,
     schedule: schedule.parse(@days, @hours) catch e { fail Invalid { message: e.message } },
+    months: months_in(@months),
     minutes_per_hour: @minutes_per_hour else 60,
     extra_start_watts: Watts.of(start_watts - @watts),
     starts_per_hour: @starts_per_hour else 1,
@@ -112,18 +115,31 @@ pub fn catalog(text: Str) -> List<Kit> {
   listed
 }
 
-// An hour that isn't listed has no sun.
-pub fn sunshine_figures(text: Str, dull_days: DullDays) -> Sunshine {
-  var figures = Sunshine { clear: [0; 24], dull: [0; 24], dull_days }, hours = Set<Int>()
+// An hour that isn't listed for a month has no sun in it.
+pub fn sunshine_figures(text: Str, dull_days: DullDays) -> ByMonth<Sunshine> {
+  var figures = [Sunshine { clear: [0; 24], dull: [0; 24], dull_days }; 12]
+  var listed = Set<(Month, Int)>(), is_seasonal = false
   for_each_row<SunshineRow>(text, (row, _) => {
-    if not hours.add(row.hour) { fail Invalid { message: "hour: is listed twice" } }
-    figures.clear[row.hour] = row.clear
-    figures.dull[row.hour] = row.dull
+    counted = months_in(row.months)
+    if counted != every_month { is_seasonal = true }
+    for at, month in Month.all {
+      if not counted[at] { continue }
+      if not listed.add((month, row.hour)) { fail Invalid { message: "hour: is listed twice" } }
+      figures[at].clear[row.hour] = row.clear
+      figures[at].dull[row.hour] = row.dull
+    }
   })
 
   // The old sizing function divides by the hours of sun.
-  if figures.weekly_yield() == 0 { fail Invalid { message: "the week has no sunshine at all" } }
-  figures
+  if Month.all.first_where(month => figures[Int(month)].weekly_yield() == 0) is some(dark) {
+    fail Invalid { message: "the week has no sunshine at all in {dark.title}" }
+  }
+
+  if is_seasonal { :monthly(figures) } else { :all_year(figures[0]) }
+}
+
+fn months_in(cell: Str?) -> Months {
+  schedule.parse_months(cell else "") catch e { fail Invalid { message: e.message } }
 }
 
 fn required_name(cell: Str, column: Str) -> Text {

@@ -136,7 +136,8 @@ test "a bad catalog is refused" {
 }
 
 test "hours that aren't listed have no sun" {
-  figures = sunshine_figures("hour,clear,dull\n12,900,200\n11,800,100\n", 2)
+  figures =
+    sunshine_figures("hour,clear,dull\n12,900,200\n11,800,100\n", 2).in_month(each(Month.all))
   expect figures.clear[10..14] == [0, 800, 900, 0] and figures.dull[10..14] == [0, 100, 200, 0]
 }
 
@@ -144,5 +145,44 @@ test "bad sunshine is refused" {
   expect sunshine_error("24,1,1") == "line 2: hour: must be 0 to 23"
   expect sunshine_error("12,0.8,0.2").starts_with("line 2: clear: ")
   expect sunshine_error("12,1,1\n12,1,1") == "line 3: hour: is listed twice"
-  expect sunshine_error("12,900,0", dull_days: 7) == "the week has no sunshine at all"
+  expect sunshine_error("12,900,0", dull_days: 7) == "the week has no sunshine at all in January"
+}
+
+test "an appliance's months are read, and anything else is refused with its line" {
+  header = appliance_header.replace("\n", ", Months\n")
+  expect households(
+    header + "A,tv,,5,daily,18-22,,,, NOV-feb \nA,tv,,5,daily,18-22,,,,"
+  )[0].appliances
+    == [
+      appliance("tv", 5, "daily", "18-22", "jan feb nov dec"),
+      appliance("tv", 5, "daily", "18-22"),
+    ]
+  expect message_of(() => _ = households(header + "A,tv,,5,daily,18-22,,,,summer"))
+    .starts_with("line 2: months: expected")
+}
+
+fn monthly_figures(rows: Str, dull_days: DullDays = 2) -> ByMonth<Sunshine> {
+  sunshine_figures("months,hour,clear,dull\n" + rows, dull_days)
+}
+
+test "a row of sunshine only counts in its months" {
+  figures = monthly_figures(",11,800,100\nsep-may,12,900,200\njul,12,400,50")
+  expect [Month.may, Month.jun, Month.jul].map(month => figures.in_month(month).clear[11..13].sum())
+    == [1700, 800, 1200]
+  expect figures.in_month(:jul).dull[11..13] == [100, 50]
+}
+
+test "sunshine is seasonal if any row leaves out a month, even if the months come out alike" {
+  expect monthly_figures(",11,800,100\njan-dec,12,900,200") is :all_year(_)
+  expect monthly_figures("jan-jun,12,900,200\njul-dec,12,900,200") is :monthly(_)
+}
+
+test "bad sunshine for any month is refused" {
+  (rows, message) = each(
+    (",12,1,1\n,11,1,1\ndec,12,1,1", "line 4: hour: is listed twice"),
+    ("may-feb,12,1,1", "the week has no sunshine at all in March"),
+    ("jan-nov,12,1,1\ndec,12,1,0", "the week has no sunshine at all in December"),
+    (",11,1,1\nrains,12,1,1", "line 3: {schedule.Problem.bad_months.message}"),
+  )
+  expect monthly_figures(rows, dull_days: 7) fails Invalid { message }
 }

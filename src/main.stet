@@ -87,10 +87,8 @@ fn run(options: Options) {
   sheet = read(options.households, text => inputs.sheet(text))
   catalog = read(options.kits, text => inputs.catalog(text))
   households = sheet.households(catalog) catch e { fail invalid_in(options.households, e) }
-  sites = Sites.all_year(Site {
-    sunshine: read(options.sunshine, text => inputs.sunshine_figures(text, options.dull_days)),
-    charge_efficiency: options.charge_efficiency,
-  })
+  skies = read(options.sunshine, text => inputs.sunshine_figures(text, options.dull_days))
+  sites = skies.map(sunshine => Site { sunshine, charge_efficiency: options.charge_efficiency })
 
   output = if options.household is some(name) {
     report_on_one(name, households, sites, catalog)

@@ -1,5 +1,7 @@
 // The months of the year, and values that depend on them.
 
+import arrays
+
 pub table Month | title: Str {
   jan           | "January"
   feb           | "February"
@@ -28,6 +30,13 @@ pub fn ByMonth.in_month(self, month: Month) -> read T {
   match self {
     :all_year(value) => value
     :monthly(values) => values[Int(month)]
+  }
+}
+
+pub fn ByMonth.map<T, R: Copy>(self, convert: fn(T) -> R) -> ByMonth<R> {
+  match self {
+    :all_year(value) => :all_year(convert(value))
+    :monthly(values) => :monthly(arrays.map(values, convert))
   }
 }
 
