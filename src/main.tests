@@ -419,3 +419,202 @@ test "a reader that goes away ends the tool with 141" with scenarios {
     expect process.wait_for_exit(1m) == 141
   })
 }
+
+const seasons_sunshine_csv: Str = embed "../example/seasons-sunshine.csv"
+
+fn with_months(rows: Str) -> Text { "{households_csv.lines()[0]},months,quoted_kit\n{rows}\n" }
+
+test "a kit that an average week would pass is refused for July" with scenarios {
+  rows = """
+    Achieng,light,3,5,daily,18:00-22:00,,,
+    Achieng,phone charger,,5,daily,12:00-14:00,,,
+    Moyo,television,,40,daily,19:00-22:00,,,
+    Moyo,light,4,5,daily,18:00-22:00,,,
+    Banda,television,,60,daily,18:00-22:00,,,
+    Banda,light,4,5,daily,18:00-22:00,,,
+    """
+  expected = """
+    Household  Quoted     Price  Verdict    Approved   Price
+    Achieng    Light 50  120.00  right      Light 50  120.00
+    Moyo       Home 100  260.00  too small  Home 200  480.00
+    Banda      Home 200  480.00  right      Home 200  480.00
+
+    Moyo: Home 100 is too small. Use Home 200.
+      The shortcut asked for 68 W of panels, 200 Wh of battery and 60 W of inverter.
+      Home 100 fails in July.
+      In July, Home 100's 100 W panels can't replace the week's use of 1,400 Wh.
+      After charging losses, any battery would end each week 184 Wh lower, if the dull days start on Monday.
+      In July, Home 200's 200 W panels leave a shortfall of 335 Wh, and it stores 1,000 Wh.
+    """
+  with_example(() => {
+    write_file("households.csv", "{households_csv.lines()[0]}\n{rows}")
+    write_file("sunshine.csv", seasons_sunshine_csv)
+    expect run_command(example) == CommandResult { stdout: "{expected}\n" }
+  })
+}
+
+test "faults may come from different months, and every kit's failing times are shown"
+    with scenarios {
+  rows = """
+    Okello,light,4,5,daily,18:00-22:00,,,,,Home 200
+    Okello,water pump,,150,daily,11:00-13:00,,750,,nov-feb,
+    Okello,chick lamp,,30,daily,00:00-06:00,,,,JUN-AUG,
+    """
+  expected = """
+    Household  Quoted     Price  Verdict    Approved   Price
+    Okello     Home 200  480.00  too small  Farm 600  750.00
+
+    Okello: Home 200 is too small. Use Farm 600.
+      The quote is taken from the sheet.
+      Home 200 fails in January, February, July, November, December.
+      In July, Home 200's 200 W panels leave a shortfall of 515 Wh, and it stores only 500 Wh.
+      That builds up from Sunday 18:00 to Wednesday 06:00, if the dull days start on Monday.
+      The biggest user in that time is the chick lamp.
+      In January, Home 200's inverter surges to 600 W, but starting the water pump takes 750 W on Monday 11:00.
+      In June, Farm 600's 600 W panels leave a shortfall of 260 Wh, and it stores 800 Wh.
+
+    Kit          Price  Panels   Battery  Needed  Result
+    Light 50    120.00    50 W    200 Wh       -  too small: panels, surge (January, February, June, July, August, November, December)
+    Home 100    260.00   100 W    500 Wh       -  too small: panels, surge (January, February, June, July, August, November, December)
+    Home 200    480.00   200 W    500 Wh  515 Wh  too small: battery, surge (January, February, July, November, December)
+    Farm 600    750.00   600 W    800 Wh  260 Wh  will do
+    Shop 400    980.00   400 W  2,000 Wh  260 Wh  will do
+    Max 800   1,800.00   800 W  4,000 Wh  260 Wh  will do
+    """
+  with_example(() => {
+    write_file("households.csv", with_months(rows))
+    write_file("kits.csv", kits_csv.replace("480,200,1000", "480,200,500"))
+    write_file("sunshine.csv", seasons_sunshine_csv)
+    expect run_command("{example} --household Okello") == CommandResult { stdout: "{expected}\n" }
+  })
+}
+
+test "a shortfall across the turn of a month is one" with scenarios {
+  rows = """
+    Eze,sound system,,75,sun,18:00-24:00,,,,dec,Home 100
+    Eze,chick lamp,,40,mon,00:00-06:00,,,,jan,
+    Sesay,sound system,,75,sun,18:00-24:00,,,,nov,Home 100
+    Sesay,chick lamp,,40,mon,00:00-06:00,,,,jan,
+    Kamara,sound system,,50,sun,20:00-24:00,,,,may,Home 100
+    Kamara,chick lamp,,90,mon,00:00-06:00,,,,jun,
+    """
+  expected = """
+    Household  Quoted     Price  Verdict    Approved   Price
+    Eze        Home 100  260.00  too small  Home 200  480.00
+    Sesay      Home 100  260.00  right      Home 100  260.00
+    Kamara     Home 100  260.00  too small  Home 200  480.00
+
+    Eze: Home 100 is too small. Use Home 200.
+      The quote is taken from the sheet.
+      Home 100 fails in December into January.
+      From December into January, Home 100's 100 W panels leave a shortfall of 690 Wh, and it stores only 500 Wh.
+      That builds up from Sunday 18:00 to Monday 06:00.
+      The biggest user in that time is the sound system.
+      From December into January, Home 200's 200 W panels leave a shortfall of 690 Wh, and it stores 1,000 Wh.
+
+    Kamara: Home 100 is too small. Use Home 200.
+      The quote is taken from the sheet.
+      Home 100 fails in June.
+      From May into June, Home 100's 100 W panels leave a shortfall of 740 Wh, and it stores only 500 Wh.
+      That builds up from Sunday 20:00 to Monday 06:00.
+      The biggest user in that time is the chick lamp.
+      From May into June, Home 200's 200 W panels leave a shortfall of 740 Wh, and it stores 1,000 Wh.
+    """
+  with_example(() => {
+    write_file("households.csv", with_months(rows))
+    expect run_command("{example} --dull-days 0") == CommandResult { stdout: "{expected}\n" }
+  })
+}
+
+test "appliances of different months aren't added up, and jan-dec isn't seasonal" with scenarios {
+  rows = """
+    Chirwa,water pump,,200,daily,11:00-13:00,,,,jun-sep,
+    Chirwa,maize sheller,,250,mon-fri,11:00-12:00,,,,mar-apr,
+    Chirwa,light,2,5,daily,19:00-22:00,,,,,
+    Banda,television,,60,daily,18:00-22:00,,,,jan-dec,
+    Banda,light,4,5,daily,18:00-22:00,,,,,
+    """
+  expected = """
+    Household  Quoted     Price  Verdict    Approved   Price
+    Chirwa     Farm 600  750.00  too large  Home 200  480.00
+    Banda      Home 100  260.00  too small  Home 200  480.00
+
+    Chirwa: Farm 600 is too large. Home 200 saves 270.00.
+      The shortcut asked for 187 W of panels, 609 Wh of battery and 460 W of inverter.
+      The shortcut runs every appliance at once, but the load is never over 250 W.
+      In June, Home 200's 200 W panels leave a shortfall of 459 Wh, and it stores 1,000 Wh.
+
+    Banda: Home 100 is too small. Use Home 200.
+      The shortcut asked for 98 W of panels, 320 Wh of battery and 80 W of inverter.
+      Home 100's 100 W panels leave a shortfall of 695 Wh, and it stores only 500 Wh.
+      That builds up from Sunday 18:00 to Tuesday 22:00, if the dull days start on Monday.
+      The biggest user in that time is the television.
+      Home 200's 200 W panels leave a shortfall of 430 Wh, and it stores 1,000 Wh.
+    """
+  with_example(() => {
+    write_file("households.csv", with_months(rows))
+    expect run_command(example) == CommandResult { stdout: "{expected}\n" }
+  })
+}
+
+test "a kit with no battery is judged in each month's sun" with scenarios {
+  rows = """
+    Phiri,kettle,,150,daily,12:00-13:00,5,,,,Direct
+    Tembo,sewing machine,,400,sat,09:00-10:00,6,,,,Home 200
+    """
+  offered = """
+    kit,price,panel_watts,battery_wh,inverter_watts,surge_watts
+    Direct,300,800,0,1500,3000
+    Home 200,480,200,1000,300,600
+    """
+  expected = """
+    Household  Quoted     Price  Verdict    Approved   Price
+    Phiri      Direct    300.00  too small  Home 200  480.00
+    Tembo      Home 200  480.00  too small  no kit         -
+
+    Phiri: Direct is too small. Use Home 200.
+      The quote is taken from the sheet.
+      Direct fails in June, July, August.
+      In July, Direct has no battery, and its panels give only 92 W on Monday 12:00, when the load reaches 150 W.
+      In January, Home 200's 200 W panels leave a shortfall of 0 Wh, and it stores 1,000 Wh.
+
+    Tembo: Home 200 is too small, and so is every other kit.
+      The quote is taken from the sheet.
+      Home 200 fails in every month.
+      In January, Home 200's inverter gives 300 W, but the load is 400 W on Saturday 09:00.
+    """
+  with_example(() => {
+    write_file("households.csv", with_months(rows))
+    write_file("kits.csv", offered)
+    write_file("sunshine.csv", seasons_sunshine_csv)
+    expect run_command(example) == CommandResult { stdout: "{expected}\n" }
+  })
+}
+
+test "bad months stop the run" with scenarios {
+  heading = "months,hour,clear,dull"
+  (file, text, problem) = each(
+    (
+      "households.csv",
+      with_months(
+        "Banda,television,,60,daily,18:00-22:00,,,,,\nBanda,fan,,20,daily,13:00-17:00,,,,summer,"
+      ),
+      "line 3: months: expected months such as nov-feb or jun aug, or a blank for all year",
+    ),
+    (
+      "sunshine.csv",
+      "{heading}\njan-jun,12,760,230\njul-dec,12,700,200\nnov-feb,11,760,230\nfeb-oct,11,700,200\n",
+      "line 5: hour: is listed twice",
+    ),
+    (
+      "sunshine.csv",
+      "{heading}\nmay-feb,11,760,230\nmay-feb,12,760,230\n",
+      "the week has no sunshine at all in March",
+    ),
+  )
+  with_example(() => {
+    write_file(file, text)
+    expect run_command(example)
+      == CommandResult { exit_code: 2, stderr: "evening-load: {file}: {problem}\n" }
+  })
+}
