@@ -120,30 +120,6 @@ pub spec fn Need.is_at_most(self, other: Need) -> Bool {
   self is :capacity(mine, _) and mine.joules <= theirs.joules
 }
 
-pub proof fn more_demand_never_needs_less(
-  site: Site,
-  less: Demand,
-  more: Demand,
-  panel_watts: PanelWatts,
-) {
-  require less.is_at_most(more)
-
-  claim site.need(less, panel_watts).is_at_most(site.need(more, panel_watts))
-
-  spec need = site.need(less, panel_watts)
-  spec day = match need {
-    :capacity(_, first_dull) | :more_panels(_, first_dull) => first_dull
-  }
-
-  spec lighter = site.drains(less, panel_watts, day)
-  spec heavier = site.drains(more, panel_watts, day)
-  more_demand_drains_more(site, less, more, panel_watts, day)
-  prove lighter.sum() <= heavier.sum()
-  if need is :capacity(worst, _) {
-    shortfall.stretch_drains_more(lighter, heavier, worst.start, worst.end)
-  }
-}
-
 pub proof fn more_demand_drains_more(
   site: Site,
   less: Demand,

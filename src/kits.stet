@@ -1,14 +1,13 @@
 // Decides whether a kit would serve a household all year.
-import arrays
 import csv
 import ./appliances { Appliance, Demand, max_appliances }
-import ./battery { Need, Site }
-import ./months { Dated, Month, When }
+import ./battery { Need, Site, recovers_within }
+import ./months { ByMonth, Dated, Month, When }
 import ./shortfall { Shortfall, charge }
 import ./sunshine { PanelWatts }
 import ./turn { charge_across }
 import ./week { Day, hours_per_week }
-import ./year { Sites, Year }
+import ./year { Sites, Year, more_demand_drains_more, more_demand_never_needs_less }
 
 const joules_per_wh = 3600
 
@@ -38,8 +37,6 @@ pub data Peak { watts: Int, hour: Size }
 // An hour in which the load, with its hardest start, is more than the panels can be counted on for.
 pub data Gap { load_watts: Int, given_watts: Int, hour: Size }
 
-fn Gap.watts(self) -> Int { @load_watts - @given_watts }
-
 // A way in which a kit would let a household down.
 pub type Fault =
   | panels(weekly_loss: Int, first_dull: Day)
@@ -58,14 +55,27 @@ fn peak(watts: [Int; hours_per_week]) -> Peak {
   Peak { watts: watts[hour], hour }
 }
 
+// The first month with the highest peak.
+fn highest(peaks: ByMonth<Peak>) -> Dated<Peak> {
+  claim result.when is :during(worst) and result.value == peaks.in_month(worst)
+  claim every month: Month { peaks.in_month(month).watts <= result.value.watts }
+
+  worst = Month.all.max_by(month => peaks.in_month(month).watts) else panic("a year has months")
+  Dated { when: :during(worst), value: peaks.in_month(worst) }
+}
+
 pub fn running_peak(year: Year) -> Dated<Peak> {
-  month = year.worst_month(each => peak(year.demand(each).running_watts).watts)
-  Dated { when: :during(month), value: peak(year.demand(month).running_watts) }
+  claim result.when is :during(worst) and result.value.is_in(year.demand(worst).running_watts)
+  claim runs_within(year, result.value.watts)
+
+  highest(year.map((_, demand) => peak(demand.running_watts)))
 }
 
 pub fn starting_peak(year: Year) -> Dated<Peak> {
-  month = year.worst_month(each => peak(year.demand(each).starting_watts).watts)
-  Dated { when: :during(month), value: peak(year.demand(month).starting_watts) }
+  claim result.when is :during(worst) and result.value.is_in(year.demand(worst).starting_watts)
+  claim starts_within(year, result.value.watts)
+
+  highest(year.map((_, demand) => peak(demand.starting_watts)))
 }
 
 // A kit is approved if it has no faults. Each is given once, for the time of year when it's worst.
@@ -97,18 +107,84 @@ pub fn Kit.faults(self, year: Year) -> List<Dated<Fault>> {
 // From January, each month whose own week the kit fails, and each turn that it fails between two
 // months that it doesn't.
 pub fn Kit.failing_times(self, year: Year) -> List<When> {
-  is_served = arrays.map(Month.all, month => @faults(year.only(month)).is_empty())
+  claim every month: Month {
+    result.has(:during(month)) == not @serves_week(year.site(month), year.demand(month))
+  }
+
+  claim every month: Month {
+    result.any(when => when.is_turn_from(month))
+      == (not result.has(:during(month))
+        and not result.has(:during(month.next()))
+        and not @lasts_turn(year, month))
+  }
+
+  var is_served = [false; 12]
+  for at, month in Month.all {
+    invariant every done: Month {
+      if Int(done) < at {
+        is_served[Int(done)] == @serves_week(year.site(done), year.demand(done))
+      }
+    }
+
+    is_served[at] = @gets_through(year, month)
+  }
+
   var times = List<When>()
-  for month in Month.all {
-    if not is_served[Int(month)] {
+  for at, month in Month.all {
+    invariant every done: Month {
+      times.has(:during(done)) == (Int(done) < at and not is_served[Int(done)])
+    }
+
+    invariant every done: Month {
+      times.any(when => when.is_turn_from(done))
+        == (Int(done) < at
+          and is_served[Int(done)]
+          and is_served[Int(done.next())]
+          and not @lasts_turn(year, done))
+    }
+
+    if not is_served[at] {
       times.push(:during(month))
-    } else if is_served[Int(month.next())] {
-      need = year.need_across(month, @panel_watts)
-      if @fault_for(need.value) is not none { times.push(need.when) }
+    } else if is_served[Int(month.next())] and @failing_turn(year, month) is some(when) {
+      times.push(when)
     }
   }
 
   times
+}
+
+fn Kit.gets_through(self, year: Year, month: Month) -> Bool {
+  claim result == @serves_week(year.site(month), year.demand(month))
+
+  alone = year.only(month)
+  prove every day: Day, midnight: Int, hour: Int {
+    drains = year.drains(month, @panel_watts, day)
+    charge_across(drains, drains, midnight, @battery_wh * joules_per_wh, hour)
+      == charge(drains, @battery_wh * joules_per_wh, hour)
+  } by {
+    turn.same_week_is_no_turn(
+      year.drains(month, @panel_watts, day),
+      midnight,
+      @battery_wh * joules_per_wh,
+      hour,
+    )
+  }
+
+  @faults(alone).is_empty()
+}
+
+fn Kit.failing_turn(self, year: Year, month: Month) -> When? {
+  proved require @lasts_week(year.site(month), year.demand(month))
+  proved require @lasts_week(year.site(month.next()), year.demand(month.next()))
+
+  claim (result is none) == @lasts_turn(year, month)
+  claim if result is some(when) { when.is_turn_from(month) }
+
+  proof lasting_battery_covers(self, year, month)
+  proof lasting_battery_covers(self, year, month.next())
+  need = year.need_across(month, @panel_watts)
+  proof crossing_decides(self, year, month, need)
+  if @fault_for(need.value) is none { none } else { need.when }
 }
 
 fn Kit.energy_fault(self, year: Year) -> Dated<Fault>? {
@@ -132,29 +208,50 @@ fn Kit.fault_for(self, need: Need) -> Fault? {
   }
 }
 
+// The first hour of the year with the widest gap. Any battery at all is taken to bridge one.
 pub fn Kit.widest_gap(self, year: Year) -> Dated<Gap>? {
   claim (result is none) == @meets_brief_loads(year)
   claim if result is some(gap) { @has_widest(gap.when, gap.value, year) }
 
-  month = year.worst_month(each => @gap_in_week(year.site(each), year.demand(each))?.watts() else 0)
-  Dated { when: :during(month), value: try @gap_in_week(year.site(month), year.demand(month)) }
+  if @battery_wh > 0 { return none }
+  peaks = year.map((site, demand) => @most_unmet(site, demand))
+  Dated { when, value: widest } = highest(peaks)
+  prove every month: Month {
+    (widest.watts > 0 or @meets_brief_loads_in_week(year.site(month), year.demand(month)))
+      and every hour in 0..hours_per_week {
+        @unmet_in(year.site(month), year.demand(month), hour) <= widest.watts
+      }
+  } by {
+    prove peaks.in_month(month) == @most_unmet(year.site(month), year.demand(month))
+  }
+
+  if widest.watts <= 0 { return none }
+  load_watts = year.demand(when.month()).starting_watts[widest.hour]
+  Dated {
+    when,
+    value: Gap { load_watts, given_watts: load_watts - widest.watts, hour: widest.hour },
+  }
 }
 
-// The first hour with the widest gap. Any battery at all is taken to bridge one.
-fn Kit.gap_in_week(self, site: Site, demand: Demand) -> Gap? {
-  claim (result is none) == @meets_brief_loads_in_week(site, demand)
-  claim if result is some(gap) { @has_widest_in_week(gap, site, demand) }
+// The first hour of a week in which the panels fall furthest short of the load.
+fn Kit.most_unmet(self, site: Site, demand: Demand) -> Peak {
+  claim result.hour < hours_per_week and result.watts == @unmet_in(site, demand, result.hour)
+  claim every hour in 0..hours_per_week { @unmet_in(site, demand, hour) <= result.watts }
+  claim every hour in 0..result.hour { @unmet_in(site, demand, hour) < result.watts }
+  claim if @battery_wh == 0 {
+    (result.watts <= 0) == @meets_brief_loads_in_week(site, demand)
+  }
 
-  if @battery_wh > 0 { return none }
   var unmet = [0; hours_per_week]
   for hour in 0..hours_per_week {
     unmet[hour] = demand.starting_watts[hour] - site.sunshine.least_watts_in(@panel_watts, hour)
   }
 
-  widest = peak(unmet)
-  if widest.watts <= 0 { return none }
-  load_watts = demand.starting_watts[widest.hour]
-  Gap { load_watts, given_watts: load_watts - widest.watts, hour: widest.hour }
+  peak(unmet)
+}
+
+spec fn Kit.unmet_in(self, site: Site, demand: Demand, hour: Size) -> Int {
+  demand.starting_watts[hour % hours_per_week] - site.sunshine.least_watts_in(@panel_watts, hour)
 }
 
 // What a household is promised: the power never goes off, in any month or as it turns into the
@@ -189,7 +286,7 @@ spec fn Kit.meets_brief_loads_in_week(self, site: Site, demand: Demand) -> Bool 
   }
 }
 
-spec fn Kit.never_runs_out(self, year: Year) -> Bool {
+pub spec fn Kit.never_runs_out(self, year: Year) -> Bool {
   every month: Month {
     @lasts_week(year.site(month), year.demand(month)) and @lasts_turn(year, month)
   }
@@ -282,16 +379,24 @@ spec fn Peak.is_in(self, watts: [Int; hours_per_week]) -> Bool {
   @hour < hours_per_week and @watts == watts[@hour]
 }
 
-spec fn runs_within(year: Year, limit: Int) -> Bool {
+pub spec fn runs_within(year: Year, limit: Int) -> Bool {
   every month: Month { is_within(year.demand(month).running_watts, limit) }
 }
 
-spec fn starts_within(year: Year, limit: Int) -> Bool {
+pub spec fn starts_within(year: Year, limit: Int) -> Bool {
   every month: Month { is_within(year.demand(month).starting_watts, limit) }
 }
 
 spec fn is_within(watts: [Int; hours_per_week], limit: Int) -> Bool {
   every hour in 0..hours_per_week { watts[hour] <= limit }
+}
+
+pub proof fn serving_has_four_parts(kit: Kit, year: Year) {
+  claim kit.serves(year)
+    == (kit.never_runs_out(year)
+      and kit.meets_brief_loads(year)
+      and runs_within(year, kit.inverter_watts)
+      and starts_within(year, kit.surge_watts))
 }
 
 // A battery lasts forever if it holds the capacity that's needed, and runs out if it doesn't.
@@ -302,22 +407,21 @@ pub proof fn need_decides(kit: Kit, year: Year, need: Dated<Need>) {
   claim kit.never_runs_out(year) == (need.value is :capacity(worst, _) and worst.joules <= capacity)
   claim if need.value is :capacity(..) { kit.replaces_use(year) }
 
+  spec worst_month = need.when.month()
   match need.value {
     :more_panels(_, first_dull) => {
-      shortfall.weekly_loss_empties(
-        year.drains(need.when.month(), kit.panel_watts, first_dull),
-        capacity,
-      )
+      shortfall.weekly_loss_empties(year.drains(worst_month, kit.panel_watts, first_dull), capacity)
+      prove not kit.lasts_week(year.site(worst_month), year.demand(worst_month))
     }
     :capacity(worst, first_dull) => {
-      spec drains = year.drains(need.when.month(), kit.panel_watts, first_dull)
-      shortfall.stretch_lowers_charge(drains, capacity, worst.start, worst.end)
-      prove every month: Month, day: Day, hour: Int {
-        if hour >= 0 and worst.joules <= capacity {
-          charge(year.drains(month, kit.panel_watts, day), capacity, hour) >= 0
+      if worst.joules > capacity {
+        deeper_stretch_empties(kit, year, need.when, worst, first_dull)
+      } else {
+        prove every month: Month {
+          kit.lasts_week(year.site(month), year.demand(month)) and kit.lasts_turn(year, month)
+        } by {
+          covered_battery_lasts(kit, year, month)
         }
-      } by {
-        shortfall.covered_battery_lasts(year.drains(month, kit.panel_watts, day), capacity, hour)
       }
 
       prove every month: Month, day: Day {
@@ -331,6 +435,94 @@ pub proof fn need_decides(kit: Kit, year: Year, need: Dated<Need>) {
         )
       }
     }
+  }
+}
+
+// Between two months that a battery lasts, only the deepest shortfall across the turn matters.
+proof fn crossing_decides(kit: Kit, year: Year, month: Month, need: Dated<Need>) {
+  require kit.lasts_week(year.site(month), year.demand(month))
+  require kit.lasts_week(year.site(month.next()), year.demand(month.next()))
+  require need.when.is_turn_from(month)
+  require need.value is :capacity(worst, first_dull)
+    and year.has_stretch(need.when, worst, kit.panel_watts, first_dull)
+    and year.turn_needs_at_most(month, worst.joules, kit.panel_watts)
+
+  spec capacity = kit.battery_wh * joules_per_wh
+  claim kit.lasts_turn(year, month)
+    == (need.value is :capacity(worst, _) and worst.joules <= capacity)
+
+  if need.value is :capacity(worst, first_dull) and worst.joules > capacity {
+    deeper_stretch_empties(kit, year, need.when, worst, first_dull)
+  } else {
+    lasting_battery_covers(kit, year, month)
+    lasting_battery_covers(kit, year, month.next())
+    covered_battery_lasts(kit, year, month)
+  }
+}
+
+proof fn deeper_stretch_empties(kit: Kit, year: Year, when: When, stretch: Shortfall, day: Day) {
+  spec capacity = kit.battery_wh * joules_per_wh
+
+  require year.has_stretch(when, stretch, kit.panel_watts, day) and stretch.joules > capacity
+
+  claim match when {
+    :during(month) => not kit.lasts_week(year.site(month), year.demand(month))
+    :turning(month, _) => not kit.lasts_turn(year, month)
+  }
+
+  spec drains = year.drains(when.month(), kit.panel_watts, day)
+  if when is :turning(month, midnight) {
+    spec later = year.drains(month.next(), kit.panel_watts, day)
+    turn.stretch_lowers_charge(drains, later, midnight, capacity, stretch.start, stretch.end)
+  } else {
+    shortfall.stretch_lowers_charge(drains, capacity, stretch.start, stretch.end)
+  }
+}
+
+proof fn covered_battery_lasts(kit: Kit, year: Year, month: Month) {
+  spec capacity = kit.battery_wh * joules_per_wh
+
+  require year.week_needs_at_most(month, capacity, kit.panel_watts)
+  require year.week_needs_at_most(month.next(), capacity, kit.panel_watts)
+  require year.turn_needs_at_most(month, capacity, kit.panel_watts)
+
+  claim kit.lasts_week(year.site(month), year.demand(month)) and kit.lasts_turn(year, month)
+
+  prove every day: Day, hour: Int {
+    if hour >= 0 {
+      charge(year.drains(month, kit.panel_watts, day), capacity, hour) >= 0
+    }
+  } by {
+    shortfall.covered_battery_lasts(year.drains(month, kit.panel_watts, day), capacity, hour)
+  }
+
+  prove every day: Day, midnight: Int, hour: Int {
+    if midnight >= 0 and midnight % 24 == 0 and hour >= 0 {
+      earlier = year.drains(month, kit.panel_watts, day)
+      later = year.drains(month.next(), kit.panel_watts, day)
+      charge_across(earlier, later, midnight, capacity, hour) >= 0
+    }
+  } by {
+    turn.covered_battery_lasts(
+      year.drains(month, kit.panel_watts, day),
+      year.drains(month.next(), kit.panel_watts, day),
+      midnight,
+      capacity,
+      hour,
+    )
+  }
+}
+
+proof fn lasting_battery_covers(kit: Kit, year: Year, month: Month) {
+  require kit.lasts_week(year.site(month), year.demand(month))
+
+  spec capacity = kit.battery_wh * joules_per_wh
+  claim year.week_needs_at_most(month, capacity, kit.panel_watts)
+
+  prove every day: Day {
+    recovers_within(year.drains(month, kit.panel_watts, day), capacity)
+  } by {
+    shortfall.lasting_battery_covers(year.drains(month, kit.panel_watts, day), capacity)
   }
 }
 
@@ -351,6 +543,10 @@ pub proof fn panels_alone_run_everything(
     (running + motor.extra_start_watts_in(month, hour)) * 1000
       <= kit.panel_watts * sites.in_month(month).sunshine.yield_in(day, hour)
   }
+
+  spec year = Year.of(all, sites)
+  prove kit.meets_brief_loads_in_week(year.site(month), year.demand(month))
+  prove kit.meets_brief_loads_in_week(sites.in_month(month), Demand.of(all, month))
 }
 
 pub proof fn adding_an_appliance_never_helps(
@@ -370,5 +566,114 @@ pub proof fn adding_an_appliance_never_helps(
 
   prove every month: Month { before.demand(month).is_at_most(after.demand(month)) } by {
     appliances.adding_never_lowers_demand(fewer, more, added_at, month)
+  }
+
+  more_demand_never_needs_less(
+    before,
+    after,
+    kit.panel_watts,
+    before.need(kit.panel_watts),
+    after.need(kit.panel_watts),
+  )
+  more_demand_never_helps(kit, before, after)
+}
+
+pub proof fn adding_a_month_never_helps(
+  sites: Sites,
+  kit: Kit,
+  fewer: [Appliance],
+  more: [Appliance],
+) {
+  require more.size <= max_appliances and appliances.has_more_months(fewer, more)
+
+  spec before = Year.of(fewer, sites)
+  spec after = Year.of(more, sites)
+  claim before.need(kit.panel_watts).value.is_at_most(after.need(kit.panel_watts).value)
+  claim if kit.serves(after) { kit.serves(before) }
+
+  prove every month: Month { before.demand(month).is_at_most(after.demand(month)) } by {
+    appliances.more_months_never_lower_demand(fewer, more, month)
+  }
+
+  more_demand_never_needs_less(
+    before,
+    after,
+    kit.panel_watts,
+    before.need(kit.panel_watts),
+    after.need(kit.panel_watts),
+  )
+  more_demand_never_helps(kit, before, after)
+}
+
+proof fn more_demand_never_helps(kit: Kit, less: Year, more: Year) {
+  require less.is_at_most(more)
+
+  claim if kit.serves(more) { kit.serves(less) }
+
+  prove if kit.never_runs_out(more) { kit.never_runs_out(less) } by {
+    prove every month: Month {
+      kit.lasts_week(less.site(month), less.demand(month)) and kit.lasts_turn(less, month)
+    } by {
+      less_demand_lasts_too(kit, less, more, month)
+    }
+  }
+
+  serving_has_four_parts(kit, less)
+  serving_has_four_parts(kit, more)
+  prove if kit.meets_brief_loads(more) { kit.meets_brief_loads(less) }
+  prove if runs_within(more, kit.inverter_watts) { runs_within(less, kit.inverter_watts) }
+  prove if starts_within(more, kit.surge_watts) { starts_within(less, kit.surge_watts) }
+}
+
+// More demand drains more in each hour, which leaves less in the battery.
+proof fn less_demand_lasts_too(kit: Kit, less: Year, more: Year, month: Month) {
+  require less.is_at_most(more)
+  require kit.lasts_week(more.site(month), more.demand(month)) and kit.lasts_turn(more, month)
+
+  claim kit.lasts_week(less.site(month), less.demand(month)) and kit.lasts_turn(less, month)
+
+  spec capacity = kit.battery_wh * joules_per_wh
+  spec panels = kit.panel_watts
+  spec next = month.next()
+  prove every day: Day, hour: Int {
+    charge(more.drains(month, panels, day), capacity, hour)
+      <= charge(less.drains(month, panels, day), capacity, hour)
+  } by {
+    more_demand_drains_more(less, more, month, panels, day)
+    shortfall.more_drain_leaves_less(
+      less.drains(month, panels, day),
+      more.drains(month, panels, day),
+      capacity,
+      hour,
+    )
+  }
+
+  prove every day: Day, midnight: Int, hour: Int {
+    charge_across(
+      more.drains(month, panels, day),
+      more.drains(next, panels, day),
+      midnight,
+      capacity,
+      hour,
+    )
+      <= charge_across(
+        less.drains(month, panels, day),
+        less.drains(next, panels, day),
+        midnight,
+        capacity,
+        hour,
+      )
+  } by {
+    more_demand_drains_more(less, more, month, panels, day)
+    more_demand_drains_more(less, more, next, panels, day)
+    turn.more_drain_leaves_less(
+      less.drains(month, panels, day),
+      less.drains(next, panels, day),
+      more.drains(month, panels, day),
+      more.drains(next, panels, day),
+      midnight,
+      capacity,
+      hour,
+    )
   }
 }

@@ -54,6 +54,10 @@ pub fn When.month_at(self, hour: Size) -> Month {
   if self is :turning(month, midnight) and hour >= midnight { month.next() } else { @month() }
 }
 
+pub spec fn When.is_turn_from(self, month: Month) -> Bool {
+  self is :turning(from, _) and from == month
+}
+
 pub fn When.title(self) -> Text {
   match self {
     :during(month) => month.title

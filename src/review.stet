@@ -112,6 +112,10 @@ fn hourly_choice(year: Year, catalog: [Kit]) -> Kit? {
   able_to_start =
     catalog.filter(kit => kit.surge_watts >= surge_watts and kit.widest_gap(year) is none)
 
+  prove every kit in able_to_start {
+    kit.meets_brief_loads(year) and kit.surge_watts >= surge_watts
+  }
+
   var finalists = List<Kit>()
   by_panels = able_to_start.group_by(kit => kit.panel_watts)
   for panel_watts, offered in by_panels {
@@ -135,6 +139,11 @@ fn hourly_choice(year: Year, catalog: [Kit]) -> Kit? {
         and (if need.value is :capacity(..) { kit.replaces_use(year) })
     } by {
       kits.need_decides(kit, year, need)
+      kits.serving_has_four_parts(kit, year)
+      prove able_to_start.has(kit)
+      prove kit.meets_brief_loads(year)
+      prove kits.starts_within(year, kit.surge_watts)
+      prove kits.runs_within(year, kit.inverter_watts) == (inverter_watts <= kit.inverter_watts)
     }
 
     :capacity(worst, _) = need.value else continue

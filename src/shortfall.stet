@@ -118,6 +118,24 @@ pub proof fn weekly_loss_empties(drains: Drains, capacity: Int) {
   stretch_lowers_charge(drains, capacity, 0, (capacity + 1) * hours_per_week)
 }
 
+// A battery that lasts forever is refilled each week, and holds what every stretch drains.
+pub proof fn lasting_battery_covers(drains: Drains, capacity: Int) {
+  require 0 <= capacity <= max_joules_per_hour
+  require every hour: Int {
+    if hour >= 0 { charge(drains, capacity, hour) >= 0 }
+  }
+
+  claim drains.sum() <= 0 and covers(drains, capacity)
+
+  prove every start: Int, end: Int {
+    if 0 <= start <= end { drained_between(drains, start, end) <= capacity }
+  } by {
+    stretch_lowers_charge(drains, capacity, start, end)
+  }
+
+  if drains.sum() > 0 { weekly_loss_empties(drains, capacity) }
+}
+
 proof fn loses_each_week(drains: Drains, weeks: Int) {
   require drains.sum() > 0 and weeks >= 0
   claim drained(drains, weeks * hours_per_week) >= weeks
@@ -148,7 +166,7 @@ proof fn first_week(drains: Drains, hour: Int) {
   if hour > 0 { first_week(drains, hour - 1) }
 }
 
-proof fn a_week_later(drains: Drains, hour: Int) {
+pub proof fn a_week_later(drains: Drains, hour: Int) {
   require hour >= 0
   claim drained(drains, hour + hours_per_week) == drained(drains, hour) + drains.sum()
 

@@ -1,6 +1,8 @@
 // Finds the deepest shortfall across the midnight at which one repeating week gives way to another.
 // Hours are counted from a Monday, and both weeks keep to the same weekdays.
-import ./shortfall { Drains, Shortfall, charge, drained_between }
+import ./shortfall {
+  Drains, Shortfall, a_week_later, charge, covers, drained_between, max_joules_per_hour,
+}
 import ./week { hours_per_week }
 
 // A stretch that begins in the old week, which ends at `midnight`, and goes on in the new one.
@@ -46,6 +48,7 @@ pub spec fn is_stretch_across(
 pub fn deepest_across(earlier: Drains, later: Drains) -> Crossing {
   require earlier.sum() <= 0 and later.sum() <= 0
 
+  claim never panics
   claim is_stretch_across(earlier, later, result.midnight, result.shortfall)
   claim covers_turn(earlier, later, result.shortfall.joules)
 
@@ -53,12 +56,26 @@ pub fn deepest_across(earlier: Drains, later: Drains) -> Crossing {
   after = deepest_from_midnights(later)
   var day = 0
   for other in 1..7 {
+    invariant 0 <= day < 7 and every tried in 0..other {
+      before[tried].joules + after[tried].joules <= before[day].joules + after[day].joules
+    }
+
     if before[other].joules + after[other].joules > before[day].joules + after[day].joules {
       day = other
     }
   }
 
   joules = before[day].joules + after[day].joules
+  prove every start: Int, midnight: Int, end: Int {
+    if 0 <= start <= midnight <= end and midnight % 24 == 0 {
+      drained_between(earlier, start, midnight) + drained_between(later, midnight, end) <= joules
+    }
+  } by {
+    spec weekday = midnight / 24 % 7
+    one_week_back_covers_all(earlier, before[weekday], start, midnight)
+    one_week_on_covers_all(later, after[weekday], midnight, end)
+  }
+
   Crossing {
     shortfall: Shortfall { joules, start: before[day].start, end: after[day].end },
     midnight: midnight_of(day),
@@ -71,9 +88,23 @@ fn midnight_of(day: Int) -> Int { hours_per_week + day * 24 }
 const no_shortfall = Shortfall { joules: 0, start: 0, end: 0 }
 
 fn deepest_until_midnights(drains: Drains) -> [Shortfall; 7] {
+  claim never panics
+  claim every day in 0..7 {
+    0 <= result[day].joules <= 2 * hours_per_week * max_joules_per_hour
+  }
+
+  claim every day in 0..7 { is_deepest_until(drains, result[day], midnight_of(day)) }
+
   var found = [no_shortfall; 7]
   var depth = 0, start: Size = 0
   for hour in 0..2 * hours_per_week {
+    invariant 0 <= depth <= hour * max_joules_per_hour
+    invariant start <= hour and depth == drained_between(drains, start, hour)
+    invariant every other in 0..=hour { drained_between(drains, other, hour) <= depth }
+    invariant every day in 0..7 {
+      if midnight_of(day) < hour { is_deepest_until(drains, found[day], midnight_of(day)) }
+    }
+
     if hour >= hours_per_week and hour % 24 == 0 {
       found[hour / 24 - 7] = Shortfall { joules: depth, start, end: hour }
     }
@@ -87,9 +118,26 @@ fn deepest_until_midnights(drains: Drains) -> [Shortfall; 7] {
 
 // This is the same search backward, from the end of the third week.
 fn deepest_from_midnights(drains: Drains) -> [Shortfall; 7] {
+  claim never panics
+  claim every day in 0..7 {
+    0 <= result[day].joules <= 2 * hours_per_week * max_joules_per_hour
+  }
+
+  claim every day in 0..7 { is_deepest_from(drains, result[day], midnight_of(day)) }
+
   var found = [no_shortfall; 7]
   var depth = 0, end: Size = 3 * hours_per_week
   for hour in reverse hours_per_week..3 * hours_per_week {
+    invariant 0 <= depth <= (3 * hours_per_week - hour) * max_joules_per_hour
+    invariant hour <= end and depth == drained_between(drains, hour, end)
+    invariant every other in hour..=3 * hours_per_week {
+      drained_between(drains, hour, other) <= depth
+    }
+
+    invariant every day in 0..7 {
+      if midnight_of(day) >= hour { is_deepest_from(drains, found[day], midnight_of(day)) }
+    }
+
     depth += drains[hour % hours_per_week]
     if depth <= 0 { (depth, end) = (0, hour) }
 
@@ -99,4 +147,151 @@ fn deepest_from_midnights(drains: Drains) -> [Shortfall; 7] {
   }
 
   found
+}
+
+spec fn is_deepest_until(drains: Drains, stretch: Shortfall, end: Int) -> Bool {
+  stretch.start <= stretch.end == end
+    and stretch.joules == drained_between(drains, stretch.start, end)
+    and every start in 0..=end { drained_between(drains, start, end) <= stretch.joules }
+}
+
+spec fn is_deepest_from(drains: Drains, stretch: Shortfall, start: Int) -> Bool {
+  start == stretch.start <= stretch.end
+    and stretch.joules == drained_between(drains, start, stretch.end)
+    and every end in start..=3 * hours_per_week {
+      drained_between(drains, start, end) <= stretch.joules
+    }
+}
+
+// A stretch drains the same a week later, and gains nothing by being a whole week longer.
+proof fn one_week_back_covers_all(drains: Drains, found: Shortfall, start: Int, end: Int) {
+  require drains.sum() <= 0 and is_deepest_until(drains, found, found.end)
+  require 0 <= start <= end and found.end == hours_per_week + end % hours_per_week
+  claim drained_between(drains, start, end) <= found.joules
+  decreases end
+
+  if end < found.end {
+    a_week_later(drains, start)
+    a_week_later(drains, end)
+    prove drained_between(drains, start + hours_per_week, found.end) <= found.joules
+  } else if end > found.end {
+    a_week_later(drains, end - hours_per_week)
+    if start >= hours_per_week {
+      a_week_later(drains, start - hours_per_week)
+      one_week_back_covers_all(drains, found, start - hours_per_week, end - hours_per_week)
+    } else {
+      one_week_back_covers_all(drains, found, start, end - hours_per_week)
+    }
+  }
+}
+
+proof fn one_week_on_covers_all(drains: Drains, found: Shortfall, start: Int, end: Int) {
+  require drains.sum() <= 0 and is_deepest_from(drains, found, found.start)
+  require 0 <= start <= end and found.start == hours_per_week + start % hours_per_week
+  claim drained_between(drains, start, end) <= found.joules
+  decreases end
+
+  if end - start > hours_per_week {
+    a_week_later(drains, end - hours_per_week)
+    one_week_on_covers_all(drains, found, start, end - hours_per_week)
+  } else if start < found.start {
+    a_week_later(drains, start)
+    a_week_later(drains, end)
+    prove drained_between(drains, found.start, end + hours_per_week) <= found.joules
+  } else if start > found.start {
+    a_week_later(drains, start - hours_per_week)
+    a_week_later(drains, end - hours_per_week)
+    one_week_on_covers_all(drains, found, start - hours_per_week, end - hours_per_week)
+  }
+}
+
+// A battery lasts through a turn if it holds what every stretch before, across and after it drains.
+pub proof fn covered_battery_lasts(
+  earlier: Drains,
+  later: Drains,
+  midnight: Int,
+  capacity: Int,
+  hour: Int,
+) {
+  require covers(earlier, capacity)
+    and covers(later, capacity)
+    and covers_turn(earlier, later, capacity)
+  require midnight >= 0 and midnight % 24 == 0 and hour >= 0
+
+  claim charge_across(earlier, later, midnight, capacity, hour) >= 0
+
+  if hour <= midnight {
+    shortfall.covered_battery_lasts(earlier, capacity, hour)
+  } else {
+    holds_what_is_to_come(earlier, later, midnight, capacity, hour, hour)
+  }
+}
+
+proof fn holds_what_is_to_come(
+  earlier: Drains,
+  later: Drains,
+  midnight: Int,
+  capacity: Int,
+  hour: Int,
+  end: Int,
+) {
+  require covers(later, capacity) and covers_turn(earlier, later, capacity)
+  require midnight % 24 == 0 and 0 <= hour <= end and 0 <= midnight <= end
+  claim charge_across(earlier, later, midnight, capacity, hour)
+    >= drained_between(earlier, min(hour, midnight), midnight)
+      + drained_between(later, max(hour, midnight), end)
+
+  if hour > 0 {
+    holds_what_is_to_come(earlier, later, midnight, capacity, hour - 1, end)
+  }
+}
+
+// A battery that holds less than a stretch across the turn drains has run out by the end of it.
+pub proof fn stretch_lowers_charge(
+  earlier: Drains,
+  later: Drains,
+  midnight: Int,
+  capacity: Int,
+  start: Int,
+  end: Int,
+) {
+  require 0 <= start <= midnight <= end
+
+  claim charge_across(earlier, later, midnight, capacity, end)
+    <= capacity - drained_between(earlier, start, midnight) - drained_between(later, midnight, end)
+
+  if end > midnight {
+    stretch_lowers_charge(earlier, later, midnight, capacity, start, end - 1)
+  } else {
+    shortfall.stretch_lowers_charge(earlier, capacity, start, end)
+  }
+}
+
+pub proof fn same_week_is_no_turn(drains: Drains, midnight: Int, capacity: Int, hour: Int) {
+  claim charge_across(drains, drains, midnight, capacity, hour) == charge(drains, capacity, hour)
+
+  if hour > 0 { same_week_is_no_turn(drains, midnight, capacity, hour - 1) }
+}
+
+pub proof fn more_drain_leaves_less(
+  earlier: Drains,
+  later: Drains,
+  more_earlier: Drains,
+  more_later: Drains,
+  midnight: Int,
+  capacity: Int,
+  hour: Int,
+) {
+  require every each in 0..hours_per_week {
+    earlier[each] <= more_earlier[each] and later[each] <= more_later[each]
+  }
+
+  claim charge_across(more_earlier, more_later, midnight, capacity, hour)
+    <= charge_across(earlier, later, midnight, capacity, hour)
+
+  if hour <= 0 or hour <= midnight {
+    shortfall.more_drain_leaves_less(earlier, more_earlier, capacity, hour)
+  } else {
+    more_drain_leaves_less(earlier, later, more_earlier, more_later, midnight, capacity, hour - 1)
+  }
 }

@@ -1,12 +1,12 @@
 // A household's twelve repeating weeks, and the battery that it needs to get through them all.
 import arrays
-import ./appliances { Appliance, Demand, max_appliances }
+import ./appliances { Appliance, Demand, all_year_demand_is_januarys, max_appliances }
 import ./battery { Need, Site, is_stretch_of, recovers_within }
 import ./months { ByMonth, Dated, Month, When, every_month }
 import ./shortfall { Drains, Shortfall }
 import ./sunshine { PanelWatts }
 import ./turn { covers_turn, deepest_across, is_stretch_across }
-import ./week { Day }
+import ./week { Day, hours_per_week }
 
 pub type Sites = ByMonth<Site>
 pub data Year { sites: Sites, demands: ByMonth<Demand> }
@@ -18,6 +18,10 @@ pub fn Year.of(appliances: [Appliance], sites: Sites) -> Year {
   claim every month: Month { result.demand(month) == Demand.of(appliances, month) }
 
   if appliances.all(appliance => appliance.months == every_month) {
+    prove every month: Month { Demand.of(appliances, month) == Demand.of(appliances, :jan) } by {
+      all_year_demand_is_januarys(appliances, month)
+    }
+
     return Year { sites, demands: :all_year(Demand.of(appliances, :jan)) }
   }
 
@@ -35,10 +39,9 @@ pub fn Year.only(self, month: Month) -> Year {
   Year { sites: :all_year(@site(month)), demands: :all_year(@demand(month)) }
 }
 
-// The first of the months that measure highest.
-pub fn Year.worst_month(self, measure: fn(Month) -> Int) -> Month {
-  if not @is_seasonal() { return :jan }
-  Month.all.max_by(measure) else panic("a year has months")
+pub fn Year.map<T: Copy>(self, measure: fn(Site, Demand) -> T) -> ByMonth<T> {
+  if not @is_seasonal() { return :all_year(measure(@site(:jan), @demand(:jan))) }
+  :monthly(arrays.map(Month.all, month => measure(@site(month), @demand(month))))
 }
 
 pub fn Year.drains(self, month: Month, panel_watts: PanelWatts, first_dull: Day) -> Drains {
@@ -48,18 +51,20 @@ pub fn Year.drains(self, month: Month, panel_watts: PanelWatts, first_dull: Day)
 // The greatest need of any month or turn. On a tie, a month goes before a turn, and then the first
 // from January.
 pub fn Year.need(self, panel_watts: PanelWatts) -> Dated<Need> {
+  claim never panics
   claim @needs(result.when, result.value, panel_watts)
 
-  var worst = Dated { when: When.during(:jan), value: @need_in(:jan, panel_watts) }
-  if not @is_seasonal() { return worst }
+  var worst = @need_of_months(panel_watts)
+  if not @is_seasonal() or worst.value is :more_panels(..) { return worst }
 
-  for month in Month.all[1..] {
-    need = @need_in(month, panel_watts)
-    if need.exceeds(worst.value) { worst = Dated { when: :during(month), value: need } }
-  }
+  for at, month in Month.all {
+    invariant worst.value is :capacity(deepest, first_dull)
+      and @has_stretch(worst.when, deepest, panel_watts, first_dull)
+      and every other: Month {
+        @week_needs_at_most(other, deepest.joules, panel_watts)
+          and (Int(other) >= at or @turn_needs_at_most(other, deepest.joules, panel_watts))
+      }
 
-  if worst.value is :more_panels(..) { return worst }
-  for month in Month.all {
     across = @need_across(month, panel_watts)
     if across.value.exceeds(worst.value) { worst = across }
   }
@@ -67,15 +72,66 @@ pub fn Year.need(self, panel_watts: PanelWatts) -> Dated<Need> {
   worst
 }
 
+// The greatest need of any month's own week.
+fn Year.need_of_months(self, panel_watts: PanelWatts) -> Dated<Need> {
+  claim never panics
+  claim if result.value is :more_panels(..) { @needs(result.when, result.value, panel_watts) }
+  claim if result.value is :capacity(deepest, first_dull) {
+    @has_stretch(result.when, deepest, panel_watts, first_dull)
+      and every month: Month { @week_needs_at_most(month, deepest.joules, panel_watts) }
+  }
+
+  var worst = Dated { when: When.during(:jan), value: @need_in(:jan, panel_watts) }
+  if not @is_seasonal() { return worst }
+
+  for at in 1..12 {
+    invariant worst.when is :during(found)
+      and @site(found).needs(worst.value, @demand(found), panel_watts)
+    invariant every other: Month {
+      if Int(other) < at { @is_within(other, worst.value, panel_watts) }
+    }
+
+    month = Month.all[at]
+    need = @need_in(month, panel_watts)
+    if need.exceeds(worst.value) { worst = Dated { when: :during(month), value: need } }
+  }
+
+  worst
+}
+
 fn Year.need_in(self, month: Month, panel_watts: PanelWatts) -> Need {
+  claim never panics
+  claim @site(month).needs(result, @demand(month), panel_watts)
+  claim @is_within(month, result, panel_watts)
+
   @site(month).need(@demand(month), panel_watts)
 }
 
 // The deepest shortfall across the turn from this month into the next. The panels have to be enough
 // for both.
 pub fn Year.need_across(self, month: Month, panel_watts: PanelWatts) -> Dated<Need> {
+  proved require @recovers(month, panel_watts) and @recovers(month.next(), panel_watts)
+
+  claim never panics
+  claim result.when.is_turn_from(month)
+  claim result.value is :capacity(deepest, first_dull)
+    and @has_stretch(result.when, deepest, panel_watts, first_dull)
+    and @turn_needs_at_most(month, deepest.joules, panel_watts)
+
   var worst = @crossing(month, panel_watts, :mon), worst_day = Day.mon
-  for first_dull in Day.all[1..] {
+  for at in 1..7 {
+    invariant worst == @crossing(month, panel_watts, worst_day)
+    invariant every day: Day {
+      if Int(day) < at {
+        covers_turn(
+          @drains(month, panel_watts, day),
+          @drains(month.next(), panel_watts, day),
+          worst.shortfall.joules,
+        )
+      }
+    }
+
+    first_dull = Day.all[at]
     found = @crossing(month, panel_watts, first_dull)
     if found.shortfall.joules > worst.shortfall.joules { (worst, worst_day) = (found, first_dull) }
   }
@@ -95,10 +151,9 @@ fn Year.crossing(self, month: Month, panel_watts: PanelWatts, first_dull: Day) -
 pub spec fn Year.needs(self, when: When, need: Need, panel_watts: PanelWatts) -> Bool {
   match need {
     :capacity(worst, first_dull) => @has_stretch(when, worst, panel_watts, first_dull)
-      and every month: Month, day: Day {
-        drains = @drains(month, panel_watts, day)
-        recovers_within(drains, worst.joules)
-          and covers_turn(drains, @drains(month.next(), panel_watts, day), worst.joules)
+      and every month: Month {
+        @week_needs_at_most(month, worst.joules, panel_watts)
+          and @turn_needs_at_most(month, worst.joules, panel_watts)
       }
     :more_panels(loss, first_dull) => when is :during(losing)
       and 0 < loss == @drains(losing, panel_watts, first_dull).sum()
@@ -106,7 +161,39 @@ pub spec fn Year.needs(self, when: When, need: Need, panel_watts: PanelWatts) ->
   }
 }
 
-spec fn Year.has_stretch(
+// Whether a month's own week needs no more than this.
+spec fn Year.is_within(self, month: Month, need: Need, panel_watts: PanelWatts) -> Bool {
+  match need {
+    :capacity(worst, _) => @week_needs_at_most(month, worst.joules, panel_watts)
+    :more_panels(loss, _) => every day: Day { @drains(month, panel_watts, day).sum() <= loss }
+  }
+}
+
+pub spec fn Year.recovers(self, month: Month, panel_watts: PanelWatts) -> Bool {
+  every day: Day { @drains(month, panel_watts, day).sum() <= 0 }
+}
+
+pub spec fn Year.week_needs_at_most(
+  self,
+  month: Month,
+  joules: Int,
+  panel_watts: PanelWatts,
+) -> Bool {
+  every day: Day { recovers_within(@drains(month, panel_watts, day), joules) }
+}
+
+pub spec fn Year.turn_needs_at_most(
+  self,
+  month: Month,
+  joules: Int,
+  panel_watts: PanelWatts,
+) -> Bool {
+  every day: Day {
+    covers_turn(@drains(month, panel_watts, day), @drains(month.next(), panel_watts, day), joules)
+  }
+}
+
+pub spec fn Year.has_stretch(
   self,
   when: When,
   stretch: Shortfall,
@@ -122,4 +209,70 @@ spec fn Year.has_stretch(
       stretch,
     )
   }
+}
+
+pub spec fn Year.is_at_most(self, other: Year) -> Bool {
+  @sites == other.sites and every month: Month { @demand(month).is_at_most(other.demand(month)) }
+}
+
+pub proof fn more_demand_never_needs_less(
+  less: Year,
+  more: Year,
+  panel_watts: PanelWatts,
+  need: Dated<Need>,
+  greater: Dated<Need>,
+) {
+  require less.is_at_most(more)
+  require less.needs(need.when, need.value, panel_watts)
+  require more.needs(greater.when, greater.value, panel_watts)
+
+  claim need.value.is_at_most(greater.value)
+
+  // Whichever time is the worst with less demand drains at least as much with more.
+  spec month = need.when.month()
+  spec next = month.next()
+  spec day = match need.value {
+    :capacity(_, first_dull) | :more_panels(_, first_dull) => first_dull
+  }
+
+  spec lighter = less.drains(month, panel_watts, day)
+  spec heavier = more.drains(month, panel_watts, day)
+  more_demand_drains_more(less, more, month, panel_watts, day)
+  prove lighter.sum() <= heavier.sum()
+  if need.value is :capacity(worst, _) {
+    if need.when is :turning(_, midnight) {
+      more_demand_drains_more(less, more, next, panel_watts, day)
+      shortfall.stretch_drains_more(lighter, heavier, worst.start, midnight)
+      shortfall.stretch_drains_more(
+        less.drains(next, panel_watts, day),
+        more.drains(next, panel_watts, day),
+        midnight,
+        worst.end,
+      )
+    } else {
+      shortfall.stretch_drains_more(lighter, heavier, worst.start, worst.end)
+    }
+  }
+}
+
+pub proof fn more_demand_drains_more(
+  less: Year,
+  more: Year,
+  month: Month,
+  panel_watts: PanelWatts,
+  day: Day,
+) {
+  require less.is_at_most(more)
+
+  claim every hour in 0..hours_per_week {
+    less.drains(month, panel_watts, day)[hour] <= more.drains(month, panel_watts, day)[hour]
+  }
+
+  battery.more_demand_drains_more(
+    less.site(month),
+    less.demand(month),
+    more.demand(month),
+    panel_watts,
+    day,
+  )
 }
