@@ -157,18 +157,6 @@ fn Kit.gets_through(self, year: Year, month: Month) -> Bool {
   claim result == @serves_week(year.site(month), year.demand(month))
 
   alone = year.only(month)
-  prove every day: Day, midnight: Int, hour: Int {
-    drains = year.drains(month, @panel_watts, day)
-    charge_across(drains, drains, midnight, @battery_wh * joules_per_wh, hour)
-      == charge(drains, @battery_wh * joules_per_wh, hour)
-  } by {
-    turn.same_week_is_no_turn(
-      year.drains(month, @panel_watts, day),
-      midnight,
-      @battery_wh * joules_per_wh,
-      hour,
-    )
-  }
 
   @faults(alone).is_empty()
 }
@@ -391,7 +379,7 @@ spec fn is_within(watts: [Int; hours_per_week], limit: Int) -> Bool {
   every hour in 0..hours_per_week { watts[hour] <= limit }
 }
 
-pub proof fn serving_has_four_parts(kit: Kit, year: Year) {
+proof fn serving_has_four_parts(kit: Kit, year: Year) {
   claim kit.serves(year)
     == (kit.never_runs_out(year)
       and kit.meets_brief_loads(year)
@@ -411,7 +399,6 @@ pub proof fn need_decides(kit: Kit, year: Year, need: Dated<Need>) {
   match need.value {
     :more_panels(_, first_dull) => {
       shortfall.weekly_loss_empties(year.drains(worst_month, kit.panel_watts, first_dull), capacity)
-      prove not kit.lasts_week(year.site(worst_month), year.demand(worst_month))
     }
     :capacity(worst, first_dull) => {
       if worst.joules > capacity {
@@ -455,7 +442,6 @@ proof fn crossing_decides(kit: Kit, year: Year, month: Month, need: Dated<Need>)
     deeper_stretch_empties(kit, year, need.when, worst, first_dull)
   } else {
     lasting_battery_covers(kit, year, month)
-    lasting_battery_covers(kit, year, month.next())
     covered_battery_lasts(kit, year, month)
   }
 }
@@ -618,11 +604,7 @@ proof fn more_demand_never_helps(kit: Kit, less: Year, more: Year) {
     }
   }
 
-  serving_has_four_parts(kit, less)
   serving_has_four_parts(kit, more)
-  prove if kit.meets_brief_loads(more) { kit.meets_brief_loads(less) }
-  prove if runs_within(more, kit.inverter_watts) { runs_within(less, kit.inverter_watts) }
-  prove if starts_within(more, kit.surge_watts) { starts_within(less, kit.surge_watts) }
 }
 
 // More demand drains more in each hour, which leaves less in the battery.
@@ -640,6 +622,8 @@ proof fn less_demand_lasts_too(kit: Kit, less: Year, more: Year, month: Month) {
       <= charge(less.drains(month, panels, day), capacity, hour)
   } by {
     more_demand_drains_more(less, more, month, panels, day)
+
+    // This is the induction over the hours.
     shortfall.more_drain_leaves_less(
       less.drains(month, panels, day),
       more.drains(month, panels, day),
@@ -664,8 +648,11 @@ proof fn less_demand_lasts_too(kit: Kit, less: Year, more: Year, month: Month) {
         hour,
       )
   } by {
+    // No hour of either month drains less.
     more_demand_drains_more(less, more, month, panels, day)
     more_demand_drains_more(less, more, next, panels, day)
+
+    // The same induction goes on through the turn.
     turn.more_drain_leaves_less(
       less.drains(month, panels, day),
       less.drains(next, panels, day),

@@ -139,11 +139,7 @@ fn hourly_choice(year: Year, catalog: [Kit]) -> Kit? {
         and (if need.value is :capacity(..) { kit.replaces_use(year) })
     } by {
       kits.need_decides(kit, year, need)
-      kits.serving_has_four_parts(kit, year)
       prove able_to_start.has(kit)
-      prove kit.meets_brief_loads(year)
-      prove kits.starts_within(year, kit.surge_watts)
-      prove kits.runs_within(year, kit.inverter_watts) == (inverter_watts <= kit.inverter_watts)
     }
 
     :capacity(worst, _) = need.value else continue

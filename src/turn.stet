@@ -171,12 +171,14 @@ proof fn one_week_back_covers_all(drains: Drains, found: Shortfall, start: Int, 
   decreases end
 
   if end < found.end {
+    // Move the stretch a week on, to where the search saw it.
     a_week_later(drains, start)
     a_week_later(drains, end)
     prove drained_between(drains, start + hours_per_week, found.end) <= found.joules
   } else if end > found.end {
     a_week_later(drains, end - hours_per_week)
     if start >= hours_per_week {
+      // Move it a week back.
       a_week_later(drains, start - hours_per_week)
       one_week_back_covers_all(drains, found, start - hours_per_week, end - hours_per_week)
     } else {
@@ -195,10 +197,12 @@ proof fn one_week_on_covers_all(drains: Drains, found: Shortfall, start: Int, en
     a_week_later(drains, end - hours_per_week)
     one_week_on_covers_all(drains, found, start, end - hours_per_week)
   } else if start < found.start {
+    // Move the stretch a week on, to where the search saw it.
     a_week_later(drains, start)
     a_week_later(drains, end)
     prove drained_between(drains, found.start, end + hours_per_week) <= found.joules
   } else if start > found.start {
+    // Move it a week back.
     a_week_later(drains, start - hours_per_week)
     a_week_later(drains, end - hours_per_week)
     one_week_on_covers_all(drains, found, start - hours_per_week, end - hours_per_week)
@@ -265,12 +269,6 @@ pub proof fn stretch_lowers_charge(
   } else {
     shortfall.stretch_lowers_charge(earlier, capacity, start, end)
   }
-}
-
-pub proof fn same_week_is_no_turn(drains: Drains, midnight: Int, capacity: Int, hour: Int) {
-  claim charge_across(drains, drains, midnight, capacity, hour) == charge(drains, capacity, hour)
-
-  if hour > 0 { same_week_is_no_turn(drains, midnight, capacity, hour - 1) }
 }
 
 pub proof fn more_drain_leaves_less(

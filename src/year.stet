@@ -120,7 +120,6 @@ pub fn Year.need_across(self, month: Month, panel_watts: PanelWatts) -> Dated<Ne
 
   var worst = @crossing(month, panel_watts, :mon), worst_day = Day.mon
   for at in 1..7 {
-    invariant worst == @crossing(month, panel_watts, worst_day)
     invariant every day: Day {
       if Int(day) < at {
         covers_turn(
@@ -241,6 +240,7 @@ pub proof fn more_demand_never_needs_less(
   prove lighter.sum() <= heavier.sum()
   if need.value is :capacity(worst, _) {
     if need.when is :turning(_, midnight) {
+      // So does the part of the stretch that's in the next month.
       more_demand_drains_more(less, more, next, panel_watts, day)
       shortfall.stretch_drains_more(lighter, heavier, worst.start, midnight)
       shortfall.stretch_drains_more(
