@@ -21,7 +21,11 @@ pub table Month | title: Str {
 pub type Months = [Bool; 12]
 pub const every_month: Months = [true; 12]
 
-pub fn Month.next(self) -> Month { Month.all[(Int(self) + 1) % 12] }
+pub fn Month.next(self) -> Month {
+  claim if self == :dec { result == :jan } else { Int(result) == Int(self) + 1 }
+
+  Month.all[(Int(self) + 1) % 12]
+}
 
 // A value for each month. One that holds all year is kept once, so it's only worked on once.
 pub type ByMonth<T> = all_year(T) | monthly([T; 12])
@@ -51,6 +55,11 @@ pub fn When.month(self) -> Month {
 }
 
 pub fn When.month_at(self, hour: Size) -> Month {
+  claim result == match self {
+    :during(month) => month
+    :turning(month, midnight) => if hour < midnight { month } else { month.next() }
+  }
+
   if self is :turning(month, midnight) and hour >= midnight { month.next() } else { @month() }
 }
 
