@@ -3,7 +3,8 @@
 A solar installer's old Python sizes a kit from a day's total energy, so it treats a noon water pump
 like an evening television. This command works through the week hour by hour instead. It calls the
 old kit selector with both results, shows who was quoted too small or too large a kit, and says why.
-If the households' sheet names the kit that was really quoted, that's the one that it judges.
+If the households' sheet names the kit that was really quoted, that's the one that it judges. If
+the use or the sun changes with the months, it sizes the kit for the whole year.
 
 ## Running it
 Building needs Python 3.11 or later and a C compiler. Ship the whole of out/.
@@ -36,9 +37,9 @@ and 3 if the output can't be written. It also exits with 2 if the Python wasn't 
 101 if the Python's process is killed.
 
 ## The spreadsheets
-They're CSV files in UTF-8, like those in example/. Every column but `quoted_kit` has to be there, in
-any order, and others are ignored, though no heading may be there twice. All numbers but prices are
-whole.
+They're CSV files in UTF-8, like those in example/. Every column but `quoted_kit` and `months` has to
+be there, in any order, and others are ignored, though no heading may be there twice. All numbers but
+prices are whole.
 
 **Households** has a row for each appliance.
 
@@ -52,6 +53,7 @@ whole.
 | `minutes_per_hour` | How long it runs in each of those hours, as for a fridge. Blank means 60. |
 | `start_watts` | What a motor draws as it starts. Blank means that there's no motor. |
 | `starts_per_hour` | How often it starts in each of those hours. Blank means 1. |
+| `months` | When it's used, such as `jan-mar`, `nov-feb` or `jun aug`, in any case. Blank means all year. |
 | `quoted_kit` | The catalog's kit that was really quoted, on any of the household's rows. If none names one, or the column is missing, the old Python's choice is the quote. |
 
 **Kits** has `kit`, `price`, `panel_watts`, `battery_wh` (the usable capacity), `inverter_watts`, and
@@ -59,37 +61,74 @@ whole.
 
 **Sunshine** has `hour` (0 to 23), `clear` and `dull`. Those are the watt-hours that a kilowatt of
 panel delivers in that hour, on a clear day and a dull one. An hour that isn't listed has no sun.
+A row may have `months` too. No hour may be listed twice for a month, and every month needs some sun.
+
+## Months
+In [example/seasons-households.csv](example/seasons-households.csv), Okello's pump runs in the dry
+months, and the chicks need a lamp in the rains:
+
+    household,appliance,count,watts,days,hours,minutes_per_hour,start_watts,starts_per_hour,months
+    Okello,light,4,5,daily,18:00-22:00,,,,
+    Okello,water pump,,150,daily,11:00-13:00,,750,,nov-feb
+    Okello,chick lamp,,30,daily,00:00-06:00,,,,jun-aug
+
+[example/seasons-sunshine.csv](example/seasons-sunshine.csv) has rows for `sep-may`, `jun aug` and `Jul`.
+
+    out/evening-load example/seasons-households.csv --kits example/kits.csv \
+      --sunshine example/seasons-sunshine.csv
+
+That prints [example/seasons-report.txt](example/seasons-report.txt), which includes:
+
+    Okello: Home 200 is too small. Use Farm 600.
+      The shortcut asked for 189 W of panels, 560 Wh of battery and 200 W of inverter.
+      Home 200 fails in January, February, November, December.
+      In January, Home 200's inverter surges to 600 W, but starting the water pump takes 750 W on Monday 11:00.
+      In June, Farm 600's 600 W panels leave a shortfall of 260 Wh, and it stores 800 Wh.
+
+Each month is its own repeating week, and a kit has to serve in all twelve. It also has to last through
+each turn into the next month, at any of the seven midnights. The example's Sesay uses 450 Wh on
+December's last evening and 240 Wh before January's first dawn, and so needs 690 Wh.
+
+**A shortfall is followed across one turn only.** Each turn starts from the old month's own repeating
+week. If that month's panels only just replace its use, a real battery may still be low from the turn
+before, and that isn't counted.
 
 ## What's proved
 The proofs begin with the appliances, kits and sunshine as they were read, and end at the verdict,
 before it's printed. They assume that use and sunshine are even over each hour, that motors start one
-at a time, and that the dull spell starts on the same day each week, whichever day that is. A real kit
-can fail where those don't hold, as NOTES.md shows. **With any battery at all, brief loads are only
-averaged over the hour,** so a 1 Wh battery passes for a five-minute kettle that the panels can't boil.
+at a time, and that the dull spell starts on the same day each week, whichever day that is, even across
+a turn. A real kit can fail where those don't hold, as NOTES.md shows. **With any battery at all, brief
+loads are only averaged over the hour,** so a 1 Wh battery passes for a five-minute kettle that the
+panels can't boil.
 
-Here a kit *works* if its battery never runs out once it starts full, and its inverter carries every
-hour's load and hardest start. If it has no battery, its panels also have to give that load and start
-in full, in every hour, whichever days are dull.
-- Each hour's figures follow the rules in NOTES.md: what an appliance draws, what the panels make,
-  and the charging loss. Rounding never favors a kit. An hour's sun and an hour's charge are each
-  rounded down to the joule, and a need is rounded up to the Wh.
-- With the same panels, adding an appliance never lowers the battery capacity that's needed. Nor does
-  it get a refused kit approved. With larger panels the need can be lower, as NOTES.md explains.
-- That capacity is exactly the deepest shortfall over any stretch of time, however many midnights and
-  week's ends it crosses.
-- A quote is called too small only if that kit would fail, and right only if it works. The faults
-  found for it are its own, their figures are true, and no part that would fail is left out. A
-  shortfall or a weekly loss is the worst that any start of the dull spell brings about. With no
-  battery, the hour that's given is the first with the widest gap between the load and the panels.
+Here a kit *works* if its battery never runs out once it starts full, in any month's repeating week or
+through any one turn, and its inverter carries every hour's load and hardest start in every month. If
+it has no battery, its panels also have to give that load and start in full, in every hour, whichever
+days are dull.
+- Each hour's figures follow the rules in NOTES.md: what an appliance draws in its months, what the
+  panels make, and the charging loss. Rounding never favors a kit. An hour's sun and an hour's charge
+  are each rounded down to the joule, and a need is rounded up to the Wh.
+- With the same panels, adding an appliance, or another month to one, never lowers the battery capacity
+  that's needed. Nor does it get a refused kit approved. With larger panels the need can be lower, as
+  NOTES.md explains.
+- That capacity is exactly the deepest shortfall over any stretch of time in one month or across one
+  turn, however many midnights and week's ends it crosses.
+- A quote is called too small only if that kit would fail at some time of year, and right only if it
+  works. The faults found for it are its own, their figures are true of the month or turn that's found,
+  and no part that would fail is left out. Each is the worst that any time of year and any start of the
+  dull spell bring about. With no battery, the hour that's given is its month's first with the widest
+  gap between the load and the panels.
+- The months in which a kit is found to fail are just those whose own week it fails. The turns are just
+  those that it fails between two months that it doesn't.
 - If a quote was read from the sheet, that's the kit that's judged, whatever the options.
-- The search for a shortfall's biggest user finds one that uses the most in that stretch, and the
-  search for the largest kit finds one with the most panels.
+- The search for a shortfall's biggest user finds one that uses the most in that stretch, counting
+  each hour in its own month. The search for the largest kit finds one with the most panels.
 
 ## What's checked on every run
 Nothing is proved about the Python. Each time that its selector is given hourly figures, its answer
 has to be the cheapest kit on offer that meets them, or no kit if none does. A wrong answer stops the
 run, and a right one is proved to pass. Given that check, these are proved of every verdict:
-- An approved kit is in the catalog, it works, and its panels replace the week's use.
+- An approved kit is in the catalog, it works, and its panels replace the week's use in every month.
 - No cheaper kit in the catalog works. So a quote is right only if nothing cheaper would do, and too
   large only if it works and so does a cheaper kit.
 - If any kit in the catalog works, one is approved.
@@ -100,9 +139,12 @@ The old code's quote is only checked to be one of the catalog's kits, since it's
 ## What's only tested
 - That a run reaches a verdict, and which of two kits at one price is approved.
 - The old Python (legacy/solar_sizing.py), and the averages that it's given for the quote.
-- Reading the spreadsheets, including days and hours and which ranges are unclear, and matching names
-  to gather a household's rows and find its `quoted_kit`.
+- Reading the spreadsheets, including days, hours and months and which ranges are unclear, and matching
+  names to gather a household's rows and find its `quoted_kit`.
+- Which households are seasonal, which month or turn is named on a tie, and the order in which the
+  failing times are listed.
 - The report's words, and that it prints the figures and names that were found.
 
 Generated households and catalogs are also compared with a plain simulation of each kit, as far as
-the printed verdict, approved kit and needed battery.
+the printed verdict, approved kit and needed battery. Seasonal ones are run through every month and
+turn, and compared on the failing times and the worst month or turn too.

@@ -23,6 +23,10 @@ expect_exit 0 "$PROGRAM" "$example/households.csv" \
   --kits "$example/kits.csv" --sunshine "$example/sunshine.csv"
 diff "$example/report.txt" out
 
+expect_exit 0 "$PROGRAM" "$example/seasons-households.csv" \
+  --kits "$example/kits.csv" --sunshine "$example/seasons-sunshine.csv"
+diff "$example/seasons-report.txt" out
+
 # A report that's lost on a full disk isn't a success.
 to_full_disk() { "$@" > /dev/full; }
 expect_exit 3 to_full_disk "$PROGRAM" "$example/households.csv" \
