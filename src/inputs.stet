@@ -117,7 +117,7 @@ pub fn catalog(text: Str) -> List<Kit> {
 
 // An hour that isn't listed for a month has no sun in it.
 pub fn sunshine_figures(text: Str, dull_days: DullDays) -> ByMonth<Sunshine> {
-  var figures = [Sunshine { clear: [0; 24], dull: [0; 24], dull_days }; 12]
+  var figures = List.filled(12, Sunshine { clear: [0; 24], dull: [0; 24], dull_days })
   var listed = Set<(Month, Int)>(), is_seasonal = false
   for_each_row<SunshineRow>(text, (row, _) => {
     counted = months_in(row.months)

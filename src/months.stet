@@ -1,7 +1,5 @@
 // The months of the year, and values that depend on them.
 
-import arrays
-
 pub table Month | title: Str {
   jan           | "January"
   feb           | "February"
@@ -28,7 +26,8 @@ pub fn Month.next(self) -> Month {
 }
 
 // A value for each month. One that holds all year is kept once, so it's only worked on once.
-pub type ByMonth<T> = all_year(T) | monthly([T; 12])
+pub type ByMonth<T> = all_year(T) | monthly(Twelve<T>)
+pub type Twelve<T> = List<T> where it.size == 12
 
 pub fn ByMonth.in_month(self, month: Month) -> read T {
   match self {
@@ -37,10 +36,10 @@ pub fn ByMonth.in_month(self, month: Month) -> read T {
   }
 }
 
-pub fn ByMonth.map<T, R: Copy>(self, convert: fn(T) -> R) -> ByMonth<R> {
+pub fn ByMonth.map<T, R>(self, convert: fn(T) -> R) -> ByMonth<R> {
   match self {
     :all_year(value) => :all_year(convert(value))
-    :monthly(values) => :monthly(arrays.map(values, convert))
+    :monthly(values) => :monthly(values.map(convert))
   }
 }
 

@@ -1,5 +1,4 @@
 // These call the real Python.
-import arrays
 import ./samples { appliance, kit, sample_site, sample_sites }
 
 test "the shortcut treats a noon pump like an evening television" {
@@ -18,7 +17,7 @@ test "the shortcut averages use and sunshine over the week" {
 test "the shortcut is given a seasonal appliance all year, and the unrounded mean of the sunshine" {
   // With one dull day in July, the mean week has 34⅔ hours of full sun. Rounding that to the
   // watt-hour would change the panels.
-  sites = arrays.map(Month.all, month => sample_site(if month == :jul { 1 } else { 0 }))
+  sites = Month.all.map(month => sample_site(if month == :jul { 1 } else { 0 }))
   load = Appliance { ..appliance("load", 50_000, "daily", "11-12", "mar"), count: 10 }
   expect daily_sizes([load], :monthly(sites))
     == Sizes { panel_watts: 126_202, battery_wh: 500_000, inverter_watts: 500_000 }

@@ -1,5 +1,4 @@
 // A household's twelve repeating weeks, and the battery that it needs to get through them all.
-import arrays
 import ./appliances { Appliance, Demand, all_year_demand_is_januarys, max_appliances }
 import ./battery { Need, Site, is_stretch_of, recovers_within }
 import ./months { ByMonth, Dated, Month, When, every_month }
@@ -25,7 +24,7 @@ pub fn Year.of(appliances: [Appliance], sites: Sites) -> Year {
     return Year { sites, demands: :all_year(Demand.of(appliances, :jan)) }
   }
 
-  Year { sites, demands: :monthly(arrays.map(Month.all, month => Demand.of(appliances, month))) }
+  Year { sites, demands: :monthly(Month.all.map(month => Demand.of(appliances, month))) }
 }
 
 pub fn Year.site(self, month: Month) -> read Site { @sites.in_month(month) }
@@ -39,9 +38,9 @@ pub fn Year.only(self, month: Month) -> Year {
   Year { sites: :all_year(@site(month)), demands: :all_year(@demand(month)) }
 }
 
-pub fn Year.map<T: Copy>(self, measure: fn(Site, Demand) -> T) -> ByMonth<T> {
+pub fn Year.map<T>(self, measure: fn(Site, Demand) -> T) -> ByMonth<T> {
   if not @is_seasonal() { return :all_year(measure(@site(:jan), @demand(:jan))) }
-  :monthly(arrays.map(Month.all, month => measure(@site(month), @demand(month))))
+  :monthly(Month.all.map(month => measure(@site(month), @demand(month))))
 }
 
 pub fn Year.drains(self, month: Month, panel_watts: PanelWatts, first_dull: Day) -> Drains {

@@ -1,4 +1,3 @@
-import arrays
 import ./samples { appliance, sample_site, sample_sites }
 
 const wh = 3600
@@ -54,7 +53,7 @@ test "the largest weekly loss of any month comes before any shortfall" {
 }
 
 test "each month has its own sun" {
-  sites = arrays.map(Month.all, month => sample_site(if month == :jul { 2 } else { 0 }))
+  sites = Month.all.map(month => sample_site(if month == :jul { 2 } else { 0 }))
   need = Year.of([appliance("television", 100, "daily", "18-21")], :monthly(sites)).need(100)
   expect need.when == :during(:jul)
   expect need.value is :capacity(worst, _) and worst.joules == 700 * wh
