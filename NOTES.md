@@ -1,7 +1,12 @@
 # Notes
 
 ## Open questions
-None.
+- **Should a withdrawn quote that works be approved, when all that's still sold costs more or would
+  fail?** Rule 8 says that naming a quote never changes the approved price, and a household that names
+  none can't be offered a withdrawn kit. The ticket on withdrawn kits doesn't lift rule 8, so it's kept.
+  The verdict is "right", but the Approved column has the cheapest kit that's still sold and would do,
+  or "no kit". Name Old 150 (300.00) for the example's Banda, and Home 200 (480.00) is approved. If
+  such a quote can still be honored, or is already installed, rule 8 needs an exception.
 
 ## Decided by the owner
 - **The needed battery is one figure for each size of panel,** and is printed with that size. None of
@@ -28,12 +33,14 @@ None.
    runs out in any of those, and I'm not told that I need more battery than I do.
 5. An approved kit can run all that I have on at once, and start any of my motors meanwhile.
 6. I'm only told that my quote was too small if that kit would fail me at some time of year, and too
-   large if a cheaper one never would.
-7. I'm approved the cheapest kit in the catalog that would serve me all year, and only told that none
-   would do if that's so.
+   large if a cheaper one that's still sold never would.
+7. I'm approved a kit at the price of the cheapest that's still sold and would serve me all year, and
+   only told that none would do if that's so of the kits that are still sold.
 8. A quote that my sheet names is the one that's judged, whatever the options. Naming it never changes
    the price of the kit that I'm approved.
 9. A kit with no battery is never approved if its panels alone can't run and start all that I have on.
+10. I'm never told to change to a kit that's no longer sold.
+11. If no kit is withdrawn, the `withdrawn` column changes nothing in my report.
 
 ## Other rules
 - A start lasts three seconds, and its extra energy counts in every hour that the motor is on.
@@ -65,14 +72,17 @@ None.
 - A `quoted_kit` that isn't in the catalog, or a second, different one for a household, stops the run,
   even if `--household` asks for someone else.
 - If no row names a kit, or the column's heading is misspelled, the quote is whatever the old Python
-  chooses from today's catalog. It's given every appliance as if used all year, and the unrounded mean
-  of the twelve months' sunshine. So `--dull-days` can change it.
+  chooses from the kits that are still sold. It's given every appliance as if used all year, and the
+  unrounded mean of the twelve months' sunshine. So `--dull-days` can change it, and so can withdrawing
+  a kit.
 - If the selector is given hourly figures and chooses a kit that doesn't meet them, a dearer one than
   is needed, or none when one would do, the run stops and no report is printed.
-- A quote that works is only changed for a cheaper kit. Between replacements of one price, the one
-  with more panels wins, and then the first that's listed.
+- A quote that works and is still sold is only changed for a cheaper kit. Between replacements of one
+  price, the one with more panels wins, and then the first that's listed.
+- A withdrawn quote that works is itself approved, with no explanation, only if it costs just the same
+  as the cheapest kit that's still sold and would do. For one that costs less, see the open question.
 - If the shortcut found no kit, the verdict is "not quoted", and a kit may still be approved. If none
-  is, the report gives the faults of the kit with the most panels, then battery, then surge.
+  is, the report gives the faults of the kit still sold with the most panels, then battery, then surge.
 - A shortfall or a weekly loss is given for the dull spell that makes it worst.
 - The "biggest user" is the row that takes the most energy during the shortfall.
 - Names of households and kits match whatever their case, the kind and number of spaces around or
@@ -81,6 +91,7 @@ None.
 - A price's point is always a decimal point, so 1.800 is 1.80.
 - Months are written by their first three letters, and `jan-jan` is January alone. If the `months`
   heading is misspelled, every row counts all year.
+- If the `withdrawn` heading is misspelled, every kit counts as still sold.
 - Hours or months that overlap in one row count once. A range such as 06:00-06:00 is refused as
   unclear.
 - A range whose hours are both from 1 to 12 is refused if either has one digit, as in `9-5` or
