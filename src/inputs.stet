@@ -2,11 +2,11 @@
 import csv
 import unicode
 import ./appliances { Appliance, Count, Minutes, Starts, Watts, max_appliances }
-import ./kits { Kit }
+import ./kits { Kit, Price, Rating }
 import ./months { ByMonth, Month, Months, every_month }
 import ./names
 import ./schedule
-import ./sunshine { DullDays, Sunshine, Yield }
+import ./sunshine { DullDays, PanelWatts, Sunshine, Yield }
 
 pub data Invalid { message: Text }
 
@@ -19,7 +19,7 @@ data Mention { line: Size, household_key: Text, kit_key: Text }
 
 // Any other column has to be there even if it's blank, or a misspelled heading could hide the
 // motors.
-const optional_columns: [Str] = ["quoted_kit", "months"]
+const optional_columns: [Str] = ["quoted_kit", "months", "withdrawn"]
 
 data ApplianceRow {
   household: Text,
@@ -36,6 +36,18 @@ data ApplianceRow {
 }
 
 ApplianceRow is csv.Csv
+
+data KitRow {
+  kit: Text,
+  price: Price,
+  panel_watts: PanelWatts,
+  battery_wh: Rating,
+  inverter_watts: Rating,
+  surge_watts: Rating,
+  withdrawn: Text?,
+}
+
+KitRow is csv.Csv
 
 type HourOfDay = Int where 0 <= it <= 23
 data SunshineRow { hour: HourOfDay, clear: Yield, dull: Yield, months: Text? }
@@ -101,18 +113,35 @@ fn ApplianceRow.to_appliance(self) -> Appliance {
 
 pub fn catalog(text: Str) -> List<Kit> {
   var listed = List<Kit>(), keys = Set<Text>()
-  for_each_row<Kit>(text, (kit, _) => {
-    name = required_name(kit.name, "kit")
-    if not keys.add(names.key(name)) { fail Invalid { message: "kit: is listed twice" } }
+  for_each_row<KitRow>(text, (row, _) => {
+    kit = row.to_kit()
+    if not keys.add(names.key(kit.name)) { fail Invalid { message: "kit: is listed twice" } }
     if kit.surge_watts < kit.inverter_watts {
       fail Invalid { message: "surge_watts: can't be less than inverter_watts" }
     }
 
-    listed.push(Kit { ..kit, name })
+    listed.push(kit)
   })
 
   if listed.is_empty() { fail Invalid { message: "there are no kits" } }
+  if listed.all(kit => kit.is_withdrawn) { fail Invalid { message: "every kit is withdrawn" } }
   listed
+}
+
+fn KitRow.to_kit(self) -> Kit {
+  Kit {
+    name: required_name(@kit, "kit"),
+    price: @price,
+    panel_watts: @panel_watts,
+    battery_wh: @battery_wh,
+    inverter_watts: @inverter_watts,
+    surge_watts: @surge_watts,
+    is_withdrawn: match unicode.trim(@withdrawn else "").lower_ascii() {
+      "yes" => true
+      "no" | "" => false
+      else => fail Invalid { message: "withdrawn: expected yes, no or a blank" }
+    },
+  }
 }
 
 // An hour that isn't listed for a month has no sun in it.

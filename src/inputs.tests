@@ -135,6 +135,28 @@ test "a bad catalog is refused" {
   expect kit_error("S,1,1,1,2,1") == "line 2: surge_watts: can't be less than inverter_watts"
 }
 
+// There's a kit for each cell of the `withdrawn` column.
+fn withdrawals(cells: [Str]) -> List<Bool> {
+  rows = List.filled_by(cells.size, at => "K{at},1,1,1,1,1,{cells[at]}\n")
+  catalog(kit_header.replace("\n", ", Withdrawn\n") + rows.join("")).map(kit => kit.is_withdrawn)
+}
+
+test "a kit is withdrawn by a yes in any case, and sold with a no or a blank" {
+  expect withdrawals([each("yes", "YES", " yEs\u{a0}"), each("no", "No", "", " ", "\u{a0}")])
+    == [true, false]
+}
+
+test "anything else under withdrawn is refused with its line" {
+  expect withdrawals(["no", each("2025", "y", "true", "0", "yes no", "-")]) fails Invalid {
+    message: "line 3: withdrawn: expected yes, no or a blank",
+  }
+}
+
+test "a catalog with nothing left to sell is refused" {
+  expect withdrawals(["yes", "Yes"]) fails Invalid { message: "every kit is withdrawn" }
+  expect withdrawals([]) fails Invalid { message: "there are no kits" }
+}
+
 test "hours that aren't listed have no sun" {
   figures =
     sunshine_figures("hour,clear,dull\n12,900,200\n11,800,100\n", 2).in_month(each(Month.all))

@@ -1,7 +1,6 @@
 // Decides whether a kit would serve a household all year.
 part proofs/kits
 
-import csv
 import ./appliances { Appliance, Demand, max_appliances }
 import ./battery { Need, Site, recovers_within }
 import ./months { ByMonth, Dated, Month, When }
@@ -29,10 +28,9 @@ pub data Kit {
   panel_watts: PanelWatts,
   battery_wh: Rating,  // The usable capacity.
   inverter_watts: Rating,
-  surge_watts: Rating,  // What the inverter can supply while a motor starts.
+  surge_watts: Rating,         // What the inverter can supply while a motor starts.
+  is_withdrawn: Bool = false,  // It's no longer sold, but a sheet may still name it as a quote.
 }
-
-pub Kit is csv.Csv { name as "kit" }
 
 pub data Peak { watts: Int, hour: Size }
 
