@@ -1,7 +1,7 @@
 // Says why a household's recommendation changed, in words that a field agent can pass on.
 import ./appliances { Appliance }
 import ./inputs { Household }
-import ./kits { Fault, Gap, Kit, Peak, running_peak, watt_hours }
+import ./kits { Fault, Gap, Kit, Peak, running_peak, still_sold, watt_hours }
 import ./months { Dated, Month, When }
 import ./review { Review }
 import ./shortfall { Shortfall }
@@ -40,11 +40,11 @@ fn Case.refusal_of_largest(self) -> List<Text> {
 }
 
 fn largest_kit(catalog: [Kit]) -> Kit {
-  claim catalog.has(result)
-  claim every kit in catalog { kit.panel_watts <= result.panel_watts }
+  claim catalog.has(result) and not result.is_withdrawn
+  claim every kit in catalog { kit.is_withdrawn or kit.panel_watts <= result.panel_watts }
 
-  catalog.max_by(kit => (kit.panel_watts, kit.battery_wh, kit.surge_watts))
-    else panic("a catalog has kits")
+  still_sold(catalog).max_by(kit => (kit.panel_watts, kit.battery_wh, kit.surge_watts))
+    else panic("a catalog has a kit that's still sold")
 }
 
 fn Case.refusal(self, kit: Kit, faults: [Dated<Fault>]) -> List<Text> {

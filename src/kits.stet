@@ -32,6 +32,8 @@ pub data Kit {
   is_withdrawn: Bool = false,  // It's no longer sold, but a sheet may still name it as a quote.
 }
 
+pub fn still_sold(catalog: [Kit]) -> List<Kit> { catalog.filter(kit => not kit.is_withdrawn) }
+
 pub data Peak { watts: Int, hour: Size }
 
 // An hour in which the load, with its hardest start, is more than the panels can be counted on for.

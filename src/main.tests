@@ -618,3 +618,163 @@ test "bad months stop the run" with scenarios {
       == CommandResult { exit_code: 2, stderr: "evening-load: {file}: {problem}\n" }
   })
 }
+
+const plain_run = "{example} --dull-days 0 --charge-efficiency 100"
+const four_hours_csv = "hour,clear,dull\n10,1000,500\n11,1000,500\n12,1000,500\n13,1000,500\n"
+
+// July has two hours of sun, and December to February have four.
+const dark_july_csv = """
+  hour,clear,dull,months
+  10,1000,500,
+  11,1000,500,
+  12,1000,500,aug-jun
+  13,1000,500,dec-feb
+  """
+
+// `offered` is the rows of a catalog whose last column is `withdrawn`.
+fn write_sheets(rows: Str, offered: Str, sunshine: Str = four_hours_csv) {
+  write_file("households.csv", with_months(rows))
+  write_file("kits.csv", "{kits_csv.lines()[0]},withdrawn\n{offered}\n")
+  write_file("sunshine.csv", sunshine)
+}
+
+test "a withdrawn kit is neither the shortcut's quote nor a replacement" with scenarios {
+  rows = """
+    Amara,lamp,,25,daily,18:00-22:00,,,,,
+    Bello,television,,100,daily,18:00-22:00,,,,,Small
+    """
+  offered = """
+    Old Mini,80,50,150,150,300,Yes
+    Small,120,50,200,150,300,
+    Old 150,300,150,700,300,600,YES
+    Medium,480,200,1000,300,600,No
+    """
+  expected = """
+    Household  Quoted   Price  Verdict    Approved   Price
+    Amara      Small   120.00  right      Small     120.00
+    Bello      Small   120.00  too small  Medium    480.00
+
+    Bello: Small is too small. Use Medium.
+      The quote is taken from the sheet.
+      Small's 50 W panels can't replace the week's use of 2,800 Wh.
+      After charging losses, any battery would end each week 1,400 Wh lower.
+      Medium's 200 W panels leave a shortfall of 400 Wh, and it stores 1,000 Wh.
+    """
+  with_example(() => {
+    write_sheets(rows, offered)
+    expect run_command(plain_run) == CommandResult { stdout: "{expected}\n" }
+  })
+}
+
+test "when only a withdrawn kit would do, none would, and the largest is one that's sold"
+    with scenarios {
+  rows = """
+    Femi,freezer,,150,daily,18:00-22:00,,,,,Small
+    Guled,freezer,,150,daily,18:00-22:00,,,,,
+    """
+  offered = """
+    Small,120,50,200,150,300,
+    Medium,480,200,500,300,600,
+    Old Max,900,800,4000,1500,3000,yes
+    """
+  expected = """
+    Household  Quoted   Price  Verdict     Approved  Price
+    Femi       Small   120.00  too small   no kit        -
+    Guled      no kit       -  not quoted  no kit        -
+
+    Femi: Small is too small, and so is every other kit.
+      The quote is taken from the sheet.
+      Small's 50 W panels can't replace the week's use of 4,200 Wh.
+      After charging losses, any battery would end each week 2,800 Wh lower.
+
+    Guled: the shortcut found no kit, and none would do.
+      The shortcut asked for 188 W of panels, 600 Wh of battery and 150 W of inverter.
+      Medium's 200 W panels leave a shortfall of 600 Wh, and it stores only 500 Wh.
+      That builds up from Monday 18:00 to Monday 22:00.
+      The biggest user in that time is the freezer.
+    """
+  with_example(() => {
+    write_sheets(rows, offered)
+    expect run_command(plain_run) == CommandResult { stdout: "{expected}\n" }
+  })
+}
+
+test "a household with no quote isn't offered a withdrawn kit" with scenarios {
+  rows = """
+    Hadiza,pump,,200,daily,10:00-13:00,,,,,
+    """
+  offered = """
+    Old Direct,200,200,100,300,600,yes
+    Direct,260,200,100,300,600,
+    Old Max,900,800,4000,1500,3000,yes
+    """
+  expected = """
+    Household  Quoted  Price  Verdict     Approved   Price
+    Hadiza     no kit      -  not quoted  Direct    260.00
+
+    Hadiza: the shortcut found no kit, but Direct will do.
+      The shortcut asked for 188 W of panels, 600 Wh of battery and 200 W of inverter.
+      The shortcut stores a whole day's use, even what the panels supply as it's used.
+      Direct's 200 W panels leave a shortfall of 0 Wh, and it stores 100 Wh.
+    """
+  with_example(() => {
+    write_sheets(rows, offered)
+    expect run_command(plain_run) == CommandResult { stdout: "{expected}\n" }
+  })
+}
+
+test "a seasonal household isn't quoted or offered a withdrawn kit" with scenarios {
+  rows = """
+    Juma,television,,90,daily,18:00-22:00,,,,,
+    """
+  offered = """
+    Old 160,280,160,700,300,600,yes
+    Home 160,320,160,700,300,600,
+    Old 200,400,200,700,300,600,yes
+    Medium,480,200,1000,300,600,
+    """
+  expected = """
+    Household  Quoted     Price  Verdict    Approved   Price
+    Juma       Home 160  320.00  too small  Medium    480.00
+
+    Juma: Home 160 is too small. Use Medium.
+      The shortcut asked for 143 W of panels, 360 Wh of battery and 90 W of inverter.
+      Home 160 fails in July.
+      In July, Home 160's 160 W panels can't replace the week's use of 2,520 Wh.
+      After charging losses, any battery would end each week 280 Wh lower.
+      In January, Medium's 200 W panels leave a shortfall of 360 Wh, and it stores 1,000 Wh.
+    """
+  with_example(() => {
+    write_sheets(rows, offered, dark_july_csv)
+    expect run_command(plain_run) == CommandResult { stdout: "{expected}\n" }
+  })
+}
+
+test "a bad withdrawn column stops the run" with scenarios {
+  (quote, offered, problem) = each(
+    (
+      "",
+      "Small,120,50,200,150,300,\nOld 150,300,150,700,300,600,2025",
+      "line 3: withdrawn: expected yes, no or a blank",
+    ),
+    (
+      "Small",
+      "Small,120,50,200,150,300,yes\nOld 150,300,150,700,300,600,Yes",
+      "every kit is withdrawn",
+    ),
+  )
+  with_example(() => {
+    write_sheets("Amara,lamp,,25,daily,18:00-22:00,,,,,{quote}", offered)
+    expect run_command(plain_run)
+      == CommandResult { exit_code: 2, stderr: "evening-load: kits.csv: {problem}\n" }
+  })
+}
+
+test "the example's report is the same while every kit is sold" with scenarios {
+  cell = each("", "no", "NO")
+  offered = kits_csv.lines()[1..].map(row => "{row},{cell}\n").join("")
+  with_example(() => {
+    write_file("kits.csv", "{kits_csv.lines()[0]},withdrawn\n{offered}")
+    expect run_command(example) == CommandResult { stdout: example_report }
+  })
+}

@@ -1,6 +1,6 @@
 // Compares a household's quote with the kit that the hour-by-hour calculation chooses.
 import ./appliances { Appliance }
-import ./kits { Fault, Kit, running_peak, starting_peak, watt_hours }
+import ./kits { Fault, Kit, running_peak, starting_peak, still_sold, watt_hours }
 import ./months { Dated }
 import ./shortcut { Sizes }
 import ./year { Sites, Year }
@@ -54,6 +54,15 @@ pub fn Review.of(
     if result.verdict.quoted() is some(kit) { catalog.has(kit) }
   }
 
+  // Only the sheet's own quote can be a kit that's no longer sold.
+  claim if succeeds {
+    if result.verdict.quoted() is some(kit) and kit.is_withdrawn { named == kit }
+  }
+
+  claim if succeeds {
+    if result.verdict.approved() is some(kit) and kit.is_withdrawn { named == kit }
+  }
+
   claim if succeeds and named is not none { result.verdict.quoted() == named }
   claim if succeeds { (result.source is :sheet) == (named is not none) }
 
@@ -61,7 +70,7 @@ pub fn Review.of(
   var source = Source.sheet, quoted = named
   if named is none {
     asked = shortcut.daily_sizes(appliances, sites)
-    (source, quoted) = (:shortcut(asked), shortcut.select(asked, catalog))
+    (source, quoted) = (:shortcut(asked), shortcut.select(asked, still_sold(catalog)))
   }
 
   verdict = judge(year, quoted, hourly_choice(year, catalog))
@@ -84,11 +93,11 @@ spec fn is_safe(approved: Kit?, year: Year) -> Bool {
   kit.serves(year) and kit.replaces_use(year)
 }
 
-// Nobody pays more than they have to, or goes without while the catalog has a kit that would do.
+// Nobody pays more than they have to, or goes without while a kit that's still sold would do.
 spec fn is_cheapest(approved: Kit?, year: Year, catalog: [Kit]) -> Bool {
-  choice = approved else return every kit in catalog { not kit.serves(year) }
+  choice = approved else return every kit in catalog { kit.is_withdrawn or not kit.serves(year) }
   catalog.has(choice) and every kit in catalog {
-    if kit.serves(year) { choice.price <= kit.price }
+    if not kit.is_withdrawn and kit.serves(year) { choice.price <= kit.price }
   }
 }
 
@@ -106,11 +115,14 @@ pub proof fn the_quote_never_changes_the_price(one: Kit?, other: Kit?, year: Yea
 fn hourly_choice(year: Year, catalog: [Kit]) -> Kit? {
   claim if succeeds { is_safe(result, year) }
   claim if succeeds { is_cheapest(result, year, catalog) }
+  claim if succeeds {
+    if result is some(kit) { not kit.is_withdrawn }
+  }
 
   inverter_watts = running_peak(year).value.watts
   surge_watts = starting_peak(year).value.watts
-  able_to_start =
-    catalog.filter(kit => kit.surge_watts >= surge_watts and kit.widest_gap(year) is none)
+  able_to_start = still_sold(catalog)
+    .filter(kit => kit.surge_watts >= surge_watts and kit.widest_gap(year) is none)
 
   prove every kit in able_to_start {
     kit.meets_brief_loads(year) and kit.surge_watts >= surge_watts
@@ -119,7 +131,9 @@ fn hourly_choice(year: Year, catalog: [Kit]) -> Kit? {
   var finalists = List<Kit>()
   by_panels = able_to_start.group_by(kit => kit.panel_watts)
   for panel_watts, offered in by_panels {
-    invariant every kit in finalists { catalog.has(kit) and is_safe(kit, year) }
+    invariant every kit in finalists {
+      catalog.has(kit) and not kit.is_withdrawn and is_safe(kit, year)
+    }
 
     // No kit that works, with the panels tried so far, is cheaper than all the finalists.
     invariant every kit in able_to_start {

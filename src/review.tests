@@ -1,4 +1,4 @@
-import ./samples { appliance, kit, sample_sites }
+import ./samples { appliance, kit, sample_sites, withdrawn }
 import ./shortcut { BadSelection, Shortcut }
 import ./sunshine
 
@@ -99,6 +99,14 @@ test "a named quote is judged in place of the shortcut's" {
   )
   expect Review.of([television], sample_sites(dull_days: 0), catalog(), named).verdict == verdict
   expect Shortcut.size_system never called
+}
+
+test "a withdrawn kit isn't quoted or offered, however well it would do" {
+  offered = [withdrawn(kit("old", each(1, 200, 300), 500, 2000))][..] + catalog()
+  (hours, dull_days) = each(("18-21", 0), ("18-21", 2), ("11-14", 0))
+  expect verdict_for(hours, dull_days, offered) == verdict_for(hours, dull_days, catalog())
+  expect verdict_for(hours, dull_days, offered[..2])
+    == verdict_for(hours, dull_days, catalog()[..1])
 }
 
 // This is the first decision in NOTES.md.

@@ -30,3 +30,5 @@ pub fn appliance(name: Str, watts: Watts, days: Str, hours: Str, months: Str = "
 pub fn kit(name: Str, price: Price, panel_watts: PanelWatts, battery_wh: Rating) -> Kit {
   Kit { name, price, panel_watts, battery_wh, inverter_watts: 300, surge_watts: 600 }
 }
+
+pub fn withdrawn(sold: Kit) -> Kit { Kit { ..sold, is_withdrawn: true } }
