@@ -25,13 +25,18 @@ pub fn Case.explanation(self) -> List<Text> {
     :unquoted(none) => ("the shortcut found no kit, and none would do.", @refusal_of_largest())
   }
 
-  ["{@household.name}: {heading}", @source_of_quote()] + reasons
+  ["{@household.name}: {heading}", @source_of_quote()] + @withdrawal() + reasons
 }
 
 fn Case.source_of_quote(self) -> Text {
   :shortcut(asked) = @review.source else return "The quote is taken from the sheet."
   "The shortcut asked for {watts(asked.panel_watts)} of panels, {wh(asked.battery_wh)} of battery"
     + " and {watts(asked.inverter_watts)} of inverter."
+}
+
+fn Case.withdrawal(self) -> List<Text> {
+  quoted = @review.verdict.quoted() else return []
+  if quoted.is_withdrawn { ["{quoted.name} is no longer sold."] } else { [] }
 }
 
 fn Case.refusal_of_largest(self) -> List<Text> {

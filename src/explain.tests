@@ -1,5 +1,5 @@
 // The example's report, in main.tests, has the commonest explanations. These are the rest.
-import ./samples { appliance, kit, sample_sites }
+import ./samples { appliance, kit, sample_sites, withdrawn }
 import ./sunshine
 import ./battery
 
@@ -62,6 +62,19 @@ test "a named quote's explanation doesn't speak of the shortcut" {
   ]
   expect explained([appliance("iron", 301, "mon", "11-12")], offered, named: offered[0])[..2]
     == ["Ada: S is too small, and so is every other kit.", "The quote is taken from the sheet."]
+}
+
+test "a withdrawn quote is too small like every other kit, even if another withdrawn one would do" {
+  offered = [
+    withdrawn(kit("Old", 1, 100, 299)),
+    withdrawn(kit("Big", 2, 100, 300)),
+    kit("S", 3, 100, 299),
+  ]
+  expect explained([television()], offered, named: offered[0])[..3] == [
+    "Ada: Old is too small, and so is every other kit.",
+    "The quote is taken from the sheet.",
+    "Old is no longer sold.",
+  ]
 }
 
 test "when nothing will do, the largest kit's faults are given" {

@@ -778,3 +778,72 @@ test "the example's report is the same while every kit is sold" with scenarios {
     expect run_command(example) == CommandResult { stdout: example_report }
   })
 }
+
+test "a withdrawn quote is judged, and is said to be no longer sold" with scenarios {
+  rows = """
+    Chanda,television,,100,daily,18:00-22:00,,,,,old mini
+    Dube,lamp,,25,daily,18:00-22:00,,,,,Old 150
+    Eze,television,,100,daily,18:00-22:00,,,,,Medium
+    """
+  offered = """
+    Old Mini,80,100,150,150,300,yes
+    Small,120,50,200,150,300,no
+    Old 150,300,150,700,300,600,yes
+    Medium,480,200,1000,300,600,no
+    """
+  expected = """
+    Household  Quoted     Price  Verdict    Approved   Price
+    Chanda     Old Mini   80.00  too small  Medium    480.00
+    Dube       Old 150   300.00  too large  Small     120.00
+    Eze        Medium    480.00  right      Medium    480.00
+
+    Chanda: Old Mini is too small. Use Medium.
+      The quote is taken from the sheet.
+      Old Mini is no longer sold.
+      Old Mini's 100 W panels leave a shortfall of 400 Wh, and it stores only 150 Wh.
+      That builds up from Monday 18:00 to Monday 22:00.
+      The biggest user in that time is the television.
+      Medium's 200 W panels leave a shortfall of 400 Wh, and it stores 1,000 Wh.
+
+    Dube: Old 150 is too large. Small saves 180.00.
+      The quote is taken from the sheet.
+      Old 150 is no longer sold.
+      Small's 50 W panels leave a shortfall of 100 Wh, and it stores 200 Wh.
+    """
+  with_example(() => {
+    write_sheets(rows, offered)
+    expect run_command(plain_run) == CommandResult { stdout: "{expected}\n" }
+  })
+}
+
+test "one household is shown with the withdrawn kits too" with scenarios {
+  rows = """
+    Idris,television,,90,daily,18:00-22:00,,,,,Old 150
+    """
+  offered = """
+    Old 150,300,150,700,300,600,yes
+    Old 200,400,200,700,300,600,yes
+    Medium,480,200,1000,300,600,
+    """
+  expected = """
+    Household  Quoted    Price  Verdict    Approved   Price
+    Idris      Old 150  300.00  too small  Medium    480.00
+
+    Idris: Old 150 is too small. Use Medium.
+      The quote is taken from the sheet.
+      Old 150 is no longer sold.
+      Old 150 fails in July.
+      In July, Old 150's 150 W panels can't replace the week's use of 2,520 Wh.
+      After charging losses, any battery would end each week 420 Wh lower.
+      In January, Medium's 200 W panels leave a shortfall of 360 Wh, and it stores 1,000 Wh.
+
+    Kit       Price  Panels   Battery  Needed  Result
+    Old 150  300.00   150 W    700 Wh       -  withdrawn, too small: panels (July)
+    Old 200  400.00   200 W    700 Wh  360 Wh  withdrawn, will do
+    Medium   480.00   200 W  1,000 Wh  360 Wh  will do
+    """
+  with_example(() => {
+    write_sheets(rows, offered, dark_july_csv)
+    expect run_command("{plain_run} --household idris") == CommandResult { stdout: "{expected}\n" }
+  })
+}

@@ -49,7 +49,8 @@ pub fn kit_table(case: Case) -> Text {
       "too small: {parts}{times}"
     }
 
-    rows.push(kit_cells(kit) + [watts(kit.panel_watts), wh(kit.battery_wh), needed, outcome])
+    marked = if kit.is_withdrawn { "withdrawn, {outcome}" } else { outcome }
+    rows.push(kit_cells(kit) + [watts(kit.panel_watts), wh(kit.battery_wh), needed, marked])
   }
 
   unicode.format_table(rows, [:left, :right, :right, :right, :right, :left])
