@@ -9,10 +9,14 @@ import ./week { Day, hour_name }
 
 pub data Case { household: read Household, review: read Review, catalog: [Kit] }
 
-// A heading and then the reasons, or nothing if the quote was right.
+// A heading and then the reasons, or nothing if the quote is approved.
 pub fn Case.explanation(self) -> List<Text> {
   (heading, reasons) = match @review.verdict {
     :right(_) => return []
+    :right_but_withdrawn(quoted, some(kit)) =>
+      ("{quoted.name} would do, and so would {kit.name}, which is still sold.", @approval(kit))
+    :right_but_withdrawn(quoted, none) =>
+      ("{quoted.name} would do, but no kit that's still sold would.", [])
     :too_large(quoted, cheaper) => {
       saving = (quoted.price - cheaper.price).text().with_commas()
       ("{quoted.name} is too large. {cheaper.name} saves {saving}.", @approval(cheaper))

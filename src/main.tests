@@ -847,3 +847,38 @@ test "one household is shown with the withdrawn kits too" with scenarios {
     expect run_command("{plain_run} --household idris") == CommandResult { stdout: "{expected}\n" }
   })
 }
+
+test "a withdrawn quote that works is right, but is approved only at a price that's on sale"
+    with scenarios {
+  rows = """
+    Kato,television,,100,daily,18:00-22:00,,,,,Old 150
+    Lule,lamp,,25,daily,18:00-22:00,,,,,Old Small
+    Musa,freezer,,300,daily,18:00-22:00,,,,,Old Max
+    """
+  offered = """
+    Small,120,50,200,150,300,
+    Old Small,120,50,150,150,300,yes
+    Old 150,300,150,700,300,600,yes
+    Medium,480,200,1000,300,600,
+    Old Max,900,800,4000,1500,3000,yes
+    """
+  expected = """
+    Household  Quoted      Price  Verdict  Approved    Price
+    Kato       Old 150    300.00  right    Medium     480.00
+    Lule       Old Small  120.00  right    Old Small  120.00
+    Musa       Old Max    900.00  right    no kit          -
+
+    Kato: Old 150 would do, and so would Medium, which is still sold.
+      The quote is taken from the sheet.
+      Old 150 is no longer sold.
+      Medium's 200 W panels leave a shortfall of 400 Wh, and it stores 1,000 Wh.
+
+    Musa: Old Max would do, but no kit that's still sold would.
+      The quote is taken from the sheet.
+      Old Max is no longer sold.
+    """
+  with_example(() => {
+    write_sheets(rows, offered)
+    expect run_command(plain_run) == CommandResult { stdout: "{expected}\n" }
+  })
+}

@@ -72,7 +72,7 @@ fn kit_cells(kit: Kit?) -> List<Text> {
 
 fn label(verdict: Verdict) -> Text {
   match verdict {
-    :right(_) => "right"
+    :right(_) | :right_but_withdrawn(..) => "right"
     :too_small(..) => "too small"
     :too_large(..) => "too large"
     :unquoted(_) => "not quoted"

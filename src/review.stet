@@ -7,6 +7,8 @@ import ./year { Sites, Year }
 
 pub type Verdict =
   | right(quoted: Kit)
+  // The quote works, but it's no longer sold, and what's still sold costs more or would fail.
+  | right_but_withdrawn(quoted: Kit, replacement: Kit?)
   | too_small(quoted: Kit, faults: List<Dated<Fault>>, replacement: Kit?)
   | too_large(quoted: Kit, cheaper: Kit)
   // The shortcut asked for more than any kit has.
@@ -14,7 +16,7 @@ pub type Verdict =
 
 pub fn Verdict.quoted(self) -> Kit? {
   match self {
-    :right(kit) | :too_small(kit, _, _) | :too_large(kit, _) => kit
+    :right(kit) | :right_but_withdrawn(kit, _) | :too_small(kit, _, _) | :too_large(kit, _) => kit
     :unquoted(_) => none
   }
 }
@@ -22,7 +24,7 @@ pub fn Verdict.quoted(self) -> Kit? {
 pub fn Verdict.approved(self) -> Kit? {
   match self {
     :right(kit) | :too_large(_, kit) => kit
-    :too_small(_, _, kit) | :unquoted(kit) => kit
+    :right_but_withdrawn(_, kit) | :too_small(_, _, kit) | :unquoted(kit) => kit
   }
 }
 
@@ -80,6 +82,10 @@ pub fn Review.of(
 spec fn Verdict.is_fair(self, year: Year) -> Bool {
   match self {
     :right(quoted) => is_safe(quoted, year)
+    :right_but_withdrawn(quoted, replacement) => quoted.is_withdrawn
+      and is_safe(quoted, year)
+      and is_safe(replacement, year)
+      and (replacement is not some(kit) or quoted.price < kit.price)
     :too_small(quoted, faults, replacement) =>
       not quoted.serves(year) and quoted.has_exactly(faults, year) and is_safe(replacement, year)
     :too_large(quoted, cheaper) =>
@@ -93,12 +99,15 @@ spec fn is_safe(approved: Kit?, year: Year) -> Bool {
   kit.serves(year) and kit.replaces_use(year)
 }
 
-// Nobody pays more than they have to, or goes without while a kit that's still sold would do.
+// Nobody pays more than they have to, or goes without while a kit that's still sold would do. Nor
+// is anybody approved at a price that only a withdrawn kit has.
 spec fn is_cheapest(approved: Kit?, year: Year, catalog: [Kit]) -> Bool {
   choice = approved else return every kit in catalog { kit.is_withdrawn or not kit.serves(year) }
-  catalog.has(choice) and every kit in catalog {
-    if not kit.is_withdrawn and kit.serves(year) { choice.price <= kit.price }
-  }
+  catalog.has(choice)
+    and catalog.any(kit => not kit.is_withdrawn and kit.serves(year) and kit.price == choice.price)
+    and every kit in catalog {
+      if not kit.is_withdrawn and kit.serves(year) { choice.price <= kit.price }
+    }
 }
 
 // Every review's approval is safe and the cheapest, whatever was quoted. That leaves just one
@@ -174,5 +183,11 @@ fn judge(year: Year, quoted: Kit?, chosen: Kit?) -> Verdict {
   faults = quote.faults(year)
   if not faults.is_empty() { return :too_small(quote, faults, chosen) }
   if chosen is some(kit) and kit.price < quote.price { return :too_large(quote, kit) }
+
+  // Approving this quote would give a price that the household only gets by naming it.
+  if quote.is_withdrawn and chosen?.price != quote.price {
+    return :right_but_withdrawn(quote, chosen)
+  }
+
   :right(quote)
 }
