@@ -198,8 +198,9 @@ fn rows_of(printed: Str) -> List<List<Text>> {
 
 // The verdict and the approved kit, as NOTES.md words the rules.
 fn expected_verdict(quoted: Kit?, working: [Kit]) -> (Text, Kit?) {
+  sold = working.filter(kit => not kit.is_withdrawn)
   var best: Kit? = none
-  for kit in working {
+  for kit in sold {
     is_better = best is not some(held)
       or kit.price < held.price
       or (kit.price == held.price and kit.panel_watts > held.panel_watts)
@@ -208,7 +209,13 @@ fn expected_verdict(quoted: Kit?, working: [Kit]) -> (Text, Kit?) {
 
   quote = quoted else return ("not quoted", best)
   if not working.has(quote) { return ("too small", best) }
-  if working.any(kit => kit.price < quote.price) { ("too large", best) } else { ("right", quote) }
+  if sold.any(kit => kit.price < quote.price) { return ("too large", best) }
+  if sold.any(kit => kit.price == quote.price) { ("right", quote) } else { ("right", best) }
+}
+
+// The last kit is always sold, since a catalog with nothing to sell is refused.
+fn catalog_of(offers: [Offer; 6], withdrawn: [Bool; 5]) -> List<Kit> {
+  List.filled_by(6, at => Kit { ..offers[at].kit("K{at}"), is_withdrawn: at < 5 and withdrawn[at] })
 }
 
 test "a spreadsheet's printed verdict and needs agree with the simulation" (
@@ -218,9 +225,10 @@ test "a spreadsheet's printed verdict and needs agree with the simulation" (
   dull_days: DullDays,
   efficiency: Percent,
   named: Grade?,
+  withdrawn: [Bool; 5]?,
 ) {
   runs = [first_run][..] + more_runs.filter_map(run => run)
-  offered = List.filled_by(offers.size, at => offers[at].kit("K{at}"))
+  offered = catalog_of(offers, withdrawn else [false; 5])
   site = uneven_site(dull_days, efficiency)
 
   quote = named.map(at => offered[at])
@@ -236,7 +244,9 @@ test "a spreadsheet's printed verdict and needs agree with the simulation" (
   expect rows_of(findings.text())[0][3..5] == [verdict, approved?.name else "no kit"]
 
   for at, row in rows_of(report.kit_table(case)) {
-    expect (row[5] == "will do") == working.has(offered[at])
+    mark = if offered[at].is_withdrawn { "withdrawn, " } else { "" }
+    expect (row[5] == "{mark}will do") == working.has(offered[at])
+    expect row[5].starts_with("{mark}too small: ") == not working.has(offered[at])
 
     // The printed need is enough, and one watt-hour less isn't. It only counts each hour's average.
     strong = Kit { ..offered[at], inverter_watts: 1000, surge_watts: 1000 }
@@ -253,4 +263,26 @@ test "a spreadsheet's printed verdict and needs agree with the simulation" (
       expect row[4] == "-" and not works(Kit { ..strong, battery_wh: 1_000_000 }, runs, site)
     }
   }
+}
+
+fn report_on(household: inputs.Household, site: Site, offered: [Kit]) -> Text {
+  review = Review.of(household.appliances, :all_year(site), offered, household.quote)
+  var findings = Report.new()
+  findings.add(Case { household, review, catalog: offered })
+  findings.text()
+}
+
+test "withdrawing kits that a household doesn't name is the same to it as deleting them" (
+  runs: [Run; 2],
+  offers: [Offer; 6],
+  withdrawn: [Bool; 5],
+  dull_days: DullDays,
+  named: Grade?,
+) {
+  offered = catalog_of(offers, withdrawn)
+  quote = named.map(at => offered[at])
+  household = inputs.sheet(households_csv(runs, quote?.name else "")).households(offered)[0]
+  kept = offered.filter(kit => not kit.is_withdrawn or quote == kit)
+  site = uneven_site(dull_days, 85)
+  expect report_on(household, site, offered) == report_on(household, site, kept)
 }
