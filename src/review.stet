@@ -137,6 +137,11 @@ fn hourly_choice(year: Year, catalog: [Kit]) -> Kit? {
     kit.meets_brief_loads(year) and kit.surge_watts >= surge_watts
   }
 
+  // No kit that's still sold and works has been left out.
+  prove every kit in catalog {
+    if not kit.is_withdrawn and kit.serves(year) { able_to_start.has(kit) }
+  }
+
   var finalists = List<Kit>()
   by_panels = able_to_start.group_by(kit => kit.panel_watts)
   for panel_watts, offered in by_panels {
