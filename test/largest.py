@@ -69,7 +69,12 @@ originals = table((EXAMPLE / "report.txt").read_text())
 expected = [[f"{copy}-{name}", *rest] for name, *rest in originals for copy in range(COPIES)]
 assert table(report) == expected
 
-# So does each of 2,000 households under twelve different months of sunshine.
+# A thousand withdrawn kits that are free and would serve anyone change none of those verdicts.
+sold = [f"{row},no" for row in (EXAMPLE / "kits.csv").read_text().splitlines()[1:]]
+write("kits.csv", [f"Old {at},0{',1000000000' * 4},yes" for at in range(1000)] + sold, ",withdrawn")
+assert run("kits.csv", EXAMPLE / "sunshine.csv") == report
+
+# Each of 2,000 copies also gets the original's verdict under twelve different months of sunshine.
 MONTHS = "jan feb mar apr may jun jul aug sep oct nov dec".split()
 hours = [row.split(",") for row in (EXAMPLE / "sunshine.csv").read_text().splitlines()[1:]]
 write(
