@@ -37,9 +37,9 @@ and 3 if the output can't be written. It also exits with 2 if the Python wasn't 
 101 if the Python's process is killed.
 
 ## The spreadsheets
-They're CSV files in UTF-8, like those in example/. Every column but `quoted_kit` and `months` has to
-be there, in any order, and others are ignored, though no heading may be there twice. All numbers but
-prices are whole.
+They're CSV files in UTF-8, like those in example/. Every column but `quoted_kit`, `months` and
+`withdrawn` has to be there, in any order, and others are ignored, though no heading may be there twice.
+All numbers but prices are whole.
 
 **Households** has a row for each appliance.
 
@@ -57,7 +57,9 @@ prices are whole.
 | `quoted_kit` | The catalog's kit that was really quoted, on any of the household's rows. If none names one, or the column is missing, the old Python's choice is the quote. |
 
 **Kits** has `kit`, `price`, `panel_watts`, `battery_wh` (the usable capacity), `inverter_watts`, and
-`surge_watts`, which is what the inverter gives while a motor starts.
+`surge_watts`, which is what the inverter gives while a motor starts. It may have `withdrawn` too, in
+which `yes` means that the kit is no longer sold, and `no` or a blank that it's sold. Case doesn't
+matter. Anything else is refused, and so is a catalog whose kits are all withdrawn.
 
 **Sunshine** has `hour` (0 to 23), `clear` and `dull`. Those are the watt-hours that a kilowatt of
 panel delivers in that hour, on a clear day and a dull one. An hour that isn't listed has no sun.
@@ -93,6 +95,29 @@ December's last evening and 240 Wh before January's first dawn, and so needs 690
 week. If that month's panels only just replace its use, a real battery may still be low from the turn
 before, and that isn't counted.
 
+## Kits that are no longer sold
+Keep a kit in the catalog for as long as a sheet names it, and mark it as withdrawn:
+
+    kit,price,panel_watts,battery_wh,inverter_watts,surge_watts,withdrawn
+    Home 200,480,200,1000,300,600,
+    Old 150,300,150,700,300,600,yes
+
+The shortcut never quotes it, and it's never offered in place of a quote or to a household that has
+none. "Every other kit" and "none would do" speak only of the kits that are still sold. `--household`
+still lists it, with a result such as `withdrawn, will do`.
+
+If a sheet names it, it's too small if it would fail, too large if a cheaper kit that's still sold would
+do, and otherwise right. Its explanation says that it's no longer sold. Naming a quote never changes the
+approved price, so **a withdrawn quote can be right while a dearer kit, or no kit, is approved:**
+
+    Household  Quoted    Price  Verdict  Approved   Price
+    Banda      Old 150  300.00  right    Home 200  480.00
+
+    Banda: Old 150 would do, and so would Home 200, which is still sold.
+      The quote is taken from the sheet.
+      Old 150 is no longer sold.
+      Home 200's 200 W panels leave a shortfall of 430 Wh, and it stores 1,000 Wh.
+
 ## What's proved
 The proofs begin with the appliances, kits and sunshine as they were read, and end at the verdict,
 before it's printed. They assume that use and sunshine are even over each hour, that motors start one
@@ -121,30 +146,36 @@ days are dull.
 - The months in which a kit is found to fail are just those whose own week it fails. The turns are just
   those that it fails between two months that it doesn't.
 - If a quote was read from the sheet, that's the kit that's judged, whatever the options.
+- Nobody is told to change to a withdrawn kit. One is only ever quoted or approved if it's the very kit
+  that the sheet names.
 - The search for a shortfall's biggest user finds one that uses the most in that stretch, counting
-  each hour in its own month. The search for the largest kit finds one with the most panels.
+  each hour in its own month. The search for the largest kit finds one that's still sold, with the most
+  panels of those.
 
 ## What's checked on every run
 Nothing is proved about the Python. Each time that its selector is given hourly figures, its answer
 has to be the cheapest kit on offer that meets them, or no kit if none does. A wrong answer stops the
 run, and a right one is proved to pass. Given that check, these are proved of every verdict:
 - An approved kit is in the catalog, it works, and its panels replace the week's use in every month.
-- No cheaper kit in the catalog works. So a quote is right only if nothing cheaper would do, and too
-  large only if it works and so does a cheaper kit.
-- If any kit in the catalog works, one is approved.
+- Its price is that of the cheapest kit that's still sold and works. So a quote is right only if nothing
+  cheaper that's still sold would do, and too large only if it works and so does such a kit.
+- If any kit that's still sold works, one is approved.
 - The approved kit's price is the same whichever kit was quoted, and whether or not the sheet names it.
 
-The old code's quote is only checked to be one of the catalog's kits, since it's whatever it chooses.
+The old code's quote is only checked to be one of the kits that are still sold, since it's whatever it
+chooses.
 
 ## What's only tested
 - That a run reaches a verdict, and which of two kits at one price is approved.
 - The old Python (legacy/solar_sizing.py), and the averages that it's given for the quote.
-- Reading the spreadsheets, including days, hours and months and which ranges are unclear, and matching
-  names to gather a household's rows and find its `quoted_kit`.
+- Reading the spreadsheets, including `withdrawn`, days, hours and months and which ranges are unclear,
+  and matching names to gather a household's rows and find its `quoted_kit`.
+- That the report is unchanged by a `withdrawn` column in which every kit is sold.
 - Which households are seasonal, which month or turn is named on a tie, and the order in which the
   failing times are listed.
 - The report's words, and that it prints the figures and names that were found.
 
-Generated households and catalogs are also compared with a plain simulation of each kit, as far as
-the printed verdict, approved kit and needed battery. Seasonal ones are run through every month and
-turn, and compared on the failing times and the worst month or turn too.
+Generated households and catalogs, with and without withdrawn kits, are also compared with a plain
+simulation of each kit, as far as the printed verdict, approved kit and needed battery. Seasonal
+households are run through every month and turn, and compared on the failing times and the worst month
+or turn too.
