@@ -120,37 +120,46 @@ approved price, so **a withdrawn quote can be right while a dearer kit, or no ki
 
 ## What's proved
 The proofs begin with the appliances, kits and sunshine as they were read, and end at the verdict,
-before it's printed. They assume that use and sunshine are even over each hour, that motors start one
-at a time, and that the dull spell starts on the same day each week, whichever day that is, even across
-a turn. A real kit can fail where those don't hold, as NOTES.md shows. **With any battery at all, brief
-loads are only averaged over the hour,** so a 1 Wh battery passes for a five-minute kettle that the
-panels can't boil.
+before it's printed. So they don't cover a `withdrawn`, `quoted_kit` or `months` column that's ignored
+because its heading is misspelled or has an invisible character in it.
 
-Here a kit *works* if its battery never runs out once it starts full, in any month's repeating week or
-through any one turn, and its inverter carries every hour's load and hardest start in every month. If
-it has no battery, its panels also have to give that load and start in full, in every hour, whichever
-days are dull.
+Here a kit *works* if all of these hold, whichever day the dull spell starts on:
+- Its battery never runs out once it starts full, in any month's repeating week or through any one turn.
+- Its inverter carries every hour's load and hardest start, in every month.
+- If it has no battery, its panels give that load and start in full, in every hour.
+
+A kit that works can still fail in real life, since the proofs make these assumptions. NOTES.md and
+REVIEWS.md have examples.
+- Use and sunshine are even over each hour. **With any battery at all, brief loads are only averaged,**
+  so a 1 Wh battery passes for a five-minute kettle that the panels can't boil.
+- Motors start one at a time.
+- The dull spell starts on the same day each week, even across a turn.
+- An appliance stops at the midnight when its months end, even if its hours run on until morning.
+- By each turn, the battery has recovered from the turn before.
+
+These are proved:
 - Each hour's figures follow the rules in NOTES.md: what an appliance draws in its months, what the
   panels make, and the charging loss. Rounding never favors a kit. An hour's sun and an hour's charge
   are each rounded down to the joule, and a need is rounded up to the Wh.
 - With the same panels, adding an appliance, or another month to one, never lowers the battery capacity
-  that's needed. Nor does it get a refused kit approved. With larger panels the need can be lower, as
+  that's needed. Nor does it make a failing kit work. With larger panels the need can be lower, as
   NOTES.md explains.
 - That capacity is exactly the deepest shortfall over any stretch of time in one month or across one
   turn, however many midnights and week's ends it crosses.
 - A quote is called too small only if that kit would fail at some time of year, and right only if it
-  works. The faults found for it are its own, their figures are true of the month or turn that's found,
-  and no part that would fail is left out. Each is the worst that any time of year and any start of the
-  dull spell bring about. With no battery, the hour that's given is its month's first with the widest
-  gap between the load and the panels.
+  works.
+- Each fault found for a kit is real, and its figures are the year's worst, for the worst dull spell.
+  A failing inverter or surge is never left out, and a kit that runs short of energy always has a
+  `panels`, `battery` or `no battery` fault. For `no battery`, the hour is its month's first with the
+  widest gap between the load and the panels.
 - The months in which a kit is found to fail are just those whose own week it fails. The turns are just
   those that it fails between two months that it doesn't.
 - If a quote was read from the sheet, that's the kit that's judged, whatever the options.
 - Nobody is told to change to a withdrawn kit. One is only ever quoted or approved if it's the very kit
   that the sheet names.
-- The search for a shortfall's biggest user finds one that uses the most in that stretch, counting
-  each hour in its own month. The search for the largest kit finds one that's still sold, with the most
-  panels of those.
+- The search for a shortfall's biggest user finds a row that uses the most in that stretch, counting
+  each hour in its own month.
+- The search for the largest kit finds one with the most panels among those that are still sold.
 
 ## What's checked on every run
 Nothing is proved about the Python. Each time that its selector is given hourly figures, its answer
@@ -159,7 +168,8 @@ run, and a right one is proved to pass. Given that check, these are proved of ev
 - An approved kit is in the catalog, it works, and its panels replace the week's use in every month.
 - Its price is that of the cheapest kit that's still sold and works. So a quote is right only if nothing
   cheaper that's still sold would do, and too large only if it works and so does such a kit.
-- If any kit that's still sold works, one is approved.
+- A household is approved a kit if any that's still sold works, and otherwise none. The approved kit may
+  be its own withdrawn quote, if that works and has the same price.
 - The approved kit's price is the same whichever kit was quoted, and whether or not the sheet names it.
 
 The old code's quote is only checked to be one of the kits that are still sold, since it's whatever it
