@@ -69,3 +69,64 @@ README.md or NOTES.md names all of these but case 5. I ran each, and each could 
    since the shortcut now quotes Home 200. Only `quoted_kit` keeps the real quote.
 
 The cases that the owner has already decided in NOTES.md aren't listed again.
+
+## 2027-01-09, at 7f4d227
+A second look at the same code, so the two bugs and eight cases above are still open. I found two more small
+bugs, both in names, and none in the calculation. The cases use example/'s kits, sunshine and households'
+heading, and the default options, unless they say otherwise.
+
+### What I tried
+- The explanations of 4,000 generated households against a calculation of my own: the shortcut's request,
+  the weekly loss, the biggest user, each peak and its motor, the `no battery` gap, the approved kit's
+  margin, and the month, turn and dull spell of each. All agreed.
+- Rule 11, on 1,000 generated households. With no kit withdrawn, the report and `--household` are byte for
+  byte those of a build from before the ticket (7d11553). The 24 given cases pass too.
+- Names with look-alike, control and right-to-left characters, blank headings, and the line numbers of
+  errors after cells with line breaks.
+- The release when it's moved, reached by a link or the PATH, given no environment or a misleading one for
+  Python, started with a closed stream, or run 16 times at once.
+- 10,000 households with 200 kits (8 s), and 10,000 seasonal rows with 1,000 kits and `--household` (1 s).
+
+### Bugs
+**1. A curled apostrophe can still split a household, so a kit that's too small is called right.** The second
+row has ʻ (U+02BB), which is how Uzbek writes it, and which looks just like ‘ (U+2018):
+
+    O'ktam,television,,60,daily,18-22,,,
+    Oʻktam,light,4,5,daily,18-22,,,
+
+- Right: one household, and "Home 100 is too small. Use Home 200.", as it is with U+2018. NOTES.md says that
+  names match whatever "their invisible characters or the curl of their apostrophes".
+- Seen: two households, both "right", with Home 100 and Light 50. The exit code is 0, with no warning.
+- U+201B splits one too, and so does an invisible control character such as U+001F or U+007F, though that's
+  printed as �. So does a no-break hyphen (U+2011) in `Ait-Ali`, of which NOTES.md says nothing.
+
+**2. An invisible direction mark spoils a name in the explanations.** Put U+200E after `Home 200` in the
+catalog, as pasting can, and give the row `A,tv,,80,daily,18-22,,,`.
+
+- Right: "Use Home 200." NOTES.md allows invisible characters in names, and the table above it prints this
+  name cleanly.
+- Seen: "Use Home 200�." and "Home 200�'s 200 W panels". An Arabic household's name that ends with U+200F
+  gets a � too. No verdict is affected.
+
+### For the owner to decide
+I ran each of these, and each could hurt a user.
+
+1. **`mon-mon` is Monday alone,** though "Monday to Monday" often means every day. An 80 W television for
+   `18-22` is then approved Home 100, where `daily` needs Home 200. `jul-jul` is July alone in the same way.
+   NOTES.md gives that rule for months only, and `06:00-06:00` is refused for just this doubt.
+2. **A night that's written as two ranges isn't one night.** A 70 W sound system on `sat` for `20-04` needs
+   560 Wh, and is approved Home 200. For `20-24 00-04`, the small hours go to Saturday morning, and
+   Home 100 is approved with 500 Wh.
+3. **A motor that runs without stopping is started again every hour,** and `starts_per_hour` can't be 0. Take a
+   100 W pump that starts at 1,450 W and runs `daily 11-19`, and a 60 W television for `daily 18-22`. A quote of
+   Farm 600 (750.00) is too small for a start at 18:00, and Max 800 (1,800.00) is approved. Put the pump's
+   later hours on a row with no `start_watts`, and Farm 600 is right. README.md doesn't mention that way.
+4. **A shortfall of nine days reads as two.** Take 100 W for `mon-fri 00-24` in `dec`, 100 W for `sat-wed 00-24`
+   in `jan`, and the quote `T,1,550,4000,300,600`. The report says that 6,236 Wh "builds up from Monday 00:00
+   to Wednesday 08:00", but those 56 hours can only use 5,600 Wh. It means the Wednesday after.
+5. **A surge fault can blame the wrong appliance.** A 700 W kettle and a 10 W fan that starts at 12 W share an
+   hour, and Home 200 is quoted. The report says that "starting the fan takes 712 W", though the kettle alone is
+   over the 600 W surge.
+6. **A misspelled `months` heading in the sunshine can pass too.** Under `month`, rows for hours 18 and 19 in
+   `may-aug` (300,100 and 200,50) count all year. With Home 200, an 80 W television for `daily 18-22` is then
+   said to need 315 Wh, and not 430 Wh.
