@@ -882,3 +882,68 @@ test "a withdrawn quote that works is right, but is approved only at a price tha
     expect run_command(plain_run) == CommandResult { stdout: "{expected}\n" }
   })
 }
+
+const old_150 = "Old 150,300,150,700,300,600,yes"
+
+// The example's kits, which are all still sold, and then one more row.
+fn kits_with(heading: Str, row: Str) -> Text {
+  sold = kits_csv.lines()[1..].map(line => "{line},\n").join("")
+  "{kits_csv.lines()[0]},{heading}\n{sold}{row}\n"
+}
+
+test "no column is lost to an unseen character in its heading" with scenarios {
+  rows = """
+    household,appliance,count,\u{a0}watts,days,hours,minutes_per_hour,start_watts,starts_per_hour,quoted_kit\u{200b}
+    Banda,television,,60,daily,18:00-22:00,,,,
+    Banda,light,4,5,daily,18:00-22:00,,,,
+    Chirwa,television,,60,daily,18:00-22:00,,,,Max 800
+    """
+  hours = sunshine_csv.lines()[1..].map(row => "{row},\n").join("")
+  expected = """
+    Household  Quoted       Price  Verdict    Approved   Price
+    Banda      Home 100    260.00  too small  Home 200  480.00
+    Chirwa     Max 800   1,800.00  too large  Home 100  260.00
+
+    Banda: Home 100 is too small. Use Home 200.
+      The shortcut asked for 95 W of panels, 320 Wh of battery and 80 W of inverter.
+      Home 100 fails in every month.
+      In January, Home 100's 100 W panels leave a shortfall of 695 Wh, and it stores only 500 Wh.
+      That builds up from Sunday 18:00 to Tuesday 22:00, if the dull days start on Monday.
+      The biggest user in that time is the television.
+      In January, Home 200's 200 W panels leave a shortfall of 430 Wh, and it stores 1,000 Wh.
+
+    Chirwa: Max 800 is too large. Home 100 saves 1,540.00.
+      The quote is taken from the sheet.
+      In January, Home 100's 100 W panels leave a shortfall of 455 Wh, and it stores 500 Wh.
+    """
+  with_example(() => {
+    write_file("kits.csv", kits_with(each("withdrawn\u{a0}", "withdrawn\u{200b}"), old_150))
+    expect run_command(example) == CommandResult { stdout: example_report }
+
+    write_file("households.csv", rows)
+    write_file(
+      "sunshine.csv",
+      "hour,clear,dull,\u{200e}Months\n{hours}18,300,100,may-aug\n19,200,50,may-aug\n",
+    )
+    expect run_command(example) == CommandResult { stdout: "{expected}\n" }
+  })
+}
+
+test "two headings that read the same are refused" with scenarios {
+  with_example(() => {
+    write_file("households.csv", "{households_csv.lines()[0]},months,months\u{a0}\n")
+    expect run_command(example) == CommandResult {
+      exit_code: 2,
+      stderr: "evening-load: households.csv: line 1: two columns have the same name\n",
+    }
+  })
+}
+
+test "a misspelled heading isn't guessed at, but is named with its sheet" with scenarios {
+  with_example(() => {
+    write_file("k.csv", kits_with("withdraw", old_150))
+    ran = run_command(example.replace("kits.csv", "./k.csv"))
+    expect ran.exit_code == 0 and ran.stdout.contains("Banda: Home 100 is too small. Use Old 150.")
+    expect ran.stderr == "evening-load: ./k.csv: ignoring the column \"withdraw\"\n"
+  })
+}
