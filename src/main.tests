@@ -947,3 +947,95 @@ test "a misspelled heading isn't guessed at, but is named with its sheet" with s
     expect ran.stderr == "evening-load: ./k.csv: ignoring the column \"withdraw\"\n"
   })
 }
+
+// Each sheet has all of its columns, and its optional ones change the report.
+table SheetFile | file: Str {
+  households    | "households.csv"
+  kits          | "kits.csv"
+  sunshine      | "sunshine.csv"
+}
+
+fn SheetFile.lines(self) -> List<Text> {
+  text: Text = match self {
+    :households => with_months("Banda,television,2,40,daily,18-22,50,90,2,jun-aug,Max 800")
+    :kits => kits_with("withdrawn", old_150)
+    :sunshine => seasons_sunshine_csv
+  }
+
+  text.lines().map(line => Text(line))
+}
+
+fn SheetFile.headings(self) -> List<Text> { @lines()[0].split(',').map(heading => Text(heading)) }
+
+// Any headings beyond the sheet's own get columns of their own, which are filled with question
+// marks.
+fn SheetFile.write(self, headings: [Text]) {
+  more_cells = ",?".repeat(headings.size - @headings().size)
+  rows = @lines()[1..].map(row => "{row}{more_cells}\n").join("")
+  write_file(@file, "{headings.map(heading => "\"{heading}\"").join(",")}\n{rows}")
+}
+
+fn with_every_column(scene: fn()) {
+  with_example(() => {
+    for sheet in SheetFile.all { sheet.write(sheet.headings()) }
+    scene()
+  })
+}
+
+test "headings match just as names do, in every sheet" (
+  sheet: SheetFile,
+  typing: Typing,
+  repeated: u8,
+) with scenarios {
+  with_every_column(() => {
+    report = run_command(example).stdout
+    retyped = sheet.headings().map(heading => typing.of(heading))
+    sheet.write(retyped)
+    expect run_command(example) == CommandResult { stdout: report }
+
+    sheet.write(sheet.headings() + [retyped[repeated % retyped.size]])
+    expect run_command(example) == CommandResult {
+      exit_code: 2,
+      stderr: "evening-load: {sheet.file}: line 1: two columns have the same name\n",
+    }
+  })
+}
+
+// A heading from any of the sheets, which may have lost a letter.
+data StrayHeading { sheet: SheetFile, column: u8, lost_letter: u8?, is_upper: Bool }
+
+fn StrayHeading.typed(self) -> Text {
+  headings = @sheet.headings()
+  var letters = headings[@column % headings.size].char_list()
+  if @lost_letter is some(at) { _ = letters.remove(at % letters.size) }
+  spelled = letters.map(letter => "{letter}").join("")
+  if @is_upper { spelled.upper_ascii() } else { spelled }
+}
+
+test "each column that isn't read is named once, and changes nothing else" (
+  strays: [(SheetFile, StrayHeading); 5],
+  blank: Typing,
+  shows_one_household: Bool,
+) with scenarios {
+  command = if shows_one_household { "{example} --household banda" } else { example }
+  with_every_column(() => {
+    report = run_command(command).stdout
+    var warnings = ""
+    for sheet in SheetFile.all {
+      var headings = sheet.headings() + [blank.of(" "), ""]
+      for (target, stray) in strays {
+        heading = stray.typed()
+        if target != sheet or headings.any(other => other.equals_no_case_ascii(heading)) {
+          continue
+        }
+
+        headings.push(heading)
+        warnings.add("evening-load: {sheet.file}: ignoring the column \"{heading}\"\n")
+      }
+
+      sheet.write(headings)
+    }
+
+    expect run_command(command) == CommandResult { stdout: report, stderr: warnings }
+  })
+}
