@@ -41,6 +41,7 @@
 9. A kit with no battery is never approved if its panels alone can't run and start all that I have on.
 10. I'm never told to change to a kit that's no longer sold.
 11. If no kit is withdrawn, the `withdrawn` column changes nothing in my report.
+12. A column that has a heading is either read, or I'm told that it wasn't.
 
 ## Other rules
 - A start lasts three seconds, and its extra energy counts in every hour that the motor is on.
@@ -71,10 +72,9 @@
   explanation begins "The quote is taken from the sheet.", and never speaks of the shortcut.
 - A `quoted_kit` that isn't in the catalog, or a second, different one for a household, stops the run,
   even if `--household` asks for someone else.
-- If no row names a kit, or the column's heading is misspelled, the quote is whatever the old Python
-  chooses from the kits that are still sold. It's given every appliance as if used all year, and the
-  unrounded mean of the twelve months' sunshine. So `--dull-days` can change it, and so can withdrawing
-  a kit.
+- If no row names a kit, the quote is whatever the old Python chooses from the kits that are still sold.
+  It's given every appliance as if used all year, and the unrounded mean of the twelve months'
+  sunshine. So `--dull-days` can change it, and so can withdrawing a kit.
 - If the selector is given hourly figures and chooses a kit that doesn't meet them, a dearer one than
   is needed, or none when one would do, the run stops and no report is printed.
 - A quote that works and is still sold is only changed for a cheaper kit. Between replacements of one
@@ -85,13 +85,15 @@
   is, the report gives the faults of the kit still sold with the most panels, then battery, then surge.
 - A shortfall or a weekly loss is given for the dull spell that makes it worst.
 - The "biggest user" is the row that takes the most energy during the shortfall.
-- Names of households and kits match whatever their case, the kind and number of spaces around or
-  between their words, their invisible characters or the curl of their apostrophes. A name with
+- Names of households and kits, and headings, match whatever their case, the kind and number of spaces
+  around or between their words, their invisible characters or the curl of their apostrophes. One with
   nothing to see is blank. Households are reported in the order in which they first appear.
 - A price's point is always a decimal point, so 1.800 is 1.80.
-- Months are written by their first three letters, and `jan-jan` is January alone. If the `months`
-  heading is misspelled, every row counts all year.
-- If the `withdrawn` heading is misspelled, every kit counts as still sold.
+- Months are written by their first three letters, and `jan-jan` is January alone.
+- The warnings of ignored columns come just before the report, in the order households, kits, sunshine.
+  Each has the heading as it was typed, without the spaces around it. A run that stops with no report
+  gives none.
+- A sheet may have several blank headings, unless two hold the very same spaces or invisible characters.
 - Hours or months that overlap in one row count once. A range such as 06:00-06:00 is refused as
   unclear.
 - A range whose hours are both from 1 to 12 is refused if either has one digit, as in `9-5` or

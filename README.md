@@ -38,8 +38,13 @@ and 3 if the output can't be written. It also exits with 2 if the Python wasn't 
 
 ## The spreadsheets
 They're CSV files in UTF-8, like those in example/. Every column but `quoted_kit`, `months` and
-`withdrawn` has to be there, in any order, and others are ignored, though no heading may be there twice.
+`withdrawn` has to be there, in any order. Headings are matched as names are, and no two may match.
 All numbers but prices are whole.
+
+Any other column is ignored, and so is one of those three if it's misspelled. A run that prints a report
+names each on standard error, unless its heading is blank. The report and the exit code stay the same.
+
+    evening-load: k.csv: ignoring the column "withdraw"
 
 **Households** has a row for each appliance.
 
@@ -121,7 +126,7 @@ approved price, so **a withdrawn quote can be right while a dearer kit, or no ki
 ## What's proved
 The proofs begin with the appliances, kits and sunshine as they were read, and end at the verdict,
 before it's printed. So they don't cover a `withdrawn`, `quoted_kit` or `months` column that's ignored
-because its heading is misspelled or has an invisible character in it.
+because its heading is misspelled.
 
 Here a kit *works* if all of these hold, whichever day the dull spell starts on:
 - Its battery never runs out once it starts full, in any month's repeating week or through any one turn.
@@ -180,6 +185,7 @@ chooses.
 - The old Python (legacy/solar_sizing.py), and the averages that it's given for the quote.
 - Reading the spreadsheets, including `withdrawn`, days, hours and months and which ranges are unclear,
   and matching names to gather a household's rows and find its `quoted_kit`.
+- Matching headings, and the warning for each column that's ignored.
 - That the report is unchanged by a `withdrawn` column in which every kit is sold.
 - Which households are seasonal, which month or turn is named on a tie, and the order in which the
   failing times are listed.

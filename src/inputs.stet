@@ -10,6 +10,9 @@ import ./sunshine { DullDays, PanelWatts, Sunshine, Yield }
 
 pub data Invalid { message: Text }
 
+// What a sheet holds, and the headings of the columns that weren't read, as they were typed.
+pub data Parsed<T> { value: T, ignored: List<Text> }
+
 // `quote` is the kit that the sheet names, if it names one.
 pub data Household { name: Text, appliances: List<Appliance>, quote: Kit? = none }
 
@@ -55,9 +58,9 @@ SunshineRow is csv.Csv
 
 // A household's rows needn't be together. Names are matched loosely, since a household that was
 // split in two by a capital letter would be sold too small a kit.
-pub fn sheet(text: Str) -> Sheet {
+pub fn sheet(text: Str) -> Parsed<Sheet> {
   var by_name = Map<Text, Household>(), mentions = List<Mention>()
-  for_each_row<ApplianceRow>(text, (row, line) => {
+  ignored = for_each_row<ApplianceRow>(text, (row, line) => {
     name = required_name(row.household, "household")
     household_key = names.key(name)
     edit household = by_name.get_or_insert(household_key, Household { name, appliances: [] })
@@ -70,7 +73,7 @@ pub fn sheet(text: Str) -> Sheet {
     if not kit_key.is_empty() { mentions.push(Mention { line, household_key, kit_key }) }
   })
 
-  Sheet { by_name, mentions }
+  Parsed { value: Sheet { by_name, mentions }, ignored }
 }
 
 pub fn Sheet.households(take self, listed: [Kit]) -> List<Household> {
@@ -111,9 +114,9 @@ fn ApplianceRow.to_appliance(self) -> Appliance {
   }
 }
 
-pub fn catalog(text: Str) -> List<Kit> {
+pub fn catalog(text: Str) -> Parsed<List<Kit>> {
   var listed = List<Kit>(), keys = Set<Text>()
-  for_each_row<KitRow>(text, (row, _) => {
+  ignored = for_each_row<KitRow>(text, (row, _) => {
     kit = row.to_kit()
     if not keys.add(names.key(kit.name)) { fail Invalid { message: "kit: is listed twice" } }
     if kit.surge_watts < kit.inverter_watts {
@@ -125,7 +128,7 @@ pub fn catalog(text: Str) -> List<Kit> {
 
   if listed.is_empty() { fail Invalid { message: "there are no kits" } }
   if listed.all(kit => kit.is_withdrawn) { fail Invalid { message: "every kit is withdrawn" } }
-  listed
+  Parsed { value: listed, ignored }
 }
 
 fn KitRow.to_kit(self) -> Kit {
@@ -145,10 +148,10 @@ fn KitRow.to_kit(self) -> Kit {
 }
 
 // An hour that isn't listed for a month has no sun in it.
-pub fn sunshine_figures(text: Str, dull_days: DullDays) -> ByMonth<Sunshine> {
+pub fn sunshine_figures(text: Str, dull_days: DullDays) -> Parsed<ByMonth<Sunshine>> {
   var figures = List.filled(12, Sunshine { clear: [0; 24], dull: [0; 24], dull_days })
   var listed = Set<(Month, Int)>(), is_seasonal = false
-  for_each_row<SunshineRow>(text, (row, _) => {
+  ignored = for_each_row<SunshineRow>(text, (row, _) => {
     counted = months_in(row.months)
     if counted != every_month { is_seasonal = true }
     for at, month in Month.all {
@@ -164,7 +167,7 @@ pub fn sunshine_figures(text: Str, dull_days: DullDays) -> ByMonth<Sunshine> {
     fail Invalid { message: "the week has no sunshine at all in {dark.title}" }
   }
 
-  if is_seasonal { :monthly(figures) } else { :all_year(figures[0]) }
+  Parsed { value: if is_seasonal { :monthly(figures) } else { :all_year(figures[0]) }, ignored }
 }
 
 fn months_in(cell: Str?) -> Months {
@@ -179,12 +182,21 @@ fn required_name(cell: Str, column: Str) -> Text {
 
 fn on_line(line: Size, message: Str) -> Invalid { Invalid { message: "line {line}: {message}" } }
 
-// `handle` is given each row and the line that it starts on.
-fn for_each_row<Row: csv.Csv + Owned>(text: Str, handle: fn(Row, Size) fails Invalid) {
+// `handle` is given each row and the line that it starts on. Returns the headings of the columns
+// that a Row has no field for, apart from blank ones.
+fn for_each_row<Row: csv.Csv + Owned>(
+  text: Str,
+  handle: fn(Row, Size) fails Invalid,
+) -> List<Text> {
   {
     var reader = csv.named_reader(text, ',')
-    reader.rename_columns(name => name.trim().lower_ascii())
-    for column in csv.column_names<Row>() {
+    columns = csv.column_names<Row>()
+    ignored = reader.names
+      .filter(heading => not names.key(heading).is_empty() and not columns.has(names.key(heading)))
+      .map(heading => Text(unicode.trim(heading)))
+
+    reader.rename_columns(heading => names.key(heading))
+    for column in columns {
       if not reader.names.has(column) and not optional_columns.has(column) {
         fail Invalid { message: "there's no column named {column}" }
       }
@@ -196,6 +208,8 @@ fn for_each_row<Row: csv.Csv + Owned>(text: Str, handle: fn(Row, Size) fails Inv
       row = reader.decode<Row>(options)
       handle(row, reader.line) catch e { fail on_line(reader.line, e.message) }
     }
+
+    ignored
   } catch e {
     fail match e {
       Invalid(invalid) => invalid

@@ -10,7 +10,7 @@ fn message_of(read: fn() fails Invalid) -> Text {
   "accepted"
 }
 
-fn households(text: Str) -> List<Household> { sheet(text).households(offered()) }
+fn households(text: Str) -> List<Household> { sheet(text).value.households(offered()) }
 
 fn offered() -> List<Kit> {
   [samples.kit("Home 100", 1, 1, 1), samples.kit("Max", 2, 2, 2)]
@@ -95,7 +95,7 @@ test "a row that has lost a cell is refused, and not skipped" {
 test "spaces around headings and cells are ignored" {
   text = appliance_header + "A,tv,2,5,daily,06-08,,,"
   expect households(text.replace(",", " , ")) == households(text)
-  expect catalog(kit_header + "\u{a0}S , 9.5 , 50 , 99 , 300 , 600")
+  expect catalog(kit_header + "\u{a0}S , 9.5 , 50 , 99 , 300 , 600").value
     == [samples.kit("S", 9.50, 50, 99)]
 }
 
@@ -125,7 +125,8 @@ test "a household can't have more rows than the sums have room for" {
 test "a catalog's columns may be in any order or case, with others beside them" {
   text =
     "Price,Kit,notes,panel_watts,battery_wh,inverter_watts,surge_watts\n9.5,S,new,50,99,300,600"
-  expect catalog(text) == [samples.kit("S", 9.50, 50, 99)]
+  expect catalog(text).value == [samples.kit("S", 9.50, 50, 99)]
+  expect catalog(text).ignored == ["notes"]
 }
 
 test "a bad catalog is refused" {
@@ -138,7 +139,8 @@ test "a bad catalog is refused" {
 // There's a kit for each cell of the `withdrawn` column.
 fn withdrawals(cells: [Str]) -> List<Bool> {
   rows = List.filled_by(cells.size, at => "K{at},1,1,1,1,1,{cells[at]}\n")
-  catalog(kit_header.replace("\n", ", Withdrawn\n") + rows.join("")).map(kit => kit.is_withdrawn)
+  catalog(kit_header.replace("\n", ", Withdrawn\n") + rows.join("")).value
+    .map(kit => kit.is_withdrawn)
 }
 
 test "a kit is withdrawn by a yes in any case, and sold with a no or a blank" {
@@ -159,7 +161,7 @@ test "a catalog with nothing left to sell is refused" {
 
 test "hours that aren't listed have no sun" {
   figures =
-    sunshine_figures("hour,clear,dull\n12,900,200\n11,800,100\n", 2).in_month(each(Month.all))
+    sunshine_figures("hour,clear,dull\n12,900,200\n11,800,100\n", 2).value.in_month(each(Month.all))
   expect figures.clear[10..14] == [0, 800, 900, 0] and figures.dull[10..14] == [0, 100, 200, 0]
 }
 
@@ -184,7 +186,7 @@ test "an appliance's months are read, and anything else is refused with its line
 }
 
 fn monthly_figures(rows: Str, dull_days: DullDays = 2) -> ByMonth<Sunshine> {
-  sunshine_figures("months,hour,clear,dull\n" + rows, dull_days)
+  sunshine_figures("months,hour,clear,dull\n" + rows, dull_days).value
 }
 
 test "a row of sunshine only counts in its months" {

@@ -7,7 +7,7 @@ import io
 import system
 import ./battery { Percent, Site }
 import ./explain { Case }
-import ./inputs { Household, Invalid }
+import ./inputs { Household, Invalid, Parsed }
 import ./names
 import ./report { Report }
 import ./review { Review }
@@ -39,9 +39,16 @@ Options is cli.Cli {
 // Each case holds the message for the user.
 type Failure = python_failed(Text) | bad_input(Text) | write_failed(Text)
 
-fn read<T: Owned>(file: cli.File, parse: fn(Str) -> T fails Invalid) -> T {
+// Adds a warning for each column that's ignored.
+fn read<T: Owned>(
+  file: cli.File,
+  edit warnings: Set<Text>,
+  parse: fn(Str) -> Parsed<T> fails Invalid,
+) -> T {
   text = io.read_text(file.path()) catch e { fail Failure.bad_input("{e.unquoted()}") }
-  parse(text) catch e { fail invalid_in(file, e) }
+  Parsed { value, ignored } = parse(text) catch e { fail invalid_in(file, e) }
+  warnings.extend(ignored.map(heading => "{file}: ignoring the column \"{heading}\""))
+  value
 }
 
 fn invalid_in(file: cli.File, invalid: Invalid) -> Failure {
@@ -84,10 +91,12 @@ fn report_on_one(name: Str, households: [Household], sites: Sites, catalog: [Kit
 }
 
 fn run(options: Options) {
-  sheet = read(options.households, text => inputs.sheet(text))
-  catalog = read(options.kits, text => inputs.catalog(text))
+  var warnings = Set<Text>()
+  sheet = read(options.households, edit warnings, text => inputs.sheet(text))
+  catalog = read(options.kits, edit warnings, text => inputs.catalog(text))
   households = sheet.households(catalog) catch e { fail invalid_in(options.households, e) }
-  skies = read(options.sunshine, text => inputs.sunshine_figures(text, options.dull_days))
+  skies =
+    read(options.sunshine, edit warnings, text => inputs.sunshine_figures(text, options.dull_days))
   sites = skies.map(sunshine => Site { sunshine, charge_efficiency: options.charge_efficiency })
 
   output = if options.household is some(name) {
@@ -96,14 +105,15 @@ fn run(options: Options) {
     report_on_all(households, sites, catalog)
   }
 
+  // These go first, since a reader that stops early, as head does, ends the program.
+  for warning in warnings { Log.line(line_for(warning)) }
   io.with_stdout(add => add(output)) catch e {
     fail Failure.write_failed("the output is incomplete: {e.text()}")
   }
 }
 
-fn report_error(exit_code: u8, message: Str) -> u8 {
-  io.report(exit_code, "evening-load: {system.unquoted_line(message)}")
-}
+fn line_for(message: Str) -> LogLine { "evening-load: {system.unquoted_line(message)}" }
+fn report_error(exit_code: u8, message: Str) -> u8 { io.report(exit_code, line_for(message)) }
 
 fn main() -> u8 {
   options = cli.read<Options>("evening-load") catch e { return cli.report(e) }

@@ -284,21 +284,21 @@ test "names match just when they read the same, wherever they're compared" (
   rows = [first, second].flat_map(
     typing => distinct_names.map(name => "\"{typing.of(name)}\",lamp,,5,daily,18-22,,,\n")
   )
-  households = inputs.sheet("{heading}\n{rows.join("")}").households([])
+  households = inputs.sheet("{heading}\n{rows.join("")}").value.households([])
   expect households.map(household => household.appliances.size) == distinct_names.map(_ => 2)
 
   sites = samples.sample_sites(dull_days: 2)
-  catalog = inputs.catalog(kits_csv)
+  catalog = inputs.catalog(kits_csv).value
   for at, name in distinct_names {
     expect report_on_one(second.of(name), households, sites, catalog)
       == report_on_one(households[at].name, households[at..at + 1], sites, catalog)
   }
 
   listed = kits_csv + distinct_names.map(name => "\"{first.of(name)}\",1,1,1,1,1\n").join("")
-  expect inputs.catalog(listed).size == catalog.size + distinct_names.size
+  expect inputs.catalog(listed).value.size == catalog.size + distinct_names.size
   for name in distinct_names {
     quoting = with_quotes("Ada,lamp,,5,daily,18-22,,,,\"{second.of(name)}\"")
-    quote = inputs.sheet(quoting).households(inputs.catalog(listed))[0].quote
+    quote = inputs.sheet(quoting).value.households(inputs.catalog(listed).value)[0].quote
     expect quote?.name == unicode.trim(first.of(name))
   }
 
@@ -1037,5 +1037,21 @@ test "each column that isn't read is named once, and changes nothing else" (
     }
 
     expect run_command(command) == CommandResult { stdout: report, stderr: warnings }
+  })
+}
+
+test "a warning has the heading as it was typed, on one line" with scenarios {
+  with_example(() => {
+    write_file("kits.csv", kits_with("\" Agent's\nNotes\u{a0}\"", old_150))
+    expect run_command(example).stderr
+      == "evening-load: kits.csv: ignoring the column \"Agent's\\x0aNotes\"\n"
+  })
+}
+
+test "a run that's refused gives only its reason, and no warning" with scenarios {
+  with_example(() => {
+    write_file("kits.csv", kits_with("withdraw", old_150))
+    expect run_command("{example} --household Zed")
+      == CommandResult { exit_code: 2, stderr: "evening-load: there's no household named Zed\n" }
   })
 }

@@ -1,4 +1,4 @@
-// How the names of households and kits are compared.
+// How the names of households, kits and columns are compared.
 import unicode
 
 // Phones and word processors put these in place of a straight apostrophe.

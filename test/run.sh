@@ -33,6 +33,13 @@ expect_exit 3 to_full_disk "$PROGRAM" "$example/households.csv" \
   --kits "$example/kits.csv" --sunshine "$example/sunshine.csv"
 expect_text err 'the output is incomplete'
 
+# An ignored column is named even if the report's reader has gone, and a lost warning costs no report.
+sed 's/$/,notes/' "$example/kits.csv" > k.csv
+"$PROGRAM" "$example/households.csv" --kits k.csv --sunshine "$example/sunshine.csv" 2> err | true
+expect_text err 'evening-load: k.csv: ignoring the column "notes"'
+"$PROGRAM" "$example/households.csv" --kits k.csv --sunshine "$example/sunshine.csv" > out 2> /dev/full
+diff "$example/report.txt" out
+
 expect_exit 2 "$PROGRAM" missing --kits missing --sunshine missing
 expect_text err 'no such file or folder'
 
