@@ -220,11 +220,53 @@ test "a household isn't split by how its name was typed" with scenarios {
     ("Mary Banda", "Mary\u{a0}Banda"),
     ("Banda", "\u{200e}Banda"),
     ("Ng'ang'a", "Ng\u{2019}ang\u{2019}a"),
+    ("O'ktam", "O\u{2bb}ktam"),
   )
   rows = households_csv.replace("Banda,television", "{name},television")
   with_example(() => {
     write_file("households.csv", rows.replace("Banda,light", "{retyped},light"))
     expect verdict_row("", name) == "{name} Home 100 260.00 too small Home 200 480.00"
+  })
+}
+
+test "look-alike apostrophes and hyphens, and control characters, split no household"
+    with scenarios {
+  rows = """
+    O'ktam,television,,60,daily,18-22,,,,
+    O\u{2bb}ktam,light,1,5,daily,18-22,,,,
+    O\u{201b}ktam,light,1,5,daily,18-22,,,,
+    O`ktam,light,1,5,daily,18-22,,,,
+    O\u{b4}ktam,light,1,5,daily,18-22,,,,
+    Ait-Ali,television,,60,daily,18-22,,,,
+    Ait\u{2011}Ali,light,1,5,daily,18-22,,,,
+    Ait\u{2013}Ali,light,1,5,daily,18-22,,,,
+    Ait-Ali\u{7f},light,1,5,daily,18-22,,,,
+    Ait\u{1f}-Ali,light,1,5,daily,18-22,,,,Sun\u{2010}Up
+    Oktam,light,1,5,daily,18-22,,,,
+    Ait Ali,light,1,5,daily,18-22,,,,
+    """
+  expected = """
+    Household  Quoted       Price  Verdict    Approved   Price
+    O'ktam     Home 100    260.00  too small  Home 200  480.00
+    Ait-Ali    Sun-Up    2,000.00  too large  Home 200  480.00
+    Oktam      Light 50    120.00  right      Light 50  120.00
+    Ait Ali    Light 50    120.00  right      Light 50  120.00
+
+    O'ktam: Home 100 is too small. Use Home 200.
+      The shortcut asked for 98 W of panels, 320 Wh of battery and 80 W of inverter.
+      Home 100's 100 W panels leave a shortfall of 695 Wh, and it stores only 500 Wh.
+      That builds up from Sunday 18:00 to Tuesday 22:00, if the dull days start on Monday.
+      The biggest user in that time is the television.
+      Home 200's 200 W panels leave a shortfall of 430 Wh, and it stores 1,000 Wh.
+
+    Ait-Ali: Sun-Up is too large. Home 200 saves 1,520.00.
+      The quote is taken from the sheet.
+      Home 200's 200 W panels leave a shortfall of 430 Wh, and it stores 1,000 Wh.
+    """
+  with_example(() => {
+    write_file("households.csv", with_quotes(rows))
+    write_file("kits.csv", kits_csv + "Sun-Up,2000,800,4000,1500,3000\n")
+    expect run_command(example) == CommandResult { stdout: "{expected}\n" }
   })
 }
 
