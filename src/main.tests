@@ -287,6 +287,10 @@ table Unseen      | typed: Str {
   end_of_embed    | "\u{202c}"
   soft_hyphen     | "\u{ad}"
   byte_order_mark | "\u{feff}"
+  null            | "\u{0}"
+  unit_separator  | "\u{1f}"
+  delete          | "\u{7f}"
+  high_control    | "\u{92}"
 }
 
 table Apostrophe | typed: Str {
@@ -294,12 +298,28 @@ table Apostrophe | typed: Str {
   opening        | "\u{2018}"
   closing        | "\u{2019}"
   letter         | "\u{2bc}"
+  grave          | "`"
+  acute          | "\u{b4}"
+  turned_comma   | "\u{2bb}"
+  reversed       | "\u{201b}"
+  prime          | "\u{2032}"
+}
+
+table Hyphen  | typed: Str {
+  plain       | "-"
+  true_hyphen | "\u{2010}"
+  no_break    | "\u{2011}"
+  figure_dash | "\u{2012}"
+  en_dash     | "\u{2013}"
+  em_dash     | "\u{2014}"
+  minus       | "\u{2212}"
 }
 
 data Typing {
   space: Space,
   unseen: Unseen,
   apostrophe: Apostrophe,
+  hyphen: Hyphen,
   is_padded: Bool,
   is_upper: Bool,
   splits_accents: Bool,
@@ -310,12 +330,13 @@ fn Typing.of(self, name: Str) -> Text {
   if @is_upper { spelled = unicode.upper(spelled) }
   if @splits_accents { spelled = unicode.nfd(spelled) }
   marked = spelled.char_list().map(c => "{@unseen.typed}{c}").join("") + @unseen.typed
-  marked.replace(" ", @space.typed).replace("'", @apostrophe.typed)
+  marked.replace(" ", @space.typed).replace("'", @apostrophe.typed).replace("-", @hyphen.typed)
 }
 
 // Each differs from the first in one way that a reader would see.
 const distinct_names: List<Text> = [
-  "Zoé Ng'ang'a", "Zoe Ng'ang'a", "ZoéNg'ang'a", "Zoé Nganga", "Zoé Ng'ang'a 2",
+  "Zoé Ng'ang'a", "Zoe Ng'ang'a", "ZoéNg'ang'a", "Zoé Nganga", "Zoé Ng'ang'a 2", "Zoé-Ng'ang'a",
+  "Zoé Ng-ang-a",
 ]
 
 test "names match just when they read the same, wherever they're compared" (
