@@ -42,6 +42,8 @@
 10. I'm never told to change to a kit that's no longer sold.
 11. If no kit is withdrawn, the `withdrawn` column changes nothing in my report.
 12. A column that has a heading is either read, or I'm told that it wasn't.
+13. Rows whose household names differ only in the apostrophes, hyphens or invisible characters that
+    README.md lists are sized as one household.
 
 ## Other rules
 - A start lasts three seconds, and its extra energy counts in every hour that the motor is on.
@@ -85,9 +87,8 @@
   is, the report gives the faults of the kit still sold with the most panels, then battery, then surge.
 - A shortfall or a weekly loss is given for the dull spell that makes it worst.
 - The "biggest user" is the row that takes the most energy during the shortfall.
-- Names of households and kits, and headings, match whatever their case, the kind and number of spaces
-  around or between their words, their invisible characters or the curl of their apostrophes. One with
-  nothing to see is blank. Households are reported in the order in which they first appear.
+- A name or a heading with nothing to see is blank. Households are reported in the order in which they
+  first appear, under the name on their first row.
 - A price's point is always a decimal point, so 1.800 is 1.80.
 - Months are written by their first three letters, and `jan-jan` is January alone.
 - The warnings of ignored columns come just before the report, in the order households, kits, sunshine.

@@ -70,6 +70,17 @@ matter. Anything else is refused, and so is a catalog whose kits are all withdra
 panel delivers in that hour, on a clear day and a dull one. An hour that isn't listed has no sun.
 A row may have `months` too. No hour may be listed twice for a month, and every month needs some sun.
 
+## Names
+Names of households and kits, and headings, match whatever their case, and whatever the kind and number
+of spaces around or between their words. Also:
+- U+0060, U+00B4, U+02BB, U+02BC, U+2018, U+2019, U+201B and U+2032 count as `'`. So `O'ktam` and
+  `Oʻktam` are one household, but `Oktam` is another.
+- U+2010 to U+2014 and U+2212 count as `-`.
+- Invisible characters don't count. Those are the ones that Unicode calls ignorable, such as a zero-width
+  space or a direction mark, and any control character that isn't a space, as a tab or a line break is.
+
+**Other look-alikes still split a household,** with no warning, such as a Cyrillic `а` for a Latin `a`.
+
 ## Months
 In [example/seasons-households.csv](example/seasons-households.csv), Okello's pump runs in the dry
 months, and the chicks need a lamp in the rains:
