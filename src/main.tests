@@ -954,6 +954,38 @@ fn kits_with(heading: Str, row: Str) -> Text {
   "{kits_csv.lines()[0]},{heading}\n{sold}{row}\n"
 }
 
+test "a withdrawn quote isn't approved, even at the price of a kit that's still sold"
+    with scenarios {
+  price = each("479.00", "480.00")
+  rows = """
+    Banda,television,,60,daily,18:00-22:00,,,,Old 200
+    Banda,light,4,5,daily,18:00-22:00,,,,Old 200
+    """
+  expected = """
+    Household  Quoted    Price  Verdict  Approved   Price
+    Banda      Old 200  {price}  right    Home 200  480.00
+
+    Banda: Old 200 would do, and so would Home 200, which is still sold.
+      The quote is taken from the sheet.
+      Old 200 is no longer sold.
+      Home 200's 200 W panels leave a shortfall of 430 Wh, and it stores 1,000 Wh.
+
+    Kit          Price  Panels   Battery  Needed  Result
+    Light 50    120.00    50 W    200 Wh       -  too small: panels
+    Home 100    260.00   100 W    500 Wh  695 Wh  too small: battery
+    Home 200    480.00   200 W  1,000 Wh  430 Wh  will do
+    Farm 600    750.00   600 W    800 Wh  320 Wh  will do
+    Shop 400    980.00   400 W  2,000 Wh  320 Wh  will do
+    Max 800   1,800.00   800 W  4,000 Wh  320 Wh  will do
+    Old 200     {price}   200 W  1,000 Wh  430 Wh  withdrawn, will do
+    """
+  with_example(() => {
+    write_file("households.csv", with_quotes(rows))
+    write_file("kits.csv", kits_with("withdrawn", "Old 200,{price},200,1000,300,600,yes"))
+    expect run_command("{example} --household Banda") == CommandResult { stdout: "{expected}\n" }
+  })
+}
+
 test "no column is lost to an unseen character in its heading" with scenarios {
   rows = """
     household,appliance,count,\u{a0}watts,days,hours,minutes_per_hour,start_watts,starts_per_hour,quoted_kit\u{200b}
