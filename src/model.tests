@@ -210,7 +210,7 @@ fn expected_verdict(quoted: Kit?, working: [Kit]) -> (Text, Kit?) {
   quote = quoted else return ("not quoted", best)
   if not working.has(quote) { return ("too small", best) }
   if sold.any(kit => kit.price < quote.price) { return ("too large", best) }
-  if sold.any(kit => kit.price == quote.price) { ("right", quote) } else { ("right", best) }
+  ("right", if quote.is_withdrawn { best } else { quote })
 }
 
 // The last kit is always sold, since a catalog with nothing to sell is refused.

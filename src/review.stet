@@ -61,8 +61,9 @@ pub fn Review.of(
     if result.verdict.quoted() is some(kit) and kit.is_withdrawn { named == kit }
   }
 
+  // Whatever was quoted, an approved kit can be supplied.
   claim if succeeds {
-    if result.verdict.approved() is some(kit) and kit.is_withdrawn { named == kit }
+    if result.verdict.approved() is some(kit) { not kit.is_withdrawn }
   }
 
   claim if succeeds and named is not none { result.verdict.quoted() == named }
