@@ -1,12 +1,7 @@
 # Notes
 
 ## Open questions
-- **Should a withdrawn quote that works be approved, when all that's still sold costs more or would
-  fail?** Rule 8 says that naming a quote never changes the approved price, and a household that names
-  none can't be offered a withdrawn kit. The ticket on withdrawn kits doesn't lift rule 8, so it's kept.
-  The verdict is "right", but the Approved column has the cheapest kit that's still sold and would do,
-  or "no kit". Name Old 150 (300.00) for the example's Banda, and Home 200 (480.00) is approved. If
-  such a quote can still be honored, or is already installed, rule 8 needs an exception.
+There are none.
 
 ## Decided by the owner
 - **The needed battery is one figure for each size of panel,** and is printed with that size. None of
@@ -23,6 +18,10 @@
 - **Names alone tell households apart.** A misspelling, a missing accent or Turkish capitals (Işık and
   IŞIK) split one, and two that share a name are sized as one.
 - **A repeated heading is refused,** even in a column that's ignored.
+- **A withdrawn kit is never approved, and rule 8 has no exception.** A withdrawn quote that works is
+  "right" unless a cheaper kit that's still sold would do, and the Approved column has the cheapest kit
+  that's still sold and would do, or "no kit". Its explanation is headed "X would do, and so would Y,
+  which is still sold." or "X would do, but no kit that's still sold would."
 
 ## Rules that must always hold
 1. Adding an appliance, or another month to one, never lowers the battery that I need with the same
@@ -39,7 +38,7 @@
 8. A quote that my sheet names is the one that's judged, whatever the options. Naming it never changes
    the price of the kit that I'm approved.
 9. A kit with no battery is never approved if its panels alone can't run and start all that I have on.
-10. I'm never told to change to a kit that's no longer sold.
+10. An approved kit is always one that's still sold, so I'm never told to change to one that isn't.
 11. If no kit is withdrawn, the `withdrawn` column changes nothing in my report.
 12. A column that has a heading is either read, or I'm told that it wasn't.
 13. Rows whose household names differ only in the apostrophes, hyphens or invisible characters that
@@ -81,8 +80,6 @@
   is needed, or none when one would do, the run stops and no report is printed.
 - A quote that works and is still sold is only changed for a cheaper kit. Between replacements of one
   price, the one with more panels wins, and then the first that's listed.
-- A withdrawn quote that works is itself approved, with no explanation, only if it costs just the same
-  as the cheapest kit that's still sold and would do. For one that costs less, see the open question.
 - If the shortcut found no kit, the verdict is "not quoted", and a kit may still be approved. If none
   is, the report gives the faults of the kit still sold with the most panels, then battery, then surge.
 - A shortfall or a weekly loss is given for the dull spell that makes it worst.

@@ -123,8 +123,8 @@ none. "Every other kit" and "none would do" speak only of the kits that are stil
 still lists it, with a result such as `withdrawn, will do`.
 
 If a sheet names it, it's too small if it would fail, too large if a cheaper kit that's still sold would
-do, and otherwise right. Its explanation says that it's no longer sold. Naming a quote never changes the
-approved price, so **a withdrawn quote can be right while a dearer kit, or no kit, is approved:**
+do, and otherwise right. Its explanation says that it's no longer sold. It's never approved itself, so
+**a withdrawn quote can be right while another kit, even a dearer one, or no kit is approved:**
 
     Household  Quoted    Price  Verdict  Approved   Price
     Banda      Old 150  300.00  right    Home 200  480.00
@@ -171,8 +171,7 @@ These are proved:
 - The months in which a kit is found to fail are just those whose own week it fails. The turns are just
   those that it fails between two months that it doesn't.
 - If a quote was read from the sheet, that's the kit that's judged, whatever the options.
-- Nobody is told to change to a withdrawn kit. One is only ever quoted or approved if it's the very kit
-  that the sheet names.
+- A withdrawn kit is never approved. One is only ever quoted if it's the very kit that the sheet names.
 - The search for a shortfall's biggest user finds a row that uses the most in that stretch, counting
   each hour in its own month.
 - The search for the largest kit finds one with the most panels among those that are still sold.
@@ -184,8 +183,7 @@ run, and a right one is proved to pass. Given that check, these are proved of ev
 - An approved kit is in the catalog, it works, and its panels replace the week's use in every month.
 - Its price is that of the cheapest kit that's still sold and works. So a quote is right only if nothing
   cheaper that's still sold would do, and too large only if it works and so does such a kit.
-- A household is approved a kit if any that's still sold works, and otherwise none. The approved kit may
-  be its own withdrawn quote, if that works and has the same price.
+- A household is approved a kit if any that's still sold works, and otherwise none.
 - The approved kit's price is the same whichever kit was quoted, and whether or not the sheet names it.
 
 The old code's quote is only checked to be one of the kits that are still sold, since it's whatever it

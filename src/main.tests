@@ -911,8 +911,7 @@ test "one household is shown with the withdrawn kits too" with scenarios {
   })
 }
 
-test "a withdrawn quote that works is right, but is approved only at a price that's on sale"
-    with scenarios {
+test "a withdrawn quote that works is right, but is never approved" with scenarios {
   rows = """
     Kato,television,,100,daily,18:00-22:00,,,,,Old 150
     Lule,lamp,,25,daily,18:00-22:00,,,,,Old Small
@@ -926,15 +925,20 @@ test "a withdrawn quote that works is right, but is approved only at a price tha
     Old Max,900,800,4000,1500,3000,yes
     """
   expected = """
-    Household  Quoted      Price  Verdict  Approved    Price
-    Kato       Old 150    300.00  right    Medium     480.00
-    Lule       Old Small  120.00  right    Old Small  120.00
-    Musa       Old Max    900.00  right    no kit          -
+    Household  Quoted      Price  Verdict  Approved   Price
+    Kato       Old 150    300.00  right    Medium    480.00
+    Lule       Old Small  120.00  right    Small     120.00
+    Musa       Old Max    900.00  right    no kit         -
 
     Kato: Old 150 would do, and so would Medium, which is still sold.
       The quote is taken from the sheet.
       Old 150 is no longer sold.
       Medium's 200 W panels leave a shortfall of 400 Wh, and it stores 1,000 Wh.
+
+    Lule: Old Small would do, and so would Small, which is still sold.
+      The quote is taken from the sheet.
+      Old Small is no longer sold.
+      Small's 50 W panels leave a shortfall of 100 Wh, and it stores 200 Wh.
 
     Musa: Old Max would do, but no kit that's still sold would.
       The quote is taken from the sheet.

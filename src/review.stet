@@ -7,7 +7,7 @@ import ./year { Sites, Year }
 
 pub type Verdict =
   | right(quoted: Kit)
-  // The quote works, but it's no longer sold, and what's still sold costs more or would fail.
+  // The quote works, but it's no longer sold, and nothing cheaper that's still sold would do.
   | right_but_withdrawn(quoted: Kit, replacement: Kit?)
   | too_small(quoted: Kit, faults: List<Dated<Fault>>, replacement: Kit?)
   | too_large(quoted: Kit, cheaper: Kit)
@@ -86,7 +86,7 @@ spec fn Verdict.is_fair(self, year: Year) -> Bool {
     :right_but_withdrawn(quoted, replacement) => quoted.is_withdrawn
       and is_safe(quoted, year)
       and is_safe(replacement, year)
-      and (replacement is not some(kit) or quoted.price < kit.price)
+      and (replacement is not some(kit) or quoted.price <= kit.price)
     :too_small(quoted, faults, replacement) =>
       not quoted.serves(year) and quoted.has_exactly(faults, year) and is_safe(replacement, year)
     :too_large(quoted, cheaper) =>
@@ -189,11 +189,5 @@ fn judge(year: Year, quoted: Kit?, chosen: Kit?) -> Verdict {
   faults = quote.faults(year)
   if not faults.is_empty() { return :too_small(quote, faults, chosen) }
   if chosen is some(kit) and kit.price < quote.price { return :too_large(quote, kit) }
-
-  // Approving this quote would give a price that the household only gets by naming it.
-  if quote.is_withdrawn and chosen?.price != quote.price {
-    return :right_but_withdrawn(quote, chosen)
-  }
-
-  :right(quote)
+  if quote.is_withdrawn { :right_but_withdrawn(quote, chosen) } else { :right(quote) }
 }

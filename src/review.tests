@@ -109,14 +109,13 @@ test "a withdrawn kit isn't quoted or offered, however well it would do" {
     == verdict_for(hours, dull_days, catalog()[..1])
 }
 
-// This is the open question in NOTES.md.
 test "naming a withdrawn kit that works never changes the price that's approved" {
   television = appliance("television", 100, "daily", "18-21")
   price: kits.Price = each(199.99, 200.00, 200.01)
   named = withdrawn(kit("old", price, 100, 300))
   offered = catalog() + [named]
   verdict = Review.of([television], sample_sites(dull_days: 0), offered, named).verdict
-  expect verdict.approved()?.name == if price == 200 { "old" } else { "basic" }
+  expect verdict.approved()?.name == "basic"
   expect verdict.approved()?.price == verdict_for("18-21", 0, offered).approved()?.price
   expect (verdict is :too_large(..)) == (price > 200)
 }
