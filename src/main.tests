@@ -682,6 +682,37 @@ test "bad months stop the run" with scenarios {
   })
 }
 
+test "mon-mon isn't taken for Monday alone, nor jul-jul for July" with scenarios {
+  same_day =
+    "days: a range that ends on the day it starts is unclear, so write one day, such as mon,"
+      + " or daily for every day"
+  same_month =
+    "months: a range that ends in the month it starts is unclear, so write one month, such"
+      + " as jul, or a blank for all year"
+  (file, text, problem) = each(
+    (
+      "households.csv",
+      with_months("Amara,television,,80,mon-mon,18-22,,,,,"),
+      "line 2: {same_day}",
+    ),
+    (
+      "households.csv",
+      with_months("Amara,television,,80,daily,18-22,,,,jul-jul,"),
+      "line 2: {same_month}",
+    ),
+    (
+      "sunshine.csv",
+      "hour,clear,dull,months\n12,760,230,\n18,300,100,mar Jul-jul\n",
+      "line 3: {same_month}",
+    ),
+  )
+  with_example(() => {
+    write_file(file, text)
+    expect run_command(example)
+      == CommandResult { exit_code: 2, stderr: "evening-load: {file}: {problem}\n" }
+  })
+}
+
 const plain_run = "{example} --dull-days 0 --charge-efficiency 100"
 const four_hours_csv = "hour,clear,dull\n10,1000,500\n11,1000,500\n12,1000,500\n13,1000,500\n"
 
