@@ -81,6 +81,37 @@ test "a range is refused just if it might be on a 12-hour clock, however it's wr
   }
 }
 
+// The positions that a list of days or months covers, or none if it's refused.
+fn covered(names: [Str], text: Str) -> List<Int>? {
+  if names.size == 7 {
+    return (hours_on(text, "00-01") catch _ { return none }).map(hour => hour / 24)
+  }
+
+  counted = parse_months(text) catch _ { return none }
+  Month.all.map(month => Int(month)).filter(at => counted[at])
+}
+
+test "a range of days or months is refused just if its ends are the same, however it's written" {
+  names = each(Day.all.map(day => day.name), Month.all.map(month => month.name))
+  for first, from in names {
+    for last, to in names {
+      length = (last - first).floor_mod(names.size) + 1
+      between = List.filled_by(length, step => (first + step) % names.size).sorted()
+      expected = if first == last { none } else { some(between) }
+      for text in [
+        "{from}-{to}",
+        "{from.upper_ascii()}-{to}",
+        "{from} {from}-{to.upper_ascii()}",
+        "{from}-{to} {to}",
+      ] {
+        expect (text, covered(names, text)) == (text, expected)
+      }
+    }
+
+    expect covered(names, from) == [first]
+  }
+}
+
 test "ranges that overlap count once" { expect hours_on("mon mon", "01-03 02-04") == [1, 2, 3] }
 
 test "unclear days are refused" {
