@@ -87,7 +87,7 @@ There are none.
 - A name or a heading with nothing to see is blank. Households are reported in the order in which they
   first appear, under the name on their first row.
 - A price's point is always a decimal point, so 1.800 is 1.80.
-- Months are written by their first three letters, and `jan-jan` is January alone.
+- Months are written by their first three letters.
 - The warnings of ignored columns come just before the report, in the order households, kits, sunshine.
   Each has the heading as it was typed, without the spaces around it. A run that stops with no report
   gives none.

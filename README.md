@@ -53,12 +53,12 @@ names each on standard error, unless its heading is blank. The report and the ex
 | `household`, `appliance` | Their names. |
 | `count` | How many there are. Blank means 1. |
 | `watts` | What one draws while it runs. |
-| `days` | `daily`, or days such as `mon-fri` or `wed sat`. |
+| `days` | `daily`, or days such as `mon-fri` or `wed sat`. `mon-mon` is refused as unclear, so write `mon` or `daily`. |
 | `hours` | Whole hours on the 24-hour clock, such as `06:00-08:00 18:00-22:00`. `20:00-02:00` runs into the next day. `9-5` and `6-10` are refused as unclear, so write `09-17` or `06-10`. |
 | `minutes_per_hour` | How long it runs in each of those hours, as for a fridge. Blank means 60. |
 | `start_watts` | What a motor draws as it starts. Blank means that there's no motor. |
 | `starts_per_hour` | How often it starts in each of those hours. Blank means 1. |
-| `months` | When it's used, such as `jan-mar`, `nov-feb` or `jun aug`, in any case. Blank means all year. |
+| `months` | When it's used, such as `jan-mar`, `nov-feb` or `jun aug`, in any case. Blank means all year. `jul-jul` is refused as unclear, so write `jul` or leave it blank. |
 | `quoted_kit` | The catalog's kit that was really quoted, on any of the household's rows. If none names one, or the column is missing, the old Python's choice is the quote. |
 
 **Kits** has `kit`, `price`, `panel_watts`, `battery_wh` (the usable capacity), `inverter_watts`, and
@@ -68,7 +68,8 @@ matter. Anything else is refused, and so is a catalog whose kits are all withdra
 
 **Sunshine** has `hour` (0 to 23), `clear` and `dull`. Those are the watt-hours that a kilowatt of
 panel delivers in that hour, on a clear day and a dull one. An hour that isn't listed has no sun.
-A row may have `months` too. No hour may be listed twice for a month, and every month needs some sun.
+A row may have `months` too, written in the same way. No hour may be listed twice for a month, and every
+month needs some sun.
 
 ## Names
 Names of households and kits, and headings, match whatever their case, and whatever the kind and number

@@ -8,9 +8,11 @@ pub type Schedule = [Bool; hours_per_week]
 
 pub table Problem | message: Str {
   bad_days        | "days: expected daily, or days such as mon-fri or sat sun"
+  unclear_days    | "days: a range that ends on the day it starts is unclear, so write one day, such as mon, or daily for every day"
   bad_hours       | "hours: expected whole hours, such as 18:00-22:00, or 00:00-24:00 for all day"
   unclear_hours   | "hours: could be morning or evening, so use two digits on the 24-hour clock, such as 09:00-17:00"
   bad_months      | "months: expected months such as nov-feb or jun aug, or a blank for all year"
+  unclear_months  | "months: a range that ends in the month it starts is unclear, so write one month, such as jul, or a blank for all year"
 }
 
 // Hours that pass midnight run on into the next day, and Sunday's run on into Monday.
@@ -48,18 +50,27 @@ fn parse_list<E>(text: Str, parse_range: fn(Str) -> (Int, Int)? fails E) -> Set<
 
 fn parse_days(word: Str) -> (Int, Int)? {
   if word == "daily" { return (0, 7) }
-  parse_names(word, 7, name => Int(try Day.from_name(name)))
+  parse_names(word, 7, :unclear_days, name => Int(try Day.from_name(name)))
 }
 
 fn parse_month_range(word: Str) -> (Int, Int)? {
-  parse_names(word, 12, name => Int(try Month.from_name(name)))
+  parse_names(word, 12, :unclear_months, name => Int(try Month.from_name(name)))
 }
 
 // The range leaves out its end, and goes on into a second cycle for fri-mon or nov-feb.
-fn parse_names(word: Str, cycle: Int, position_of: fn(Str) -> Int?) -> (Int, Int)? {
+fn parse_names(
+  word: Str,
+  cycle: Int,
+  unclear: Problem,
+  position_of: fn(Str) -> Int?,
+) -> (Int, Int)? {
   (first_name, last_name) = word.cut('-')
   first = try position_of(first_name)
   last = try position_of(last_name else first_name)
+
+  // Whoever writes mon-mon may mean Monday alone, or every day.
+  if last_name is not none and first == last { fail unclear }
+
   (first, if last < first { last + cycle + 1 } else { last + 1 })
 }
 

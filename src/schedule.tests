@@ -29,7 +29,7 @@ test "any range is read as a clock and a calendar would count it" (
   start: HourOfDay,
   end: HourOfDay,
 ) {
-  days = "{first.name}-{last.name}"
+  days = if first == last { "{first.name}" } else { "{first.name}-{last.name}" }
   hours = "{start.zero_pad(2)}:00-{end.zero_pad(2)}:00"
   if start == end {
     expect parse(days, hours) fails :bad_hours
@@ -137,7 +137,7 @@ test months_in {
   "nov-feb"         => "jan feb nov dec"
   "jun aug"         => "jun aug"
   "Dec  JUN-jul"    => "jun jul dec"
-  "may-may"         => "may"
+  "may"             => "may"
   "jan-mar feb feb" => "jan feb mar"
 }
 

@@ -21,6 +21,7 @@ data Season { first: MonthNumber, length: Small }
 fn Season.has(self, month: Int) -> Bool { (month - @first).floor_mod(12) < @length }
 
 fn Season.cell(self) -> Text {
+  if @length == 1 { return Month.all[@first].name }
   "{Month.all[@first].name}-{Month.all[(@first + @length - 1) % 12].name}"
 }
 
