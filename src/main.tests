@@ -552,6 +552,43 @@ test "faults may come from different months, and every kit's failing times are s
   })
 }
 
+test "the cheapest kit, and then the one with most panels, is found anywhere in a long catalog"
+    with scenarios {
+  rows = """
+    Okello,light,4,5,daily,18:00-22:00,,,,,K4
+    Okello,water pump,,150,daily,11:00-13:00,,750,,nov-feb,K4
+    Okello,chick lamp,,30,daily,00:00-06:00,,,,jun-aug,K4
+    Phiri,water pump,,300,daily,11:00-13:00,,1200,,nov-feb,
+    """
+  var offered = "{kits_csv.lines()[0]}\n"
+  for n in reverse 1..41 {
+    offered.add("K{n},{100 * n},{50 * n},{200 * n},1000,2000\n")
+    if n == 38 { offered.add("Wide,300,900,600,1000,2000\n") }
+  }
+
+  offered.add("Wide B,300,900,650,1000,2000\nFlat,200,2500,100,1000,2000\n")
+  expected = """
+    Household  Quoted   Price  Verdict    Approved   Price
+    Okello     K4      400.00  too large  Wide      300.00
+    Phiri      Wide    300.00  too large  Flat      200.00
+
+    Okello: K4 is too large. Wide saves 100.00.
+      The quote is taken from the sheet.
+      In June, Wide's 900 W panels leave a shortfall of 260 Wh, and it stores 600 Wh.
+
+    Phiri: Wide is too large. Flat saves 100.00.
+      The shortcut asked for 202 W of panels, 600 Wh of battery and 300 W of inverter.
+      The shortcut stores a whole day's use, even what the panels supply as it's used.
+      In January, Flat's 2,500 W panels leave a shortfall of 0 Wh, and it stores 100 Wh.
+    """
+  with_example(() => {
+    write_file("households.csv", with_months(rows))
+    write_file("kits.csv", offered)
+    write_file("sunshine.csv", seasons_sunshine_csv)
+    expect run_command(example) == CommandResult { stdout: "{expected}\n" }
+  })
+}
+
 test "a shortfall across the turn of a month is one" with scenarios {
   rows = """
     Eze,sound system,,75,sun,18:00-24:00,,,,dec,Home 100
