@@ -7,6 +7,7 @@ import ./kits { Kit }
 import ./report { Report }
 import ./review { Review }
 import ./samples { sample_site }
+import ./shortcut { Shortcut }
 import ./sunshine { DullDays, Sunshine, Yield }
 import ./week { Day }
 
@@ -285,4 +286,23 @@ test "withdrawing kits that a household doesn't name is the same to it as deleti
   kept = offered.filter(kit => not kit.is_withdrawn or quote == kit)
   site = uneven_site(dull_days, 85)
   expect report_on(household, site, offered) == report_on(household, site, kept)
+}
+
+// A size of panel that's enough to replace the use is put to the selector once it's been worked
+// out.
+test "a size of panel is worked out at most once, and not if all its kits are dearer than is needed" (
+  run: Run,
+  offers: [Offer; 6],
+  withdrawn: [Bool; 5],
+  dull_days: DullDays,
+) {
+  // With a quote of its own, the household needs the selector only for hourly figures.
+  offered = catalog_of(offers, withdrawn)
+  review = Review.of([run.appliance()], :all_year(uneven_site(dull_days, 85)), offered, offered[0])
+  approved = review.verdict.approved() else return
+  sizes = Shortcut.select_kit.calls.map(call => call.args.sizes.panel_watts)
+  expect Set.of(sizes).size == sizes.size
+  for call in Shortcut.select_kit.calls {
+    expect call.args.offered.any(kit => kit.price <= approved.price)
+  }
 }
