@@ -78,6 +78,8 @@ There are none.
   sunshine. So `--dull-days` can change it, and so can withdrawing a kit.
 - If the selector is given hourly figures and chooses a kit that doesn't meet them, a dearer one than
   is needed, or none when one would do, the run stops and no report is printed.
+- Kits that cost more than the approved one add little to a run's time, in whatever order they're listed.
+  The old selector still reads them all for a quote, and `--household` works out every one.
 - A quote that works and is still sold is only changed for a cheaper kit. Between replacements of one
   price, the one with more panels wins, and then the first that's listed.
 - If the shortcut found no kit, the verdict is "not quoted", and a kit may still be approved. If none

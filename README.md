@@ -192,6 +192,7 @@ chooses.
 
 ## What's only tested
 - That a run reaches a verdict, and which of two kits at one price is approved.
+- That kits that cost more than the approved one add little to the time.
 - The old Python (legacy/solar_sizing.py), and the averages that it's given for the quote.
 - Reading the spreadsheets, including `withdrawn`, days, hours and months and which ranges are unclear,
   and matching names to gather a household's rows and find its `quoted_kit`.

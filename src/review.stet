@@ -1,8 +1,9 @@
 // Compares a household's quote with the kit that the hour-by-hour calculation chooses.
 import ./appliances { Appliance }
-import ./kits { Fault, Kit, running_peak, starting_peak, still_sold, watt_hours }
+import ./kits { Fault, Kit, running_peak, starting_peak, starts_within, still_sold, watt_hours }
 import ./months { Dated }
 import ./shortcut { Sizes }
+import ./sunshine { PanelWatts }
 import ./year { Sites, Year }
 
 pub type Verdict =
@@ -120,8 +121,8 @@ pub proof fn the_quote_never_changes_the_price(one: Kit?, other: Kit?, year: Yea
   claim one?.price == other?.price
 }
 
-// The battery that's needed depends on the panels, so the selector is asked once for each size of
-// panel. It knows nothing of motors or brief loads, so it's only offered the kits that meet them.
+// The battery that's needed depends on the panels, and is slow to work out. So each size of panel
+// is tried at most once, from the cheapest kit up, until a cheaper kit is known to work.
 fn hourly_choice(year: Year, catalog: [Kit]) -> Kit? {
   claim if succeeds { is_safe(result, year) }
   claim if succeeds { is_cheapest(result, year, catalog) }
@@ -130,54 +131,103 @@ fn hourly_choice(year: Year, catalog: [Kit]) -> Kit? {
   }
 
   inverter_watts = running_peak(year).value.watts
-  surge_watts = starting_peak(year).value.watts
-  able_to_start = still_sold(catalog)
-    .filter(kit => kit.surge_watts >= surge_watts and kit.widest_gap(year) is none)
+  by_price = able_to_start(year, catalog)
+  by_panels = by_price.group_by(kit => kit.panel_watts)
 
-  prove every kit in able_to_start {
-    kit.meets_brief_loads(year) and kit.surge_watts >= surge_watts
-  }
+  var best: Kit? = none, tried = Set<PanelWatts>()
+  for at, next in by_price {
+    invariant if best is some(kit) { by_price.has(kit) and is_safe(kit, year) }
 
-  // No kit that's still sold and works has been left out.
-  prove every kit in catalog {
-    if not kit.is_withdrawn and kit.serves(year) { able_to_start.has(kit) }
-  }
-
-  var finalists = List<Kit>()
-  by_panels = able_to_start.group_by(kit => kit.panel_watts)
-  for panel_watts, offered in by_panels {
-    invariant every kit in finalists {
-      catalog.has(kit) and not kit.is_withdrawn and is_safe(kit, year)
-    }
-
-    // No kit that works, with the panels tried so far, is cheaper than all the finalists.
-    invariant every kit in able_to_start {
-      if kit.serves(year) and not _rest.has(kit.panel_watts) {
-        finalists.any(finalist => finalist.price <= kit.price)
+    // No kit that works, and has been passed or has had its panels tried, is cheaper than the best.
+    invariant every other in 0..by_price.size {
+      kit = by_price[other]
+      if kit.serves(year) and (other < at or tried.has(kit.panel_watts)) {
+        best is some(held) and held.price <= kit.price
       }
     }
 
-    need = year.need(panel_watts)
+    if best is some(held) and held.price < next.price { break }
+    if tried.has(next.panel_watts) or next.widest_gap(year) is not none { continue }
+    tried.add(next.panel_watts)
 
-    // The sizes that the selector is asked for rule out just the kits that would fail.
-    prove every kit in offered {
-      kit.serves(year)
-          == (need.value is :capacity(worst, _)
-            and watt_hours(worst.joules) <= kit.battery_wh
-            and inverter_watts <= kit.inverter_watts)
-        and (if need.value is :capacity(..) { kit.replaces_use(year) })
-    } by {
-      kits.need_decides(kit, year, need)
-      prove able_to_start.has(kit)
-    }
-
-    :capacity(worst, _) = need.value else continue
-    sizes = Sizes { panel_watts, battery_wh: watt_hours(worst.joules), inverter_watts }
-    if shortcut.select_checked(sizes, offered) is some(kit) { finalists.push(kit) }
+    alike = by_panels.get(next.panel_watts) else panic("each kit is in a group")
+    found = choice_with_panels(year, next.panel_watts, inverter_watts, alike) else continue
+    if best is not some(held) or rank(found) < rank(held) { best = found }
   }
 
-  finalists.min_by(kit => (kit.price.units, -kit.panel_watts))
+  best
 }
+
+// The kits that are still sold and can start any motor, from the cheapest, and then as listed.
+fn able_to_start(year: Year, catalog: [Kit]) -> List<Kit> {
+  claim every kit in result {
+    catalog.has(kit) and not kit.is_withdrawn and starts_within(year, kit.surge_watts)
+  }
+
+  claim every kit in catalog {
+    if not kit.is_withdrawn and kit.serves(year) { result.has(kit) }
+  }
+
+  claim every later in 0..result.size {
+    every earlier in 0..later { result[earlier].price <= result[later].price }
+  }
+
+  surge_watts = starting_peak(year).value.watts
+  still_sold(catalog)
+    .filter(kit => kit.surge_watts >= surge_watts)
+    .sorted_by(kit => kit.price.units)
+}
+
+// The selector knows nothing of motors or brief loads, so it's only offered the kits that meet
+// them.
+fn choice_with_panels(
+  year: Year,
+  panel_watts: PanelWatts,
+  inverter_watts: Int,
+  alike: [Kit],
+) -> Kit? {
+  proved require inverter_watts == running_peak(year).value.watts
+  proved require every kit in alike {
+    kit.panel_watts == panel_watts and starts_within(year, kit.surge_watts)
+  }
+
+  claim if succeeds {
+    if result is some(kit) { alike.has(kit) and is_safe(kit, year) }
+  }
+
+  claim if succeeds {
+    every kit in alike {
+      if kit.serves(year) { result is some(choice) and choice.price <= kit.price }
+    }
+  }
+
+  offered = alike.filter(kit => kit.widest_gap(year) is none)
+  need = year.need(panel_watts)
+
+  // No kit that works has been left out.
+  prove every kit in alike {
+    if kit.serves(year) { offered.has(kit) }
+  }
+
+  // The sizes that the selector is asked for rule out just the kits that would fail.
+  prove every kit in offered {
+    kit.serves(year)
+        == (need.value is :capacity(worst, _)
+          and watt_hours(worst.joules) <= kit.battery_wh
+          and inverter_watts <= kit.inverter_watts)
+      and (if need.value is :capacity(..) { kit.replaces_use(year) })
+  } by {
+    prove alike.has(kit) and kit.meets_brief_loads(year)
+    kits.need_decides(kit, year, need)
+  }
+
+  :capacity(worst, _) = need.value else return none
+  sizes = Sizes { panel_watts, battery_wh: watt_hours(worst.joules), inverter_watts }
+  shortcut.select_checked(sizes, offered)
+}
+
+// The cheaper kit wins, and then the one with more panels.
+fn rank(kit: Kit) -> (Int, Int) { (kit.price.units, -kit.panel_watts) }
 
 fn judge(year: Year, quoted: Kit?, chosen: Kit?) -> Verdict {
   proved require is_safe(chosen, year)
