@@ -399,7 +399,6 @@ pub proof fn panels_alone_run_everything(
 
   spec year = Year.of(all, sites)
   prove kit.meets_brief_loads_in_week(year.site(month), year.demand(month))
-  prove kit.meets_brief_loads_in_week(sites.in_month(month), Demand.of(all, month))
 }
 
 pub proof fn adding_an_appliance_never_helps(

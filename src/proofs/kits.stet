@@ -147,6 +147,7 @@ proof fn more_demand_never_helps(kit: Kit, less: Year, more: Year) {
     }
   }
 
+  // The other three parts only compare each hour's demand with the kit's ratings and panels.
   serving_has_four_parts(kit, more)
 }
 
