@@ -1,9 +1,5 @@
+import ./sample_sheets { households_sheet, kits_sheet, sunshine_sheet }
 import ./samples { appliance }
-
-const appliance_header =
-  "household,appliance,count,watts,days,hours,minutes_per_hour,start_watts,starts_per_hour\n"
-
-const kit_header = "kit,price,panel_watts,battery_wh,inverter_watts,surge_watts\n"
 
 fn message_of(read: fn() fails Invalid) -> Text {
   read() catch e { return e.message }
@@ -16,11 +12,11 @@ fn offered() -> List<Kit> {
   [samples.kit("Home 100", 1, 1, 1), samples.kit("Max", 2, 2, 2)]
 }
 
-fn household_error(rows: Str) -> Text { message_of(() => _ = households(appliance_header + rows)) }
-fn kit_error(rows: Str) -> Text { message_of(() => _ = catalog(kit_header + rows)) }
+fn household_error(rows: Str) -> Text { message_of(() => _ = households(households_sheet(rows))) }
+fn kit_error(rows: Str) -> Text { message_of(() => _ = catalog(kits_sheet(rows))) }
 
 fn sunshine_error(rows: Str, dull_days: DullDays = 2) -> Text {
-  message_of(() => _ = sunshine_figures("hour,clear,dull\n" + rows, dull_days))
+  message_of(() => _ = sunshine_figures(sunshine_sheet(rows), dull_days))
 }
 
 test "a household's rows are gathered, however its name is typed" {
@@ -39,7 +35,7 @@ test "a household's rows are gathered, however its name is typed" {
     starts_per_hour: 3,
   }
 
-  expect households(appliance_header + rows) == [
+  expect households(households_sheet(rows)) == [
     Household { name: "Émile", appliances: [radio, fridge] },
     Household { name: "Bo", appliances: [radio] },
   ]
@@ -48,7 +44,7 @@ test "a household's rows are gathered, however its name is typed" {
 // Each row is a household's name and its quoted_kit.
 fn quotes_in(rows: [Str]) -> List<Kit?> {
   lines = rows.map(row => row.replace(",", ",tv,,5,daily,18-22,,,,") + "\n")
-  text = appliance_header.replace("\n", ", Quoted_Kit\n") + lines.join("")
+  text = households_sheet(lines.join(""), [" Quoted_Kit"])
   households(text).map(household => household.quote)
 }
 
@@ -68,7 +64,7 @@ test "a quoted kit that's unknown, or a household's second, is refused with its 
 }
 
 test "a misspelled heading is refused" {
-  expect households(appliance_header.replace("start_watts", "start_wats")) fails Invalid {
+  expect households(households_sheet("").replace("start_watts", "start_wats")) fails Invalid {
     message: "there's no column named start_watts",
   }
 }
@@ -93,14 +89,14 @@ test "a row that has lost a cell is refused, and not skipped" {
 }
 
 test "spaces around headings and cells are ignored" {
-  text = appliance_header + "A,tv,2,5,daily,06-08,,,"
+  text = households_sheet("A,tv,2,5,daily,06-08,,,")
   expect households(text.replace(",", " , ")) == households(text)
-  expect catalog(kit_header + "\u{a0}S , 9.5 , 50 , 99 , 300 , 600").value
+  expect catalog(kits_sheet("\u{a0}S , 9.5 , 50 , 99 , 300 , 600")).value
     == [samples.kit("S", 9.50, 50, 99)]
 }
 
 test "a heading that's there twice is refused, since either column could be meant" {
-  expect households(appliance_header.replace("\n", ",Watts\n")) fails Invalid {
+  expect households(households_sheet("", ["Watts"])) fails Invalid {
     message: "line 1: two columns have the same name",
   }
 }
@@ -139,8 +135,7 @@ test "a bad catalog is refused" {
 // There's a kit for each cell of the `withdrawn` column.
 fn withdrawals(cells: [Str]) -> List<Bool> {
   rows = List.filled_by(cells.size, at => "K{at},1,1,1,1,1,{cells[at]}\n")
-  catalog(kit_header.replace("\n", ", Withdrawn\n") + rows.join("")).value
-    .map(kit => kit.is_withdrawn)
+  catalog(kits_sheet(rows.join(""), [" Withdrawn"])).value.map(kit => kit.is_withdrawn)
 }
 
 test "a kit is withdrawn by a yes in any case, and sold with a no or a blank" {
@@ -161,7 +156,7 @@ test "a catalog with nothing left to sell is refused" {
 
 test "hours that aren't listed have no sun" {
   figures =
-    sunshine_figures("hour,clear,dull\n12,900,200\n11,800,100\n", 2).value.in_month(each(Month.all))
+    sunshine_figures(sunshine_sheet("12,900,200\n11,800,100\n"), 2).value.in_month(each(Month.all))
   expect figures.clear[10..14] == [0, 800, 900, 0] and figures.dull[10..14] == [0, 100, 200, 0]
 }
 
@@ -173,16 +168,14 @@ test "bad sunshine is refused" {
 }
 
 test "an appliance's months are read, and anything else is refused with its line" {
-  header = appliance_header.replace("\n", ", Months\n")
-  expect households(
-    header + "A,tv,,5,daily,18-22,,,, NOV-feb \nA,tv,,5,daily,18-22,,,,"
-  )[0].appliances
-    == [
-      appliance("tv", 5, "daily", "18-22", "jan feb nov dec"),
-      appliance("tv", 5, "daily", "18-22"),
-    ]
-  expect message_of(() => _ = households(header + "A,tv,,5,daily,18-22,,,,summer"))
-    .starts_with("line 2: months: expected")
+  rows = "A,tv,,5,daily,18-22,,,, NOV-feb \nA,tv,,5,daily,18-22,,,,"
+  expect households(households_sheet(rows, [" Months"]))[0].appliances == [
+    appliance("tv", 5, "daily", "18-22", "jan feb nov dec"),
+    appliance("tv", 5, "daily", "18-22"),
+  ]
+
+  summer = households_sheet("A,tv,,5,daily,18-22,,,,summer", [" Months"])
+  expect message_of(() => _ = households(summer)).starts_with("line 2: months: expected")
 }
 
 fn monthly_figures(rows: Str, dull_days: DullDays = 2) -> ByMonth<Sunshine> {

@@ -6,6 +6,7 @@ import ./inputs
 import ./kits { Kit }
 import ./report { Report }
 import ./review { Review }
+import ./sample_sheets { households_sheet }
 import ./samples { sample_site }
 import ./shortcut { Shortcut }
 import ./sunshine { DullDays, Sunshine, Yield }
@@ -175,8 +176,7 @@ fn uneven_site(dull_days: DullDays, charge_efficiency: Percent) -> Site {
 }
 
 fn households_csv(runs: [Run], quoted_kit: Str) -> Text {
-  var text = "quoted_kit,"
-    + "household,appliance,count,watts,days,hours,minutes_per_hour,start_watts,starts_per_hour\n"
+  var text = "quoted_kit," + households_sheet("")
   for run in runs {
     days = if run.is_daily { "daily" } else { Day.all[run.first_hour / 24 % 7].name }
     start = Int(run.first_hour) % 24

@@ -1,9 +1,11 @@
-// A site, appliances and kits whose figures are easy to work out by hand.
+// A site, appliances, kits and weeks whose figures are easy to work out by hand.
 import ./appliances { Appliance, Watts }
 import ./battery { Percent, Site }
 import ./kits { Kit, Price, Rating }
 import ./schedule
+import ./shortfall { Drains }
 import ./sunshine { DullDays, PanelWatts, Sunshine, Yield }
+import ./week { hours_per_week }
 import ./year { Sites }
 
 // A clear day has full sun from 10:00 to 15:00, and a dull day a fifth of that.
@@ -32,3 +34,10 @@ pub fn kit(name: Str, price: Price, panel_watts: PanelWatts, battery_wh: Rating)
 }
 
 pub fn withdrawn(sold: Kit) -> Kit { Kit { ..sold, is_withdrawn: true } }
+
+// A week that charges quickly, apart from the given hours.
+pub fn charging_except(hours: [(Int, Int)]) -> Drains {
+  var drains: Drains = [-1000; hours_per_week]
+  for (hour, joules) in hours { drains[hour] = joules }
+  drains
+}

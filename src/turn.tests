@@ -1,9 +1,4 @@
-// A week that charges quickly, apart from the given hours.
-fn charging_except(hours: [(Int, Int)]) -> Drains {
-  var drains: Drains = [-1000; hours_per_week]
-  for (hour, joules) in hours { drains[hour] = joules }
-  drains
-}
+import ./samples { charging_except }
 
 test "a shortfall across the turn is one, whichever midnight that is" {
   midnight = hours_per_week + 24 * each(0..7)

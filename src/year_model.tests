@@ -7,6 +7,7 @@ import ./inputs
 import ./kits { Kit }
 import ./months { Month }
 import ./review { Review }
+import ./sample_sheets { households_sheet }
 import ./samples
 import ./sunshine { DullDays }
 import ./week { Day }
@@ -148,8 +149,7 @@ fn World.sheets(self) -> (Text, Text) {
   dry = Month.all.filter(month => not @rains.has(Int(month))).map(month => month.name).join(" ")
   sun = List.filled_by(5, at => "{dry},{10 + at},910,455\n{@rains.cell()},{10 + at},602,301\n")
   (
-    "household,appliance,count,watts,days,hours,minutes_per_hour,start_watts,starts_per_hour,months\n"
-      + @loads.map(load => load.row()).join(""),
+    households_sheet(@loads.map(load => load.row()).join(""), ["months"]),
     "months,hour,clear,dull\n" + sun.join(""),
   )
 }
