@@ -20,6 +20,18 @@ fn with_example(scene: fn()) {
   scenarios.run(main, autostart: false, files: files.map(x => (x.0, x.1.bytes)), scene)
 }
 
+// A run that prints this report, and no warning.
+pub fn printed(report: Str) -> CommandResult { CommandResult { stdout: "{report}\n" } }
+
+// A run that stops at bad input.
+pub fn refused(reason: Str) -> CommandResult { stopped(2, reason) }
+
+fn python_failed(reason: Str) -> CommandResult { stopped(1, reason) }
+
+fn stopped(exit_code: Int, reason: Str) -> CommandResult {
+  CommandResult { exit_code, stderr: "evening-load: {reason}\n" }
+}
+
 fn verdict_row(options: Str, household: Str) -> Text {
   stdout = run_command("{example} {options}").stdout
   row = stdout.lines().first_where(line => line.starts_with(household)) else panic("it has a row")
@@ -59,8 +71,7 @@ test "one household is shown with every kit" with scenarios {
     stdout = run_command("{example} --household banda").stdout
     expect stdout.ends_with("\n\n{expected}\n")
     expect stdout.contains("Banda: Home 100 is too small") and not stdout.contains("Eze")
-    expect run_command("{example} --household Zed")
-      == CommandResult { exit_code: 2, stderr: "evening-load: there's no household named Zed\n" }
+    expect run_command("{example} --household Zed") == refused("there's no household named Zed")
   })
 }
 
@@ -124,7 +135,7 @@ test "tougher weather doesn't hide a bad quote that the sheet names" with scenar
     """
   with_example(() => {
     write_file("households.csv", with_quotes(quoted_rows))
-    expect run_command("{example} --dull-days 4") == CommandResult { stdout: "{expected}\n" }
+    expect run_command("{example} --dull-days 4") == printed(expected)
   })
 }
 
@@ -151,8 +162,7 @@ test "a bad quoted_kit stops the run, whichever household is asked for" with sce
   options = each("", "--household Tembo")
   with_example(() => {
     write_file("households.csv", with_quotes("Banda,fan,,9,daily,13-14,,,,{name}\n{quoted_rows}"))
-    expect run_command("{example} {options}")
-      == CommandResult { exit_code: 2, stderr: "evening-load: households.csv: {problem}\n" }
+    expect run_command("{example} {options}") == refused("households.csv: {problem}")
   })
 }
 
@@ -174,7 +184,7 @@ test "a kit with no battery isn't approved for a kettle that it can't boil" with
   with_example(() => {
     write_file("kits.csv", direct_kits_csv)
     write_file("households.csv", households_csv + "Phiri,kettle,1,1400,daily,12:00-13:00,5,,\n")
-    expect run_command("{example} --household Phiri") == CommandResult { stdout: "{expected}\n" }
+    expect run_command("{example} --household Phiri") == printed(expected)
   })
 }
 
@@ -209,8 +219,8 @@ test "a kit with no battery is judged under the weaker sky that the week has" wi
   with_example(() => {
     write_file("kits.csv", direct_kits_csv)
     write_file("households.csv", with_quotes(rows))
-    expect run_command(example) == CommandResult { stdout: "{with_dull_days}\n" }
-    expect run_command("{example} --dull-days 0") == CommandResult { stdout: "{all_clear}\n" }
+    expect run_command(example) == printed(with_dull_days)
+    expect run_command("{example} --dull-days 0") == printed(all_clear)
   })
 }
 
@@ -266,7 +276,7 @@ test "look-alike apostrophes and hyphens, and control characters, split no house
   with_example(() => {
     write_file("households.csv", with_quotes(rows))
     write_file("kits.csv", kits_csv + "Sun-Up,2000,800,4000,1500,3000\n")
-    expect run_command(example) == CommandResult { stdout: "{expected}\n" }
+    expect run_command(example) == printed(expected)
   })
 }
 
@@ -390,24 +400,20 @@ test "a name can't put control characters in the report" with scenarios {
 test "bad input is named, and nothing is reported" with scenarios {
   with_example(() => {
     expect run_command(example.replace("kits.csv", "gone.csv"))
-      == CommandResult { exit_code: 2, stderr: "evening-load: gone.csv: no such file or folder\n" }
+      == refused("gone.csv: no such file or folder")
 
     write_file("households.csv", households_csv + "Fofana,radio,,0,daily,06-08,,,\n")
-    expect run_command(example) == CommandResult {
-      exit_code: 2,
-      stderr: "evening-load: households.csv: line 10: watts: must be 1 to 100000\n",
-    }
+    expect run_command(example) == refused("households.csv: line 10: watts: must be 1 to 100000")
   })
 }
 
 test "a shop's 9-5 isn't taken for twenty hours" with scenarios {
   with_example(() => {
     write_file("households.csv", households_csv + "Shop,television,,80,daily,9-5,,,\n")
-    expect run_command(example) == CommandResult {
-      exit_code: 2,
-      stderr: "evening-load: households.csv: line 10: hours: could be morning or evening,"
-        + " so use two digits on the 24-hour clock, such as 09:00-17:00\n",
-    }
+    expect run_command(example) == refused(
+      "households.csv: line 10: hours: could be morning or evening,"
+        + " so use two digits on the 24-hour clock, such as 09:00-17:00"
+    )
   })
 }
 
@@ -429,17 +435,15 @@ test "hours that are plainly on the 24-hour clock are read" with scenarios {
     """
   with_example(() => {
     write_file("households.csv", "{households_csv.lines()[0]}\n{rows}")
-    expect run_command(example) == CommandResult { stdout: "{expected}\n" }
+    expect run_command(example) == printed(expected)
   })
 }
 
 test "a wrong answer from Python stops the run" with scenarios {
   with_example(() => {
     shortcut.Shortcut.select_kit.answer_next(99)
-    expect run_command(example) == CommandResult {
-      exit_code: 1,
-      stderr: "evening-load: Achieng: the old selector chose a kit that wouldn't do\n",
-    }
+    expect run_command(example)
+      == python_failed("Achieng: the old selector chose a kit that wouldn't do")
   })
 }
 
@@ -452,10 +456,7 @@ test "an overlooked kit stops the run" with scenarios {
     write_file("kits.csv", kits_csv + "Light 50 Plus,130,50,300,150,300\n")
     shortcut.Shortcut.select_kit.answer_next(0)
     shortcut.Shortcut.select_kit.answer_next(answer)
-    expect run_command(example) == CommandResult {
-      exit_code: 1,
-      stderr: "evening-load: Achieng: the old selector {mistake}\n",
-    }
+    expect run_command(example) == python_failed("Achieng: the old selector {mistake}")
   })
 }
 
@@ -468,10 +469,7 @@ test "a failure in Python stops the run, even after other households were review
     })
 
     shortcut.Shortcut.size_system.answer_next(glue.LibraryError { message: "division by zero" })
-    expect run_command(example) == CommandResult {
-      exit_code: 1,
-      stderr: "evening-load: Banda: the old Python failed: division by zero\n",
-    }
+    expect run_command(example) == python_failed("Banda: the old Python failed: division by zero")
   })
 }
 
@@ -512,7 +510,7 @@ test "a kit that an average week would pass is refused for July" with scenarios 
   with_example(() => {
     write_file("households.csv", "{households_csv.lines()[0]}\n{rows}")
     write_file("sunshine.csv", seasons_sunshine_csv)
-    expect run_command(example) == CommandResult { stdout: "{expected}\n" }
+    expect run_command(example) == printed(expected)
   })
 }
 
@@ -548,7 +546,7 @@ test "faults may come from different months, and every kit's failing times are s
     write_file("households.csv", with_months(rows))
     write_file("kits.csv", kits_csv.replace("480,200,1000", "480,200,500"))
     write_file("sunshine.csv", seasons_sunshine_csv)
-    expect run_command("{example} --household Okello") == CommandResult { stdout: "{expected}\n" }
+    expect run_command("{example} --household Okello") == printed(expected)
   })
 }
 
@@ -585,7 +583,7 @@ test "the cheapest kit, and then the one with most panels, is found anywhere in 
     write_file("households.csv", with_months(rows))
     write_file("kits.csv", offered)
     write_file("sunshine.csv", seasons_sunshine_csv)
-    expect run_command(example) == CommandResult { stdout: "{expected}\n" }
+    expect run_command(example) == printed(expected)
   })
 }
 
@@ -622,7 +620,7 @@ test "a shortfall across the turn of a month is one" with scenarios {
     """
   with_example(() => {
     write_file("households.csv", with_months(rows))
-    expect run_command("{example} --dull-days 0") == CommandResult { stdout: "{expected}\n" }
+    expect run_command("{example} --dull-days 0") == printed(expected)
   })
 }
 
@@ -653,7 +651,7 @@ test "appliances of different months aren't added up, and jan-dec isn't seasonal
     """
   with_example(() => {
     write_file("households.csv", with_months(rows))
-    expect run_command(example) == CommandResult { stdout: "{expected}\n" }
+    expect run_command(example) == printed(expected)
   })
 }
 
@@ -687,7 +685,7 @@ test "a kit with no battery is judged in each month's sun" with scenarios {
     write_file("households.csv", with_months(rows))
     write_file("kits.csv", offered)
     write_file("sunshine.csv", seasons_sunshine_csv)
-    expect run_command(example) == CommandResult { stdout: "{expected}\n" }
+    expect run_command(example) == printed(expected)
   })
 }
 
@@ -714,8 +712,7 @@ test "bad months stop the run" with scenarios {
   )
   with_example(() => {
     write_file(file, text)
-    expect run_command(example)
-      == CommandResult { exit_code: 2, stderr: "evening-load: {file}: {problem}\n" }
+    expect run_command(example) == refused("{file}: {problem}")
   })
 }
 
@@ -745,8 +742,7 @@ test "mon-mon isn't taken for Monday alone, nor jul-jul for July" with scenarios
   )
   with_example(() => {
     write_file(file, text)
-    expect run_command(example)
-      == CommandResult { exit_code: 2, stderr: "evening-load: {file}: {problem}\n" }
+    expect run_command(example) == refused("{file}: {problem}")
   })
 }
 
@@ -793,7 +789,7 @@ test "a withdrawn kit is neither the shortcut's quote nor a replacement" with sc
     """
   with_example(() => {
     write_sheets(rows, offered)
-    expect run_command(plain_run) == CommandResult { stdout: "{expected}\n" }
+    expect run_command(plain_run) == printed(expected)
   })
 }
 
@@ -826,7 +822,7 @@ test "when only a withdrawn kit would do, none would, and the largest is one tha
     """
   with_example(() => {
     write_sheets(rows, offered)
-    expect run_command(plain_run) == CommandResult { stdout: "{expected}\n" }
+    expect run_command(plain_run) == printed(expected)
   })
 }
 
@@ -850,7 +846,7 @@ test "a household with no quote isn't offered a withdrawn kit" with scenarios {
     """
   with_example(() => {
     write_sheets(rows, offered)
-    expect run_command(plain_run) == CommandResult { stdout: "{expected}\n" }
+    expect run_command(plain_run) == printed(expected)
   })
 }
 
@@ -877,7 +873,7 @@ test "a seasonal household isn't quoted or offered a withdrawn kit" with scenari
     """
   with_example(() => {
     write_sheets(rows, offered, dark_july_csv)
-    expect run_command(plain_run) == CommandResult { stdout: "{expected}\n" }
+    expect run_command(plain_run) == printed(expected)
   })
 }
 
@@ -896,8 +892,7 @@ test "a bad withdrawn column stops the run" with scenarios {
   )
   with_example(() => {
     write_sheets("Amara,lamp,,25,daily,18:00-22:00,,,,,{quote}", offered)
-    expect run_command(plain_run)
-      == CommandResult { exit_code: 2, stderr: "evening-load: kits.csv: {problem}\n" }
+    expect run_command(plain_run) == refused("kits.csv: {problem}")
   })
 }
 
@@ -943,7 +938,7 @@ test "a withdrawn quote is judged, and is said to be no longer sold" with scenar
     """
   with_example(() => {
     write_sheets(rows, offered)
-    expect run_command(plain_run) == CommandResult { stdout: "{expected}\n" }
+    expect run_command(plain_run) == printed(expected)
   })
 }
 
@@ -975,7 +970,7 @@ test "one household is shown with the withdrawn kits too" with scenarios {
     """
   with_example(() => {
     write_sheets(rows, offered, dark_july_csv)
-    expect run_command("{plain_run} --household idris") == CommandResult { stdout: "{expected}\n" }
+    expect run_command("{plain_run} --household idris") == printed(expected)
   })
 }
 
@@ -1014,7 +1009,7 @@ test "a withdrawn quote that works is right, but is never approved" with scenari
     """
   with_example(() => {
     write_sheets(rows, offered)
-    expect run_command(plain_run) == CommandResult { stdout: "{expected}\n" }
+    expect run_command(plain_run) == printed(expected)
   })
 }
 
@@ -1054,7 +1049,7 @@ test "a withdrawn quote isn't approved, even at the price of a kit that's still 
   with_example(() => {
     write_file("households.csv", with_quotes(rows))
     write_file("kits.csv", kits_with("withdrawn", "Old 200,{price},200,1000,300,600,yes"))
-    expect run_command("{example} --household Banda") == CommandResult { stdout: "{expected}\n" }
+    expect run_command("{example} --household Banda") == printed(expected)
   })
 }
 
@@ -1092,17 +1087,14 @@ test "no column is lost to an unseen character in its heading" with scenarios {
       "sunshine.csv",
       "hour,clear,dull,\u{200e}Months\n{hours}18,300,100,may-aug\n19,200,50,may-aug\n",
     )
-    expect run_command(example) == CommandResult { stdout: "{expected}\n" }
+    expect run_command(example) == printed(expected)
   })
 }
 
 test "two headings that read the same are refused" with scenarios {
   with_example(() => {
     write_file("households.csv", "{households_csv.lines()[0]},months,months\u{a0}\n")
-    expect run_command(example) == CommandResult {
-      exit_code: 2,
-      stderr: "evening-load: households.csv: line 1: two columns have the same name\n",
-    }
+    expect run_command(example) == refused("households.csv: line 1: two columns have the same name")
   })
 }
 
@@ -1161,10 +1153,7 @@ test "headings match just as names do, in every sheet" (
     expect run_command(example) == CommandResult { stdout: report }
 
     sheet.write(sheet.headings() + [retyped[repeated % retyped.size]])
-    expect run_command(example) == CommandResult {
-      exit_code: 2,
-      stderr: "evening-load: {sheet.file}: line 1: two columns have the same name\n",
-    }
+    expect run_command(example) == refused("{sheet.file}: line 1: two columns have the same name")
   })
 }
 
@@ -1218,7 +1207,6 @@ test "a warning has the heading as it was typed, on one line" with scenarios {
 test "a run that's refused gives only its reason, and no warning" with scenarios {
   with_example(() => {
     write_file("kits.csv", kits_with("withdraw", old_150))
-    expect run_command("{example} --household Zed")
-      == CommandResult { exit_code: 2, stderr: "evening-load: there's no household named Zed\n" }
+    expect run_command("{example} --household Zed") == refused("there's no household named Zed")
   })
 }
