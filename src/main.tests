@@ -2,12 +2,13 @@
 import glue
 import unicode
 import server/scenarios { CommandResult, run_command, start_command, write_file }
+import ./sample_sheets { example_households, example_kits, example_sunshine }
 import ./samples
 
 const households_csv: Str = embed "../example/households.csv"
 const kits_csv: Str = embed "../example/kits.csv"
 const sunshine_csv: Str = embed "../example/sunshine.csv"
-const example_report: Str = embed "../example/report.txt"
+pub const example_report: Str = embed "../example/report.txt"
 
 const example = "households.csv --kits kits.csv --sunshine sunshine.csv"
 
@@ -18,6 +19,41 @@ fn with_example(scene: fn()) {
     ("sunshine.csv", sunshine_csv),
   ]
   scenarios.run(main, autostart: false, files: files.map(x => (x.0, x.1.bytes)), scene)
+}
+
+// The files that a run is given. Any that's left out is the example's.
+pub data Sheets {
+  households: Text = example_households,
+  kits: Text = example_kits,
+  sunshine: Text = example_sunshine,
+}
+
+pub const sheet_arguments = "households.csv --kits kits.csv --sunshine sunshine.csv"
+
+pub fn Sheets.run(self, options: Str = "") -> CommandResult {
+  @run_with_arguments("{sheet_arguments} {options}")
+}
+
+pub fn Sheets.run_with_arguments(self, arguments: Str) -> CommandResult {
+  var ran = CommandResult {}
+  @on_new_machine(() => { ran = run_command(arguments) })
+  ran
+}
+
+fn Sheets.on_new_machine(self, scene: fn()) {
+  files = [
+    ("households.csv", @households.bytes),
+    ("kits.csv", @kits.bytes),
+    ("sunshine.csv", @sunshine.bytes),
+  ]
+  scenarios.run(main, autostart: false, files: files, scene)
+}
+
+// A household's row of the report's table, with one space between its words.
+pub fn Sheets.verdict_row(self, options: Str, household: Str) -> Text {
+  stdout = @run(options).stdout
+  row = stdout.lines().first_where(line => line.starts_with(household)) else panic("it has a row")
+  row.words().list().join(" ")
 }
 
 // A run that prints this report, and no warning.
@@ -41,20 +77,18 @@ fn verdict_row(options: Str, household: Str) -> Text {
 fn with_quotes(rows: Str) -> Text { "{households_csv.lines()[0]},quoted_kit\n{rows}\n" }
 
 test "the example" with scenarios {
-  with_example(() => {
-    expect run_command(example) == CommandResult { stdout: example_report }
-  })
+  expect Sheets {}.run() == CommandResult { stdout: example_report }
 }
 
 test "dull days and charging losses can be set" with scenarios {
-  with_example(() => {
-    expect verdict_row("--dull-days 0", "Banda") == "Banda Home 100 260.00 right Home 100 260.00"
-    expect verdict_row("--dull-days 0 --charge-efficiency 50", "Banda").contains("too small")
-    expect run_command("{example} --charge-efficiency 50").stdout
-      .contains("would end each week 809 Wh lower, if the dull days start on Monday.")
-    expect run_command("{example} --dull-days 8").exit_code == 2
-    expect run_command("{example} --charge-efficiency 0").exit_code == 2
-  })
+  expect Sheets {}.verdict_row("--dull-days 0", "Banda")
+    == "Banda Home 100 260.00 right Home 100 260.00"
+  expect Sheets {}.verdict_row("--dull-days 0 --charge-efficiency 50", "Banda")
+    .contains("too small")
+  expect Sheets {}.run("--charge-efficiency 50").stdout
+    .contains("would end each week 809 Wh lower, if the dull days start on Monday.")
+  expect Sheets {}.run("--dull-days 8").exit_code == 2
+  expect Sheets {}.run("--charge-efficiency 0").exit_code == 2
 }
 
 test "one household is shown with every kit" with scenarios {
@@ -67,12 +101,10 @@ test "one household is shown with every kit" with scenarios {
     Shop 400    980.00   400 W  2,000 Wh  320 Wh  will do
     Max 800   1,800.00   800 W  4,000 Wh  320 Wh  will do
     """
-  with_example(() => {
-    stdout = run_command("{example} --household banda").stdout
-    expect stdout.ends_with("\n\n{expected}\n")
-    expect stdout.contains("Banda: Home 100 is too small") and not stdout.contains("Eze")
-    expect run_command("{example} --household Zed") == refused("there's no household named Zed")
-  })
+  stdout = Sheets {}.run("--household banda").stdout
+  expect stdout.ends_with("\n\n{expected}\n")
+  expect stdout.contains("Banda: Home 100 is too small") and not stdout.contains("Eze")
+  expect Sheets {}.run("--household Zed") == refused("there's no household named Zed")
 }
 
 test "the table shows where a kit is missing, and never approves a refused quote" with scenarios {
@@ -82,12 +114,10 @@ test "the table shows where a kit is missing, and never approves a refused quote
     Shed,saw,,800,mon,11-12,,,
     Shed,drill,,800,tue,11-12,,,
     """
-  with_example(() => {
-    write_file("households.csv", households_csv + rows)
-    expect verdict_row("", "Forge") == "Forge no kit - not quoted no kit -"
-    expect verdict_row("", "Mill") == "Mill Light 50 120.00 too small no kit -"
-    expect verdict_row("", "Shed") == "Shed no kit - not quoted Max 800 1,800.00"
-  })
+  sheets = Sheets { households: example_households + rows }
+  expect sheets.verdict_row("", "Forge") == "Forge no kit - not quoted no kit -"
+  expect sheets.verdict_row("", "Mill") == "Mill Light 50 120.00 too small no kit -"
+  expect sheets.verdict_row("", "Shed") == "Shed no kit - not quoted Max 800 1,800.00"
 }
 
 test "each part that's too small is named, and the need is rounded up" with scenarios {
@@ -101,10 +131,8 @@ test "each part that's too small is named, and the need is rounded up" with scen
     Shop 400    980.00   400 W  2,000 Wh  302 Wh  will do
     Max 800   1,800.00   800 W  4,000 Wh  302 Wh  will do
     """
-  with_example(() => {
-    write_file("households.csv", households_csv + "Émile,pump,,301,mon,20-21,,302,\n")
-    expect run_command("{example} --household ÉMILE").stdout.ends_with("\n\n{expected}\n")
-  })
+  sheets = Sheets { households: example_households + "Émile,pump,,301,mon,20-21,,302,\n" }
+  expect sheets.run("--household ÉMILE").stdout.ends_with("\n\n{expected}\n")
 }
 
 const quoted_rows = """
@@ -398,13 +426,11 @@ test "a name can't put control characters in the report" with scenarios {
 }
 
 test "bad input is named, and nothing is reported" with scenarios {
-  with_example(() => {
-    expect run_command(example.replace("kits.csv", "gone.csv"))
-      == refused("gone.csv: no such file or folder")
+  expect Sheets {}.run_with_arguments(sheet_arguments.replace("kits.csv", "gone.csv"))
+    == refused("gone.csv: no such file or folder")
 
-    write_file("households.csv", households_csv + "Fofana,radio,,0,daily,06-08,,,\n")
-    expect run_command(example) == refused("households.csv: line 10: watts: must be 1 to 100000")
-  })
+  sheets = Sheets { households: example_households + "Fofana,radio,,0,daily,06-08,,,\n" }
+  expect sheets.run() == refused("households.csv: line 10: watts: must be 1 to 100000")
 }
 
 test "a shop's 9-5 isn't taken for twenty hours" with scenarios {
@@ -440,11 +466,8 @@ test "hours that are plainly on the 24-hour clock are read" with scenarios {
 }
 
 test "a wrong answer from Python stops the run" with scenarios {
-  with_example(() => {
-    shortcut.Shortcut.select_kit.answer_next(99)
-    expect run_command(example)
-      == python_failed("Achieng: the old selector chose a kit that wouldn't do")
-  })
+  shortcut.Shortcut.select_kit.answer_next(99)
+  expect Sheets {}.run() == python_failed("Achieng: the old selector chose a kit that wouldn't do")
 }
 
 test "an overlooked kit stops the run" with scenarios {
@@ -452,30 +475,26 @@ test "an overlooked kit stops the run" with scenarios {
     (none, "found no kit, though one would do"),
     (some(1), "chose a dearer kit than is needed"),
   )
-  with_example(() => {
-    write_file("kits.csv", kits_csv + "Light 50 Plus,130,50,300,150,300\n")
-    shortcut.Shortcut.select_kit.answer_next(0)
-    shortcut.Shortcut.select_kit.answer_next(answer)
-    expect run_command(example) == python_failed("Achieng: the old selector {mistake}")
-  })
+  sheets = Sheets { kits: example_kits + "Light 50 Plus,130,50,300,150,300\n" }
+  shortcut.Shortcut.select_kit.answer_next(0)
+  shortcut.Shortcut.select_kit.answer_next(answer)
+  expect sheets.run() == python_failed("Achieng: the old selector {mistake}")
 }
 
 test "a failure in Python stops the run, even after other households were reviewed" with scenarios {
-  with_example(() => {
-    shortcut.Shortcut.size_system.answer_next(shortcut.Sizes {
-      panel_watts: 1,
-      battery_wh: 1,
-      inverter_watts: 1,
-    })
-
-    shortcut.Shortcut.size_system.answer_next(glue.LibraryError { message: "division by zero" })
-    expect run_command(example) == python_failed("Banda: the old Python failed: division by zero")
+  shortcut.Shortcut.size_system.answer_next(shortcut.Sizes {
+    panel_watts: 1,
+    battery_wh: 1,
+    inverter_watts: 1,
   })
+
+  shortcut.Shortcut.size_system.answer_next(glue.LibraryError { message: "division by zero" })
+  expect Sheets {}.run() == python_failed("Banda: the old Python failed: division by zero")
 }
 
 test "a reader that goes away ends the tool with 141" with scenarios {
-  with_example(() => {
-    process = start_command(example)
+  Sheets {}.on_new_machine(() => {
+    process = start_command(sheet_arguments)
     process.close_output()
     expect process.wait_for_exit(1m) == 141
   })
