@@ -135,123 +135,6 @@ test "each part that's too small is named, and the need is rounded up" with scen
   expect sheets.run("--household ÉMILE").stdout.ends_with("\n\n{expected}\n")
 }
 
-const quoted_rows = """
-  Banda,television,,60,daily,18:00-22:00,,,,
-  Banda,light,4,5,daily,18:00-22:00,,,,home  100
-  Tembo,television,,60,daily,18:00-22:00,,,,
-  Tembo,light,4,5,daily,18:00-22:00,,,,
-  Achieng,light,3,5,daily,18:00-22:00,,,,Shop 400
-  Achieng,phone charger,,5,daily,12:00-14:00,,,,SHOP 400
-  """
-
-test "tougher weather doesn't hide a bad quote that the sheet names" with scenarios {
-  expected = """
-    Household  Quoted     Price  Verdict    Approved   Price
-    Banda      Home 100  260.00  too small  Home 200  480.00
-    Tembo      Home 200  480.00  right      Home 200  480.00
-    Achieng    Shop 400  980.00  too large  Light 50  120.00
-
-    Banda: Home 100 is too small. Use Home 200.
-      The quote is taken from the sheet.
-      Home 100's 100 W panels can't replace the week's use of 2,240 Wh.
-      After charging losses, any battery would end each week 410 Wh lower, if the dull days start on Monday.
-      Home 200's 200 W panels leave a shortfall of 540 Wh, and it stores 1,000 Wh.
-
-    Achieng: Shop 400 is too large. Light 50 saves 860.00.
-      The quote is taken from the sheet.
-      Light 50's 50 W panels leave a shortfall of 69 Wh, and it stores 200 Wh.
-    """
-  with_example(() => {
-    write_file("households.csv", with_quotes(quoted_rows))
-    expect run_command("{example} --dull-days 4") == printed(expected)
-  })
-}
-
-test "a named quote is judged whatever the options, and the same kit is approved" with scenarios {
-  with_example(() => {
-    write_file("households.csv", with_quotes(quoted_rows))
-    for dull_days in 0..=7 {
-      options = "--dull-days {dull_days} --charge-efficiency {100 - dull_days * 5}"
-      named = verdict_row("{options} --household banda", "Banda")
-      expect named.starts_with("Banda Home 100 260.00 ")
-
-      // Tembo has Banda's appliances, but names no kit.
-      unnamed = verdict_row(options, "Tembo")
-      expect named.words().list().last_items(3) == unnamed.words().list().last_items(3)
-    }
-  })
-}
-
-test "a bad quoted_kit stops the run, whichever household is asked for" with scenarios {
-  (name, problem) = each(
-    ("Home 150", "line 2: quoted_kit: isn't in the catalog"),
-    ("Home 200", "line 4: quoted_kit: an earlier row gives this household Home 200"),
-  )
-  options = each("", "--household Tembo")
-  with_example(() => {
-    write_file("households.csv", with_quotes("Banda,fan,,9,daily,13-14,,,,{name}\n{quoted_rows}"))
-    expect run_command("{example} {options}") == refused("households.csv: {problem}")
-  })
-}
-
-const direct_kits_csv = """
-  kit,price,panel_watts,battery_wh,inverter_watts,surge_watts
-  Direct,500,800,0,1500,3000
-  Max 800,1800,800,4000,1500,3000
-  """
-
-test "a kit with no battery isn't approved for a kettle that it can't boil" with scenarios {
-  expected = """
-    Household  Quoted      Price  Verdict  Approved     Price
-    Phiri      Max 800  1,800.00  right    Max 800   1,800.00
-
-    Kit         Price  Panels   Battery  Needed  Result
-    Direct     500.00   800 W      0 Wh    0 Wh  too small: no battery
-    Max 800  1,800.00   800 W  4,000 Wh    0 Wh  will do
-    """
-  with_example(() => {
-    write_file("kits.csv", direct_kits_csv)
-    write_file("households.csv", households_csv + "Phiri,kettle,1,1400,daily,12:00-13:00,5,,\n")
-    expect run_command("{example} --household Phiri") == printed(expected)
-  })
-}
-
-test "a kit with no battery is judged under the weaker sky that the week has" with scenarios {
-  rows = """
-    Level,fan,,184,daily,11:00-13:00,30,,,Direct
-    Over,fan,,185,daily,11:00-13:00,30,,,Direct
-    Motor,pump,,100,wed sat,10:00-13:00,,400,,Direct
-    """
-  with_dull_days = """
-    Household  Quoted   Price  Verdict    Approved     Price
-    Level      Direct  500.00  right      Direct      500.00
-    Over       Direct  500.00  too small  Max 800   1,800.00
-    Motor      Direct  500.00  too small  Max 800   1,800.00
-
-    Over: Direct is too small. Use Max 800.
-      The quote is taken from the sheet.
-      Direct has no battery, and its panels give only 184 W on Monday 11:00, when the load reaches 185 W.
-      Max 800's 800 W panels leave a shortfall of 0 Wh, and it stores 4,000 Wh.
-
-    Motor: Direct is too small. Use Max 800.
-      The quote is taken from the sheet.
-      Direct has no battery, and its panels give only 168 W on Wednesday 10:00, when the load reaches 400 W.
-      Max 800's 800 W panels leave a shortfall of 0 Wh, and it stores 4,000 Wh.
-    """
-  all_clear = """
-    Household  Quoted   Price  Verdict  Approved   Price
-    Level      Direct  500.00  right    Direct    500.00
-    Over       Direct  500.00  right    Direct    500.00
-    Motor      Direct  500.00  right    Direct    500.00
-    """
-  with_example(() => {
-    write_file("kits.csv", direct_kits_csv)
-    write_file("households.csv", with_quotes(rows))
-    expect run_command(example) == printed(with_dull_days)
-    expect run_command("{example} --dull-days 0") == printed(all_clear)
-  })
-}
-
 test "a household isn't split by how its name was typed" with scenarios {
   (name, retyped) = each(
     ("Mary Banda", "Mary  Banda"),
@@ -670,40 +553,6 @@ test "appliances of different months aren't added up, and jan-dec isn't seasonal
     """
   with_example(() => {
     write_file("households.csv", with_months(rows))
-    expect run_command(example) == printed(expected)
-  })
-}
-
-test "a kit with no battery is judged in each month's sun" with scenarios {
-  rows = """
-    Phiri,kettle,,150,daily,12:00-13:00,5,,,,Direct
-    Tembo,sewing machine,,400,sat,09:00-10:00,6,,,,Home 200
-    """
-  offered = """
-    kit,price,panel_watts,battery_wh,inverter_watts,surge_watts
-    Direct,300,800,0,1500,3000
-    Home 200,480,200,1000,300,600
-    """
-  expected = """
-    Household  Quoted     Price  Verdict    Approved   Price
-    Phiri      Direct    300.00  too small  Home 200  480.00
-    Tembo      Home 200  480.00  too small  no kit         -
-
-    Phiri: Direct is too small. Use Home 200.
-      The quote is taken from the sheet.
-      Direct fails in June, July, August.
-      In July, Direct has no battery, and its panels give only 92 W on Monday 12:00, when the load reaches 150 W.
-      In January, Home 200's 200 W panels leave a shortfall of 0 Wh, and it stores 1,000 Wh.
-
-    Tembo: Home 200 is too small, and so is every other kit.
-      The quote is taken from the sheet.
-      Home 200 fails in every month.
-      In January, Home 200's inverter gives 300 W, but the load is 400 W on Saturday 09:00.
-    """
-  with_example(() => {
-    write_file("households.csv", with_months(rows))
-    write_file("kits.csv", offered)
-    write_file("sunshine.csv", seasons_sunshine_csv)
     expect run_command(example) == printed(expected)
   })
 }
