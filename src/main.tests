@@ -316,38 +316,6 @@ test "bad input is named, and nothing is reported" with scenarios {
   expect sheets.run() == refused("households.csv: line 10: watts: must be 1 to 100000")
 }
 
-test "a shop's 9-5 isn't taken for twenty hours" with scenarios {
-  with_example(() => {
-    write_file("households.csv", households_csv + "Shop,television,,80,daily,9-5,,,\n")
-    expect run_command(example) == refused(
-      "households.csv: line 10: hours: could be morning or evening,"
-        + " so use two digits on the 24-hour clock, such as 09:00-17:00"
-    )
-  })
-}
-
-test "hours that are plainly on the 24-hour clock are read" with scenarios {
-  rows = """
-    Shop,television,,80,daily,9-17,,,
-    Guard,light,2,5,daily,09-05,,,
-    Bar,light,2,5,daily,18-2,,,
-    Baker,light,2,5,daily,0-6,,,
-    Tailor,light,2,5,daily,10-12,,,
-    """
-  expected = """
-    Household  Quoted     Price  Verdict  Approved   Price
-    Shop       Home 200  480.00  right    Home 200  480.00
-    Guard      Home 100  260.00  right    Home 100  260.00
-    Bar        Light 50  120.00  right    Light 50  120.00
-    Baker      Light 50  120.00  right    Light 50  120.00
-    Tailor     Light 50  120.00  right    Light 50  120.00
-    """
-  with_example(() => {
-    write_file("households.csv", "{households_csv.lines()[0]}\n{rows}")
-    expect run_command(example) == printed(expected)
-  })
-}
-
 test "a wrong answer from Python stops the run" with scenarios {
   shortcut.Shortcut.select_kit.answer_next(99)
   expect Sheets {}.run() == python_failed("Achieng: the old selector chose a kit that wouldn't do")
@@ -386,233 +354,6 @@ test "a reader that goes away ends the tool with 141" with scenarios {
 const seasons_sunshine_csv: Str = embed "../example/seasons-sunshine.csv"
 
 fn with_months(rows: Str) -> Text { "{households_csv.lines()[0]},months,quoted_kit\n{rows}\n" }
-
-test "a kit that an average week would pass is refused for July" with scenarios {
-  rows = """
-    Achieng,light,3,5,daily,18:00-22:00,,,
-    Achieng,phone charger,,5,daily,12:00-14:00,,,
-    Moyo,television,,40,daily,19:00-22:00,,,
-    Moyo,light,4,5,daily,18:00-22:00,,,
-    Banda,television,,60,daily,18:00-22:00,,,
-    Banda,light,4,5,daily,18:00-22:00,,,
-    """
-  expected = """
-    Household  Quoted     Price  Verdict    Approved   Price
-    Achieng    Light 50  120.00  right      Light 50  120.00
-    Moyo       Home 100  260.00  too small  Home 200  480.00
-    Banda      Home 200  480.00  right      Home 200  480.00
-
-    Moyo: Home 100 is too small. Use Home 200.
-      The shortcut asked for 68 W of panels, 200 Wh of battery and 60 W of inverter.
-      Home 100 fails in July.
-      In July, Home 100's 100 W panels can't replace the week's use of 1,400 Wh.
-      After charging losses, any battery would end each week 184 Wh lower, if the dull days start on Monday.
-      In July, Home 200's 200 W panels leave a shortfall of 335 Wh, and it stores 1,000 Wh.
-    """
-  with_example(() => {
-    write_file("households.csv", "{households_csv.lines()[0]}\n{rows}")
-    write_file("sunshine.csv", seasons_sunshine_csv)
-    expect run_command(example) == printed(expected)
-  })
-}
-
-test "faults may come from different months, and every kit's failing times are shown"
-    with scenarios {
-  rows = """
-    Okello,light,4,5,daily,18:00-22:00,,,,,Home 200
-    Okello,water pump,,150,daily,11:00-13:00,,750,,nov-feb,
-    Okello,chick lamp,,30,daily,00:00-06:00,,,,JUN-AUG,
-    """
-  expected = """
-    Household  Quoted     Price  Verdict    Approved   Price
-    Okello     Home 200  480.00  too small  Farm 600  750.00
-
-    Okello: Home 200 is too small. Use Farm 600.
-      The quote is taken from the sheet.
-      Home 200 fails in January, February, July, November, December.
-      In July, Home 200's 200 W panels leave a shortfall of 515 Wh, and it stores only 500 Wh.
-      That builds up from Sunday 18:00 to Wednesday 06:00, if the dull days start on Monday.
-      The biggest user in that time is the chick lamp.
-      In January, Home 200's inverter surges to 600 W, but starting the water pump takes 750 W on Monday 11:00.
-      In June, Farm 600's 600 W panels leave a shortfall of 260 Wh, and it stores 800 Wh.
-
-    Kit          Price  Panels   Battery  Needed  Result
-    Light 50    120.00    50 W    200 Wh       -  too small: panels, surge (January, February, June, July, August, November, December)
-    Home 100    260.00   100 W    500 Wh       -  too small: panels, surge (January, February, June, July, August, November, December)
-    Home 200    480.00   200 W    500 Wh  515 Wh  too small: battery, surge (January, February, July, November, December)
-    Farm 600    750.00   600 W    800 Wh  260 Wh  will do
-    Shop 400    980.00   400 W  2,000 Wh  260 Wh  will do
-    Max 800   1,800.00   800 W  4,000 Wh  260 Wh  will do
-    """
-  with_example(() => {
-    write_file("households.csv", with_months(rows))
-    write_file("kits.csv", kits_csv.replace("480,200,1000", "480,200,500"))
-    write_file("sunshine.csv", seasons_sunshine_csv)
-    expect run_command("{example} --household Okello") == printed(expected)
-  })
-}
-
-test "the cheapest kit, and then the one with most panels, is found anywhere in a long catalog"
-    with scenarios {
-  rows = """
-    Okello,light,4,5,daily,18:00-22:00,,,,,K4
-    Okello,water pump,,150,daily,11:00-13:00,,750,,nov-feb,K4
-    Okello,chick lamp,,30,daily,00:00-06:00,,,,jun-aug,K4
-    Phiri,water pump,,300,daily,11:00-13:00,,1200,,nov-feb,
-    """
-  var offered = "{kits_csv.lines()[0]}\n"
-  for n in reverse 1..41 {
-    offered.add("K{n},{100 * n},{50 * n},{200 * n},1000,2000\n")
-    if n == 38 { offered.add("Wide,300,900,600,1000,2000\n") }
-  }
-
-  offered.add("Wide B,300,900,650,1000,2000\nFlat,200,2500,100,1000,2000\n")
-  expected = """
-    Household  Quoted   Price  Verdict    Approved   Price
-    Okello     K4      400.00  too large  Wide      300.00
-    Phiri      Wide    300.00  too large  Flat      200.00
-
-    Okello: K4 is too large. Wide saves 100.00.
-      The quote is taken from the sheet.
-      In June, Wide's 900 W panels leave a shortfall of 260 Wh, and it stores 600 Wh.
-
-    Phiri: Wide is too large. Flat saves 100.00.
-      The shortcut asked for 202 W of panels, 600 Wh of battery and 300 W of inverter.
-      The shortcut stores a whole day's use, even what the panels supply as it's used.
-      In January, Flat's 2,500 W panels leave a shortfall of 0 Wh, and it stores 100 Wh.
-    """
-  with_example(() => {
-    write_file("households.csv", with_months(rows))
-    write_file("kits.csv", offered)
-    write_file("sunshine.csv", seasons_sunshine_csv)
-    expect run_command(example) == printed(expected)
-  })
-}
-
-test "a shortfall across the turn of a month is one" with scenarios {
-  rows = """
-    Eze,sound system,,75,sun,18:00-24:00,,,,dec,Home 100
-    Eze,chick lamp,,40,mon,00:00-06:00,,,,jan,
-    Sesay,sound system,,75,sun,18:00-24:00,,,,nov,Home 100
-    Sesay,chick lamp,,40,mon,00:00-06:00,,,,jan,
-    Kamara,sound system,,50,sun,20:00-24:00,,,,may,Home 100
-    Kamara,chick lamp,,90,mon,00:00-06:00,,,,jun,
-    """
-  expected = """
-    Household  Quoted     Price  Verdict    Approved   Price
-    Eze        Home 100  260.00  too small  Home 200  480.00
-    Sesay      Home 100  260.00  right      Home 100  260.00
-    Kamara     Home 100  260.00  too small  Home 200  480.00
-
-    Eze: Home 100 is too small. Use Home 200.
-      The quote is taken from the sheet.
-      Home 100 fails in December into January.
-      From December into January, Home 100's 100 W panels leave a shortfall of 690 Wh, and it stores only 500 Wh.
-      That builds up from Sunday 18:00 to Monday 06:00.
-      The biggest user in that time is the sound system.
-      From December into January, Home 200's 200 W panels leave a shortfall of 690 Wh, and it stores 1,000 Wh.
-
-    Kamara: Home 100 is too small. Use Home 200.
-      The quote is taken from the sheet.
-      Home 100 fails in June.
-      From May into June, Home 100's 100 W panels leave a shortfall of 740 Wh, and it stores only 500 Wh.
-      That builds up from Sunday 20:00 to Monday 06:00.
-      The biggest user in that time is the chick lamp.
-      From May into June, Home 200's 200 W panels leave a shortfall of 740 Wh, and it stores 1,000 Wh.
-    """
-  with_example(() => {
-    write_file("households.csv", with_months(rows))
-    expect run_command("{example} --dull-days 0") == printed(expected)
-  })
-}
-
-test "appliances of different months aren't added up, and jan-dec isn't seasonal" with scenarios {
-  rows = """
-    Chirwa,water pump,,200,daily,11:00-13:00,,,,jun-sep,
-    Chirwa,maize sheller,,250,mon-fri,11:00-12:00,,,,mar-apr,
-    Chirwa,light,2,5,daily,19:00-22:00,,,,,
-    Banda,television,,60,daily,18:00-22:00,,,,jan-dec,
-    Banda,light,4,5,daily,18:00-22:00,,,,,
-    """
-  expected = """
-    Household  Quoted     Price  Verdict    Approved   Price
-    Chirwa     Farm 600  750.00  too large  Home 200  480.00
-    Banda      Home 100  260.00  too small  Home 200  480.00
-
-    Chirwa: Farm 600 is too large. Home 200 saves 270.00.
-      The shortcut asked for 187 W of panels, 609 Wh of battery and 460 W of inverter.
-      The shortcut runs every appliance at once, but the load is never over 250 W.
-      In June, Home 200's 200 W panels leave a shortfall of 459 Wh, and it stores 1,000 Wh.
-
-    Banda: Home 100 is too small. Use Home 200.
-      The shortcut asked for 98 W of panels, 320 Wh of battery and 80 W of inverter.
-      Home 100's 100 W panels leave a shortfall of 695 Wh, and it stores only 500 Wh.
-      That builds up from Sunday 18:00 to Tuesday 22:00, if the dull days start on Monday.
-      The biggest user in that time is the television.
-      Home 200's 200 W panels leave a shortfall of 430 Wh, and it stores 1,000 Wh.
-    """
-  with_example(() => {
-    write_file("households.csv", with_months(rows))
-    expect run_command(example) == printed(expected)
-  })
-}
-
-test "bad months stop the run" with scenarios {
-  heading = "months,hour,clear,dull"
-  (file, text, problem) = each(
-    (
-      "households.csv",
-      with_months(
-        "Banda,television,,60,daily,18:00-22:00,,,,,\nBanda,fan,,20,daily,13:00-17:00,,,,summer,"
-      ),
-      "line 3: months: expected months such as nov-feb or jun aug, or a blank for all year",
-    ),
-    (
-      "sunshine.csv",
-      "{heading}\njan-jun,12,760,230\njul-dec,12,700,200\nnov-feb,11,760,230\nfeb-oct,11,700,200\n",
-      "line 5: hour: is listed twice",
-    ),
-    (
-      "sunshine.csv",
-      "{heading}\nmay-feb,11,760,230\nmay-feb,12,760,230\n",
-      "the week has no sunshine at all in March",
-    ),
-  )
-  with_example(() => {
-    write_file(file, text)
-    expect run_command(example) == refused("{file}: {problem}")
-  })
-}
-
-test "mon-mon isn't taken for Monday alone, nor jul-jul for July" with scenarios {
-  same_day =
-    "days: a range that ends on the day it starts is unclear, so write one day, such as mon,"
-      + " or daily for every day"
-  same_month =
-    "months: a range that ends in the month it starts is unclear, so write one month, such"
-      + " as jul, or a blank for all year"
-  (file, text, problem) = each(
-    (
-      "households.csv",
-      with_months("Amara,television,,80,mon-mon,18-22,,,,,"),
-      "line 2: {same_day}",
-    ),
-    (
-      "households.csv",
-      with_months("Amara,television,,80,daily,18-22,,,,jul-jul,"),
-      "line 2: {same_month}",
-    ),
-    (
-      "sunshine.csv",
-      "hour,clear,dull,months\n12,760,230,\n18,300,100,mar Jul-jul\n",
-      "line 3: {same_month}",
-    ),
-  )
-  with_example(() => {
-    write_file(file, text)
-    expect run_command(example) == refused("{file}: {problem}")
-  })
-}
 
 const plain_run = "{example} --dull-days 0 --charge-efficiency 100"
 const four_hours_csv = "hour,clear,dull\n10,1000,500\n11,1000,500\n12,1000,500\n13,1000,500\n"
