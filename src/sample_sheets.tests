@@ -21,3 +21,9 @@ pub fn sunshine_sheet(rows: Str, more_headings: [Str] = []) -> Text {
 fn sheet_like(example: Str, rows: Str, more_headings: [Str]) -> Text {
   "{example.lines()[0]}{more_headings.map(heading => ",{heading}").join("")}\n{rows}"
 }
+
+// Adds a column that has the same cell on every row.
+pub fn add_column(sheet: Str, heading: Str, cell: Str = "") -> Text {
+  lines = sheet.lines()
+  "{lines[0]},{heading}\n" + lines[1..].map(row => "{row},{cell}\n").join("")
+}
