@@ -1,9 +1,8 @@
 // These run the real main, with the real Python, on a simulated machine.
 import glue
-import unicode
 import server/scenarios { CommandResult, run_command, start_command, write_file }
 import ./sample_sheets { example_households, example_kits, example_sunshine }
-import ./samples
+import ./names { Typing }
 
 const households_csv: Str = embed "../example/households.csv"
 const kits_csv: Str = embed "../example/kits.csv"
@@ -133,179 +132,6 @@ test "each part that's too small is named, and the need is rounded up" with scen
     """
   sheets = Sheets { households: example_households + "Émile,pump,,301,mon,20-21,,302,\n" }
   expect sheets.run("--household ÉMILE").stdout.ends_with("\n\n{expected}\n")
-}
-
-test "a household isn't split by how its name was typed" with scenarios {
-  (name, retyped) = each(
-    ("Mary Banda", "Mary  Banda"),
-    ("Mary Banda", "Mary\u{a0}Banda"),
-    ("Banda", "\u{200e}Banda"),
-    ("Ng'ang'a", "Ng\u{2019}ang\u{2019}a"),
-    ("O'ktam", "O\u{2bb}ktam"),
-  )
-  rows = households_csv.replace("Banda,television", "{name},television")
-  with_example(() => {
-    write_file("households.csv", rows.replace("Banda,light", "{retyped},light"))
-    expect verdict_row("", name) == "{name} Home 100 260.00 too small Home 200 480.00"
-  })
-}
-
-test "look-alike apostrophes and hyphens, and control characters, split no household"
-    with scenarios {
-  rows = """
-    O'ktam,television,,60,daily,18-22,,,,
-    O\u{2bb}ktam,light,1,5,daily,18-22,,,,
-    O\u{201b}ktam,light,1,5,daily,18-22,,,,
-    O`ktam,light,1,5,daily,18-22,,,,
-    O\u{b4}ktam,light,1,5,daily,18-22,,,,
-    Ait-Ali,television,,60,daily,18-22,,,,
-    Ait\u{2011}Ali,light,1,5,daily,18-22,,,,
-    Ait\u{2013}Ali,light,1,5,daily,18-22,,,,
-    Ait-Ali\u{7f},light,1,5,daily,18-22,,,,
-    Ait\u{1f}-Ali,light,1,5,daily,18-22,,,,Sun\u{2010}Up
-    Oktam,light,1,5,daily,18-22,,,,
-    Ait Ali,light,1,5,daily,18-22,,,,
-    """
-  expected = """
-    Household  Quoted       Price  Verdict    Approved   Price
-    O'ktam     Home 100    260.00  too small  Home 200  480.00
-    Ait-Ali    Sun-Up    2,000.00  too large  Home 200  480.00
-    Oktam      Light 50    120.00  right      Light 50  120.00
-    Ait Ali    Light 50    120.00  right      Light 50  120.00
-
-    O'ktam: Home 100 is too small. Use Home 200.
-      The shortcut asked for 98 W of panels, 320 Wh of battery and 80 W of inverter.
-      Home 100's 100 W panels leave a shortfall of 695 Wh, and it stores only 500 Wh.
-      That builds up from Sunday 18:00 to Tuesday 22:00, if the dull days start on Monday.
-      The biggest user in that time is the television.
-      Home 200's 200 W panels leave a shortfall of 430 Wh, and it stores 1,000 Wh.
-
-    Ait-Ali: Sun-Up is too large. Home 200 saves 1,520.00.
-      The quote is taken from the sheet.
-      Home 200's 200 W panels leave a shortfall of 430 Wh, and it stores 1,000 Wh.
-    """
-  with_example(() => {
-    write_file("households.csv", with_quotes(rows))
-    write_file("kits.csv", kits_csv + "Sun-Up,2000,800,4000,1500,3000\n")
-    expect run_command(example) == printed(expected)
-  })
-}
-
-// Ways to type a name that a reader would take for the same one.
-table Space | typed: Str {
-  plain     | " "
-  double    | "  "
-  tab       | "\t"
-  new_line  | "\n"
-  no_break  | "\u{a0}"
-  wide      | "\u{3000}"
-}
-
-table Unseen      | typed: Str {
-  nothing         | ""
-  zero_width      | "\u{200b}"
-  direction_mark  | "\u{200e}"
-  end_of_embed    | "\u{202c}"
-  soft_hyphen     | "\u{ad}"
-  byte_order_mark | "\u{feff}"
-  null            | "\u{0}"
-  unit_separator  | "\u{1f}"
-  delete          | "\u{7f}"
-  high_control    | "\u{92}"
-}
-
-table Apostrophe | typed: Str {
-  straight       | "'"
-  opening        | "\u{2018}"
-  closing        | "\u{2019}"
-  letter         | "\u{2bc}"
-  grave          | "`"
-  acute          | "\u{b4}"
-  turned_comma   | "\u{2bb}"
-  reversed       | "\u{201b}"
-  prime          | "\u{2032}"
-}
-
-table Hyphen  | typed: Str {
-  plain       | "-"
-  true_hyphen | "\u{2010}"
-  no_break    | "\u{2011}"
-  figure_dash | "\u{2012}"
-  en_dash     | "\u{2013}"
-  em_dash     | "\u{2014}"
-  minus       | "\u{2212}"
-}
-
-data Typing {
-  space: Space,
-  unseen: Unseen,
-  apostrophe: Apostrophe,
-  hyphen: Hyphen,
-  is_padded: Bool,
-  is_upper: Bool,
-  splits_accents: Bool,
-}
-
-fn Typing.of(self, name: Str) -> Text {
-  var spelled: Text = if @is_padded { " {name} " } else { name }
-  if @is_upper { spelled = unicode.upper(spelled) }
-  if @splits_accents { spelled = unicode.nfd(spelled) }
-  marked = spelled.char_list().map(c => "{@unseen.typed}{c}").join("") + @unseen.typed
-  marked.replace(" ", @space.typed).replace("'", @apostrophe.typed).replace("-", @hyphen.typed)
-}
-
-// Each differs from the first in one way that a reader would see.
-const distinct_names: List<Text> = [
-  "Zoé Ng'ang'a", "Zoe Ng'ang'a", "ZoéNg'ang'a", "Zoé Nganga", "Zoé Ng'ang'a 2", "Zoé-Ng'ang'a",
-  "Zoé Ng-ang-a",
-]
-
-test "names match just when they read the same, wherever they're compared" (
-  first: Typing,
-  second: Typing,
-) {
-  heading = households_csv.lines()[0]
-  rows = [first, second].flat_map(
-    typing => distinct_names.map(name => "\"{typing.of(name)}\",lamp,,5,daily,18-22,,,\n")
-  )
-  households = inputs.sheet("{heading}\n{rows.join("")}").value.households([])
-  expect households.map(household => household.appliances.size) == distinct_names.map(_ => 2)
-
-  sites = samples.sample_sites(dull_days: 2)
-  catalog = inputs.catalog(kits_csv).value
-  for at, name in distinct_names {
-    expect report_on_one(second.of(name), households, sites, catalog)
-      == report_on_one(households[at].name, households[at..at + 1], sites, catalog)
-  }
-
-  listed = kits_csv + distinct_names.map(name => "\"{first.of(name)}\",1,1,1,1,1\n").join("")
-  expect inputs.catalog(listed).value.size == catalog.size + distinct_names.size
-  for name in distinct_names {
-    quoting = with_quotes("Ada,lamp,,5,daily,18-22,,,,\"{second.of(name)}\"")
-    quote = inputs.sheet(quoting).value.households(inputs.catalog(listed).value)[0].quote
-    expect quote?.name == unicode.trim(first.of(name))
-  }
-
-  repeat = "\"{second.of(distinct_names[0])}\",1,1,1,1,1\n"
-  line = listed.count("\n") + 1
-  expect inputs.catalog(listed + repeat) fails Invalid {
-    message: "line {line}: kit: is listed twice",
-  }
-}
-
-test "a name with nothing to see is blank" (typing: Typing) {
-  row = "\"{typing.of(" ")}\",lamp,,5,daily,18-22,,,\n"
-  expect inputs.sheet(households_csv + row) fails Invalid {
-    message: "line 10: household: can't be blank",
-  }
-}
-
-test "a name can't put control characters in the report" with scenarios {
-  with_example(() => {
-    write_file("households.csv", households_csv.replace("Banda", "\"Ban\u{1b}\nda\""))
-    stdout = run_command(example).stdout
-    expect stdout.lines().size == example_report.lines().size and not stdout.has(0x1b)
-  })
 }
 
 test "bad input is named, and nothing is reported" with scenarios {
