@@ -3,7 +3,7 @@
 // same way, with the helpers that are `pub` here.
 import glue
 import server/scenarios { CommandResult, run_command, start_command }
-import ./sample_sheets { example_households, example_kits, example_sunshine }
+import ./sample_sheets { example_households, example_kits, example_sunshine, households_sheet }
 
 pub const example_report: Str = embed "../example/report.txt"
 
@@ -67,6 +67,36 @@ test "dull days and charging losses can be set" with scenarios {
     .contains("would end each week 809 Wh lower, if the dull days start on Monday.")
   expect Sheets {}.run("--dull-days 8").exit_code == 2
   expect Sheets {}.run("--charge-efficiency 0").exit_code == 2
+}
+
+test "a week may be dull from end to end" with scenarios {
+  rows = """
+    Achieng,light,3,5,daily,18-22,,,
+    Chirwa,water pump,,40,daily,10-14,,,
+    Diallo,fridge,,90,daily,00-24,15,720,3
+    Eze,sound system,,120,sat-sun,20-02,,,
+    """
+  expected = """
+    Household  Quoted     Price  Verdict    Approved   Price
+    Achieng    Light 50  120.00  too small  Home 100  260.00
+    Chirwa     Home 200  480.00  right      Home 200  480.00
+    Diallo     Farm 600  750.00  right      Farm 600  750.00
+    Eze        Home 200  480.00  too small  Shop 400  980.00
+
+    Achieng: Light 50 is too small. Use Home 100.
+      The shortcut asked for 49 W of panels, 60 Wh of battery and 15 W of inverter.
+      Light 50's 50 W panels can't replace the week's use of 420 Wh.
+      After charging losses, any battery would end each week 93 Wh lower.
+      Home 100's 100 W panels leave a shortfall of 60 Wh, and it stores 500 Wh.
+
+    Eze: Home 200 is too small. Use Shop 400.
+      The shortcut asked for 165 W of panels, 206 Wh of battery and 120 W of inverter.
+      Home 200's 200 W panels can't replace the week's use of 1,440 Wh.
+      After charging losses, any battery would end each week 130 Wh lower.
+      Shop 400's 400 W panels leave a shortfall of 1,066 Wh, and it stores 2,000 Wh.
+    """
+  sheets = Sheets { households: households_sheet(rows) }
+  expect sheets.run("--dull-days 7 --charge-efficiency 60") == printed(expected)
 }
 
 test "one household is shown with every kit" with scenarios {

@@ -134,6 +134,40 @@ test "a misspelled heading isn't guessed at, but is named with its sheet" with s
   expect ran.stderr == "evening-load: ./kits.csv: ignoring the column \"withdraw\"\n"
 }
 
+test "a misspelled heading stops the run if its column has to be there" with scenarios {
+  households = households_sheet("Chirwa,water pump,,300,daily,11-14,,1200,")
+  expect Sheets { households: households.replace("start_watts", "start_wats") }.run()
+    == refused("households.csv: there's no column named start_watts")
+}
+
+test "one sheet's optional column is ignored in another" with scenarios {
+  expected = """
+    Household  Quoted     Price  Verdict    Approved   Price
+    Banda      Home 100  260.00  too small  Home 200  480.00
+
+    Banda: Home 100 is too small. Use Home 200.
+      The shortcut asked for 98 W of panels, 320 Wh of battery and 80 W of inverter.
+      Home 100's 100 W panels leave a shortfall of 695 Wh, and it stores only 500 Wh.
+      That builds up from Sunday 18:00 to Tuesday 22:00, if the dull days start on Monday.
+      The biggest user in that time is the television.
+      Home 200's 200 W panels leave a shortfall of 430 Wh, and it stores 1,000 Wh.
+    """
+  warnings = """
+    evening-load: households.csv: ignoring the column "withdrawn"
+    evening-load: kits.csv: ignoring the column "months"
+    evening-load: sunshine.csv: ignoring the column "quoted_kit"
+    """
+  sheets = Sheets {
+    households: households_sheet("Banda,television,,80,daily,18-22,,,,yes,,", [
+      "withdrawn", "", "",
+    ]),
+    kits: add_column(example_kits, "months", "jan"),
+    sunshine: add_column(example_sunshine, "quoted_kit", "Max 800"),
+  }
+
+  expect sheets.run() == CommandResult { ..printed(expected), stderr: "{warnings}\n" }
+}
+
 test "a warning has the heading as it was typed, on one line" with scenarios {
   sheets = Sheets { kits: add_column(example_kits, "\" Agent's\nNotes\u{a0}\"") + old_150 }
   expect sheets.run().stderr

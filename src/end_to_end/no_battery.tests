@@ -95,3 +95,39 @@ test "a kit with no battery is judged in each month's sun" with scenarios {
 
   expect sheets.run() == printed(expected)
 }
+
+test "kits with no battery compete on price and panels with those that have one" with scenarios {
+  rows = """
+    Phiri,kettle,,400,daily,12-13,5,,,Max 800
+    Tembo,fan,,150,daily,11-13,,,,Max 800
+    Zulu,kettle,,700,daily,12-13,5,,,Direct 800
+    """
+  offered = """
+    Max 800,1800,800,4000,1500,3000
+    Buffer 800,400,800,100,600,1200
+    Direct 800,300,800,0,1500,3000
+    Direct 2000,400,2000,0,1500,3000
+    Buffer 900,450,900,100,1500,3000
+    """
+  expected = """
+    Household  Quoted         Price  Verdict    Approved      Price
+    Phiri      Max 800     1,800.00  too large  Direct 2000  400.00
+    Tembo      Max 800     1,800.00  too large  Direct 800   300.00
+    Zulu       Direct 800    300.00  too small  Buffer 900   450.00
+
+    Phiri: Max 800 is too large. Direct 2000 saves 1,400.00.
+      The quote is taken from the sheet.
+      Direct 2000's 2,000 W panels leave a shortfall of 0 Wh, and it stores 0 Wh.
+
+    Tembo: Max 800 is too large. Direct 800 saves 1,500.00.
+      The quote is taken from the sheet.
+      Direct 800's 800 W panels leave a shortfall of 0 Wh, and it stores 0 Wh.
+
+    Zulu: Direct 800 is too small. Use Buffer 900.
+      The quote is taken from the sheet.
+      Direct 800 has no battery, and its panels give only 184 W on Monday 12:00, when the load reaches 700 W.
+      Buffer 900's 900 W panels leave a shortfall of 0 Wh, and it stores 100 Wh.
+    """
+  sheets = Sheets { households: households_sheet(rows, ["quoted_kit"]), kits: kits_sheet(offered) }
+  expect sheets.run() == printed(expected)
+}

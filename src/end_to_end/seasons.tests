@@ -101,6 +101,37 @@ test "a shortfall across the turn of a month is one" with scenarios {
   expect sheets.run("--dull-days 0") == printed(expected)
 }
 
+test "each kit's failing months and turns are listed in order" with scenarios {
+  rows = """
+    Sesay,sound system,,75,sun,18-24,,,,may jul dec,Home 100
+    Sesay,chick lamp,,40,mon,00-06,,,,jun aug jan,
+    Sesay,pump,,50,wed,12-13,,650,,feb jul,
+    """
+  expected = """
+    Household  Quoted     Price  Verdict    Approved   Price
+    Sesay      Home 100  260.00  too small  Farm 600  750.00
+
+    Sesay: Home 100 is too small. Use Farm 600.
+      The quote is taken from the sheet.
+      Home 100 fails in February, May into June, July, December into January.
+      From May into June, Home 100's 100 W panels leave a shortfall of 690 Wh, and it stores only 500 Wh.
+      That builds up from Sunday 18:00 to Monday 06:00.
+      The biggest user in that time is the sound system.
+      In February, Home 100's inverter surges to 600 W, but starting the pump takes 650 W on Wednesday 12:00.
+      From May into June, Farm 600's 600 W panels leave a shortfall of 690 Wh, and it stores 800 Wh.
+
+    Kit          Price  Panels   Battery  Needed  Result
+    Light 50    120.00    50 W    200 Wh  690 Wh  too small: battery, surge (January, February, May, June, July, August, December)
+    Home 100    260.00   100 W    500 Wh  690 Wh  too small: battery, surge (February, May into June, July, December into January)
+    Home 200    480.00   200 W  1,000 Wh  690 Wh  too small: surge (February, July)
+    Farm 600    750.00   600 W    800 Wh  690 Wh  will do
+    Shop 400    980.00   400 W  2,000 Wh  690 Wh  will do
+    Max 800   1,800.00   800 W  4,000 Wh  690 Wh  will do
+    """
+  sheets = Sheets { households: households_sheet(rows, ["months", "quoted_kit"]) }
+  expect sheets.run("--dull-days 0 --household sesay") == printed(expected)
+}
+
 test "appliances of different months aren't added up, and jan-dec isn't seasonal" with scenarios {
   rows = """
     Chirwa,water pump,,200,daily,11:00-13:00,,,,jun-sep,

@@ -227,6 +227,40 @@ test "a withdrawn quote that works is right, but is never approved" with scenari
   expect sheets.run(plain_options) == printed(expected)
 }
 
+test "a withdrawn quote is right through dull days too, beside a dearer kit or none"
+    with scenarios {
+  rows = """
+    Kato,television,,80,daily,18-22,,,,Old 150
+    Musa,freezer,,300,daily,18-22,,,,Old Max
+    """
+  offered = """
+    Home 100,260,100,500,300,600,
+    Old 150,300,150,700,300,600,yes
+    Home 200,480,200,1000,300,600,
+    Old Max,900,800,4000,1500,3000,yes
+    """
+  expected = """
+    Household  Quoted    Price  Verdict  Approved   Price
+    Kato       Old 150  300.00  right    Home 200  480.00
+    Musa       Old Max  900.00  right    no kit         -
+
+    Kato: Old 150 would do, and so would Home 200, which is still sold.
+      The quote is taken from the sheet.
+      Old 150 is no longer sold.
+      Home 200's 200 W panels leave a shortfall of 430 Wh, and it stores 1,000 Wh.
+
+    Musa: Old Max would do, but no kit that's still sold would.
+      The quote is taken from the sheet.
+      Old Max is no longer sold.
+    """
+  sheets = Sheets {
+    households: households_sheet(rows, ["quoted_kit"]),
+    kits: kits_sheet(offered, ["withdrawn"]),
+  }
+
+  expect sheets.run() == printed(expected)
+}
+
 test "a withdrawn quote isn't approved, even at the price of a kit that's still sold"
     with scenarios {
   price = each("479.00", "480.00")
