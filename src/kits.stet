@@ -39,6 +39,8 @@ pub data Peak { watts: Int, hour: Size }
 // An hour in which the load, with its hardest start, is more than the panels can be counted on for.
 pub data Gap { load_watts: Int, given_watts: Int, hour: Size }
 
+fn Gap.width(self) -> Int { @load_watts - @given_watts }
+
 // A way in which a kit would let a household down.
 pub type Fault =
   | panels(weekly_loss: Int, first_dull: Day)
@@ -202,44 +204,31 @@ pub fn Kit.widest_gap(self, year: Year) -> Dated<Gap>? {
   claim if result is some(gap) { @has_widest(gap.when, gap.value, year) }
 
   if @battery_wh > 0 { return none }
-  peaks = year.map((site, demand) => @most_unmet(site, demand))
-  Dated { when, value: widest } = highest(peaks)
+  gaps = year.map((site, demand) => @widest_gap_in_week(site, demand))
+  worst =
+    Month.all.max_by(month => gaps.in_month(month)?.width() else 0) else panic("a year has months")
   prove every month: Month {
-    (widest.watts > 0 or @meets_brief_loads_in_week(year.site(month), year.demand(month)))
-      and every hour in 0..hours_per_week {
-        @unmet_in(year.site(month), year.demand(month), hour) <= widest.watts
-      }
-  } by {
-    prove peaks.in_month(month) == @most_unmet(year.site(month), year.demand(month))
+    gaps.in_month(month) == @widest_gap_in_week(year.site(month), year.demand(month))
   }
 
-  if widest.watts <= 0 { return none }
-  load_watts = year.demand(when.month()).starting_watts[widest.hour]
-  Dated {
-    when,
-    value: Gap { load_watts, given_watts: load_watts - widest.watts, hour: widest.hour },
-  }
+  Dated { when: :during(worst), value: try gaps.in_month(worst) }
 }
 
-// The first hour of a week in which the panels fall furthest short of the load.
-fn Kit.most_unmet(self, site: Site, demand: Demand) -> Peak {
-  claim result.hour < hours_per_week and result.watts == @unmet_in(site, demand, result.hour)
-  claim every hour in 0..hours_per_week { @unmet_in(site, demand, hour) <= result.watts }
-  claim every hour in 0..result.hour { @unmet_in(site, demand, hour) < result.watts }
-  claim if @battery_wh == 0 {
-    (result.watts <= 0) == @meets_brief_loads_in_week(site, demand)
-  }
+fn Kit.widest_gap_in_week(self, site: Site, demand: Demand) -> Gap? {
+  proved require @battery_wh == 0
+
+  claim (result is none) == @meets_brief_loads_in_week(site, demand)
+  claim if result is some(gap) { @has_widest_in_week(gap, site, demand) }
 
   var unmet = [0; hours_per_week]
   for hour in 0..hours_per_week {
     unmet[hour] = demand.starting_watts[hour] - site.sunshine.least_watts_in(@panel_watts, hour)
   }
 
-  peak(unmet)
-}
-
-spec fn Kit.unmet_in(self, site: Site, demand: Demand, hour: Size) -> Int {
-  demand.starting_watts[hour % hours_per_week] - site.sunshine.least_watts_in(@panel_watts, hour)
+  hour = unmet.find_max_by(watts => watts) else panic("a week has hours")
+  if unmet[hour] <= 0 { return none }
+  load_watts = demand.starting_watts[hour]
+  Gap { load_watts, given_watts: load_watts - unmet[hour], hour }
 }
 
 // What a household is promised: the power never goes off, in any month or as it turns into the
