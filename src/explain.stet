@@ -1,10 +1,12 @@
 // Says why a household's recommendation changed, in words that a field agent can pass on.
 import ./appliances { Appliance }
 import ./inputs { Household }
-import ./kits { Fault, Gap, Kit, Peak, running_peak, still_sold, watt_hours }
+import ./kits { Fault, Gap, Kit, still_sold }
 import ./months { Dated, Month, When }
+import ./peaks { Peak, running_peak }
 import ./review { Review }
 import ./shortfall { Shortfall }
+import ./units { watt_hours }
 import ./week { Day, hour_name }
 
 pub data Case { household: read Household, review: read Review, catalog: [Kit] }

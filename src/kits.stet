@@ -3,21 +3,14 @@ part proofs/kits
 
 import ./appliances { Appliance, Demand, max_appliances }
 import ./battery { Need, Site, recovers_within }
-import ./months { ByMonth, Dated, Month, When }
+import ./months { Dated, Month, When }
+import ./peaks { Peak, running_peak, runs_within, starting_peak, starts_within }
 import ./shortfall { Shortfall, charge }
 import ./sunshine { PanelWatts }
 import ./turn { charge_across }
+import ./units { joules_per_wh }
 import ./week { Day, hours_per_week }
 import ./year { Sites, Year, more_demand_drains_more, more_demand_never_needs_less }
-
-const joules_per_wh = 3600
-
-// Rounds up, so that a battery of the size that's shown is always enough.
-pub fn watt_hours(joules: Int) -> Int {
-  claim (result - 1) * 3600 < joules <= result * 3600
-
-  joules.ceil_div(joules_per_wh)
-}
 
 pub type Rating = Int where 0 <= it <= 1_000_000_000
 pub type Price = Decimal(2) where it >= 0
@@ -34,8 +27,6 @@ pub data Kit {
 
 pub fn still_sold(catalog: [Kit]) -> List<Kit> { catalog.filter(kit => not kit.is_withdrawn) }
 
-pub data Peak { watts: Int, hour: Size }
-
 // An hour in which the load, with its hardest start, is more than the panels can be counted on for.
 pub data Gap { load_watts: Int, given_watts: Int, hour: Size }
 
@@ -48,39 +39,6 @@ pub type Fault =
   | no_battery(Gap)
   | inverter(Peak)
   | surge(Peak)
-
-// The first hour with the highest draw.
-fn peak(watts: [Int; hours_per_week]) -> Peak {
-  claim result.hour < hours_per_week and result.watts == watts[result.hour]
-  claim every hour in 0..hours_per_week { watts[hour] <= result.watts }
-  claim every hour in 0..result.hour { watts[hour] < result.watts }
-
-  hour = watts.find_max_by(each => each) else panic("a week has hours")
-  Peak { watts: watts[hour], hour }
-}
-
-// The first month with the highest peak.
-fn highest(peaks: ByMonth<Peak>) -> Dated<Peak> {
-  claim result.when is :during(worst) and result.value == peaks.in_month(worst)
-  claim every month: Month { peaks.in_month(month).watts <= result.value.watts }
-
-  worst = Month.all.max_by(month => peaks.in_month(month).watts) else panic("a year has months")
-  Dated { when: :during(worst), value: peaks.in_month(worst) }
-}
-
-pub fn running_peak(year: Year) -> Dated<Peak> {
-  claim result.when is :during(worst) and result.value.is_in(year.demand(worst).running_watts)
-  claim runs_within(year, result.value.watts)
-
-  highest(year.map((_, demand) => peak(demand.running_watts)))
-}
-
-pub fn starting_peak(year: Year) -> Dated<Peak> {
-  claim result.when is :during(worst) and result.value.is_in(year.demand(worst).starting_watts)
-  claim starts_within(year, result.value.watts)
-
-  highest(year.map((_, demand) => peak(demand.starting_watts)))
-}
 
 // A kit is approved if it has no faults. Each is given once, for the time of year when it's worst.
 pub fn Kit.faults(self, year: Year) -> List<Dated<Fault>> {
@@ -350,22 +308,6 @@ spec fn Kit.has_widest_in_week(self, gap: Gap, site: Site, demand: Demand) -> Bo
       other = demand.starting_watts[hour] - site.sunshine.least_watts_in(@panel_watts, hour)
       if hour < gap.hour { other < width } else { other <= width }
     }
-}
-
-spec fn Peak.is_in(self, watts: [Int; hours_per_week]) -> Bool {
-  @hour < hours_per_week and @watts == watts[@hour]
-}
-
-pub spec fn runs_within(year: Year, limit: Int) -> Bool {
-  every month: Month { is_within(year.demand(month).running_watts, limit) }
-}
-
-pub spec fn starts_within(year: Year, limit: Int) -> Bool {
-  every month: Month { is_within(year.demand(month).starting_watts, limit) }
-}
-
-spec fn is_within(watts: [Int; hours_per_week], limit: Int) -> Bool {
-  every hour in 0..hours_per_week { watts[hour] <= limit }
 }
 
 // Whatever the hour and the weather, any motor can start while all the rest is running.

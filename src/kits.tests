@@ -111,10 +111,3 @@ test "too few panels in any month hide too small a battery, which hides having n
   expect direct.faults(Year.of(kettles[..] + [lamp, heater], sites))
     is [Dated { when: :during(:nov), value: :panels(..) }]
 }
-
-test watt_hours {
-  0    => 0
-  1    => 1
-  3600 => 1
-  3601 => 2
-}

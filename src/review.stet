@@ -1,9 +1,11 @@
 // Compares a household's quote with the kit that the hour-by-hour calculation chooses.
 import ./appliances { Appliance }
-import ./kits { Fault, Kit, running_peak, starting_peak, starts_within, still_sold, watt_hours }
+import ./kits { Fault, Kit, still_sold }
 import ./months { Dated }
+import ./peaks { running_peak, starting_peak, starts_within }
 import ./shortcut { Sizes }
 import ./sunshine { PanelWatts }
+import ./units { watt_hours }
 import ./year { Sites, Year }
 
 pub type Verdict =
