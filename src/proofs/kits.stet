@@ -1,4 +1,4 @@
-// The lemmas behind the claims in kits.stet.
+// The lemmas behind the claims in kits.stet's other parts.
 part of kits
 
 proof fn serving_has_four_parts(kit: Kit, year: Year) {

@@ -1,5 +1,5 @@
-import ./samples { appliance, kit, sample_site, sample_sites }
-import ./schedule
+import ../samples { appliance, kit, sample_site, sample_sites }
+import ../schedule
 
 // The faults in a year whose weeks are all the same.
 fn Kit.faults_in(self, site: Site, demand: Demand) -> List<Fault> {
