@@ -84,6 +84,9 @@ pub fn Kit.failing_times(self, year: Year) -> List<When> {
   times
 }
 
+// The search for faults takes a whole year, so it's given one in which this month's week never
+// stops repeating. That year's turns change nothing, so its faults are just the week's own, and a
+// week needs no second search that could disagree with the first.
 fn Kit.gets_through(self, year: Year, month: Month) -> Bool {
   claim result == @serves_week(year.site(month), year.demand(month))
 

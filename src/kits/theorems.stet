@@ -42,13 +42,6 @@ pub proof fn adding_an_appliance_never_helps(
     appliances.adding_never_lowers_demand(fewer, more, added_at, month)
   }
 
-  more_demand_never_needs_less(
-    before,
-    after,
-    kit.panel_watts,
-    before.need(kit.panel_watts),
-    after.need(kit.panel_watts),
-  )
   more_demand_never_helps(kit, before, after)
 }
 
@@ -69,12 +62,5 @@ pub proof fn adding_a_month_never_helps(
     appliances.more_months_never_lower_demand(fewer, more, month)
   }
 
-  more_demand_never_needs_less(
-    before,
-    after,
-    kit.panel_watts,
-    before.need(kit.panel_watts),
-    after.need(kit.panel_watts),
-  )
   more_demand_never_helps(kit, before, after)
 }

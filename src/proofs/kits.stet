@@ -134,10 +134,20 @@ proof fn lasting_battery_covers(kit: Kit, year: Year, month: Month) {
   }
 }
 
+// It doesn't matter here whether the demand grew by an appliance or by a month.
 proof fn more_demand_never_helps(kit: Kit, less: Year, more: Year) {
   require less.is_at_most(more)
 
+  claim less.need(kit.panel_watts).value.is_at_most(more.need(kit.panel_watts).value)
   claim if kit.serves(more) { kit.serves(less) }
+
+  more_demand_never_needs_less(
+    less,
+    more,
+    kit.panel_watts,
+    less.need(kit.panel_watts),
+    more.need(kit.panel_watts),
+  )
 
   prove if kit.never_runs_out(more) { kit.never_runs_out(less) } by {
     prove every month: Month {
