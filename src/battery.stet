@@ -1,4 +1,6 @@
 // Works out the battery that a household needs with a given size of panel.
+part proofs/battery
+
 import ./appliances { Demand, Joules }
 import ./shortfall { Drain, Drains, Shortfall, covers, deepest, drained_between }
 import ./sunshine { PanelWatts, Sunshine }
@@ -120,31 +122,6 @@ pub spec fn Need.is_at_most(self, other: Need) -> Bool {
   self is :capacity(mine, _) and mine.joules <= theirs.joules
 }
 
-pub proof fn more_demand_drains_more(
-  site: Site,
-  less: Demand,
-  more: Demand,
-  panel_watts: PanelWatts,
-  day: Day,
-) {
-  require less.is_at_most(more)
-
-  claim every hour in 0..hours_per_week {
-    site.drains(less, panel_watts, day)[hour] <= site.drains(more, panel_watts, day)[hour]
-  }
-}
-
 pub spec fn Site.made_in_week(self, panel_watts: PanelWatts, first_dull: Day) -> Int {
   range_list(0, hours_per_week).sum(hour => @sunshine.joules_in(panel_watts, first_dull, hour))
-}
-
-// A battery can only recover each week if the panels make all that the household uses.
-pub proof fn recovery_needs_the_energy(
-  site: Site,
-  demand: Demand,
-  panel_watts: PanelWatts,
-  day: Day,
-) {
-  claim demand.joules.sum() - site.made_in_week(panel_watts, day)
-    <= site.drains(demand, panel_watts, day).sum()
 }
