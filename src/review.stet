@@ -103,15 +103,13 @@ spec fn is_safe(approved: Kit?, year: Year) -> Bool {
   kit.serves(year) and kit.replaces_use(year)
 }
 
-// Nobody pays more than they have to, or goes without while a kit that's still sold would do. Nor
-// is anybody approved at a price that only a withdrawn kit has.
+// Only a kit that's still sold is approved. Nobody pays more than they have to, or goes without
+// while such a kit would do.
 spec fn is_cheapest(approved: Kit?, year: Year, catalog: [Kit]) -> Bool {
   choice = approved else return every kit in catalog { kit.is_withdrawn or not kit.serves(year) }
-  catalog.has(choice)
-    and catalog.any(kit => not kit.is_withdrawn and kit.serves(year) and kit.price == choice.price)
-    and every kit in catalog {
-      if not kit.is_withdrawn and kit.serves(year) { choice.price <= kit.price }
-    }
+  catalog.has(choice) and not choice.is_withdrawn and every kit in catalog {
+    if not kit.is_withdrawn and kit.serves(year) { choice.price <= kit.price }
+  }
 }
 
 // Every review's approval is safe and the cheapest, whatever was quoted. That leaves just one
@@ -128,9 +126,6 @@ pub proof fn the_quote_never_changes_the_price(one: Kit?, other: Kit?, year: Yea
 fn hourly_choice(year: Year, catalog: [Kit]) -> Kit? {
   claim if succeeds { is_safe(result, year) }
   claim if succeeds { is_cheapest(result, year, catalog) }
-  claim if succeeds {
-    if result is some(kit) { not kit.is_withdrawn }
-  }
 
   inverter_watts = running_peak(year).value.watts
   by_price = able_to_start(year, catalog)
