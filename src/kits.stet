@@ -11,7 +11,7 @@ import ./battery { Need, Site, recovers_within }
 import ./months { Dated, Month, When }
 import ./peaks { Peak, running_peak, runs_within, starting_peak, starts_within }
 import ./shortfall { Shortfall, charge }
-import ./sunshine { PanelWatts }
+import ./sunshine { PanelWatts, is_enough }
 import ./turn { charge_across }
 import ./units { joules_per_wh }
 import ./week { Day, hours_per_week }

@@ -1,10 +1,10 @@
 // Compares a household's quote with the kit that the hour-by-hour calculation chooses.
 import ./appliances { Appliance }
-import ./kits { Fault, Kit, still_sold }
+import ./kits { Fault, Kit, panels_to_leave_no_gap, still_sold }
 import ./months { Dated }
 import ./peaks { running_peak, starting_peak, starts_within }
 import ./shortcut { Sizes }
-import ./sunshine { PanelWatts }
+import ./sunshine { PanelWatts, is_enough }
 import ./units { watt_hours }
 import ./year { Sites, Year }
 
@@ -121,62 +121,67 @@ pub proof fn the_quote_never_changes_the_price(one: Kit?, other: Kit?, year: Yea
   claim one?.price == other?.price
 }
 
-// The battery that's needed depends on the panels, and is slow to work out. So each size of panel
-// is tried at most once, from the cheapest kit up, until a cheaper kit is known to work.
+// The battery that's needed depends on the panels, and is slow to work out. So the kits are taken a
+// size of panel at a time, and a size is skipped if all its kits cost more than one that works.
 fn hourly_choice(year: Year, catalog: [Kit]) -> Kit? {
   claim if succeeds { is_safe(result, year) }
   claim if succeeds { is_cheapest(result, year, catalog) }
 
   inverter_watts = running_peak(year).value.watts
-  by_price = able_to_start(year, catalog)
-  by_panels = by_price.group_by(kit => kit.panel_watts)
 
-  var best: Kit? = none, tried = Set<PanelWatts>()
-  for at, next in by_price {
-    invariant if best is some(kit) { by_price.has(kit) and is_safe(kit, year) }
+  // The sort puts the size with the cheapest kit first, so that as many as possible are skipped.
+  offered = able_to_meet_peaks(year, still_sold(catalog)).sorted_by(kit => kit.price.units)
+  by_panels = offered.group_by(kit => kit.panel_watts)
+  prove every kit in offered {
+    catalog.has(kit)
+      and not kit.is_withdrawn
+      and starts_within(year, kit.surge_watts)
+      and kit.meets_brief_loads(year)
+  }
 
-    // No kit that works, and has been passed or has had its panels tried, is cheaper than the best.
-    invariant every other in 0..by_price.size {
-      kit = by_price[other]
-      if kit.serves(year) and (other < at or tried.has(kit.panel_watts)) {
+  prove every kit in catalog {
+    if not kit.is_withdrawn and kit.serves(year) { offered.has(kit) }
+  }
+
+  var best: Kit? = none
+  for panel_watts, alike in by_panels {
+    invariant if best is some(kit) { offered.has(kit) and is_safe(kit, year) }
+
+    // No kit that works, and whose size of panel is done, is cheaper than the best.
+    invariant every kit in offered {
+      if kit.serves(year) and not _rest.has(kit.panel_watts) {
         best is some(held) and held.price <= kit.price
       }
     }
 
-    if best is some(held) and held.price < next.price { break }
-    if tried.has(next.panel_watts) or next.widest_gap(year) is not none { continue }
-    tried.add(next.panel_watts)
-
-    alike = by_panels.get(next.panel_watts) else panic("each kit is in a group")
-    found = choice_with_panels(year, next.panel_watts, inverter_watts, alike) else continue
+    if best is some(held) and alike.all(kit => held.price < kit.price) { continue }
+    found = choice_with_panels(year, panel_watts, inverter_watts, alike) else continue
     if best is not some(held) or rank(found) < rank(held) { best = found }
   }
 
   best
 }
 
-// The kits that are still sold and can start any motor, from the cheapest, and then as listed.
-fn able_to_start(year: Year, catalog: [Kit]) -> List<Kit> {
+// The selector knows nothing of motors or brief loads, so it's only offered the kits that meet
+// them.
+fn able_to_meet_peaks(year: Year, listed: [Kit]) -> List<Kit> {
   claim every kit in result {
-    catalog.has(kit) and not kit.is_withdrawn and starts_within(year, kit.surge_watts)
+    listed.has(kit) and starts_within(year, kit.surge_watts) and kit.meets_brief_loads(year)
   }
 
-  claim every kit in catalog {
-    if not kit.is_withdrawn and kit.serves(year) { result.has(kit) }
-  }
-
-  claim every later in 0..result.size {
-    every earlier in 0..later { result[earlier].price <= result[later].price }
+  claim every kit in listed {
+    if kit.serves(year) { result.has(kit) }
   }
 
   surge_watts = starting_peak(year).value.watts
-  still_sold(catalog)
-    .filter(kit => kit.surge_watts >= surge_watts)
-    .sorted_by(kit => kit.price.units)
+  without_battery = panels_to_leave_no_gap(year)
+  listed.filter(
+    kit => kit.surge_watts >= surge_watts
+      and (kit.battery_wh > 0 or is_enough(kit.panel_watts, without_battery))
+  )
 }
 
-// The selector knows nothing of motors or brief loads, so it's only offered the kits that meet
-// them.
+// The cheapest that works, of kits that have one size of panel.
 fn choice_with_panels(
   year: Year,
   panel_watts: PanelWatts,
@@ -185,7 +190,9 @@ fn choice_with_panels(
 ) -> Kit? {
   proved require inverter_watts == running_peak(year).value.watts
   proved require every kit in alike {
-    kit.panel_watts == panel_watts and starts_within(year, kit.surge_watts)
+    kit.panel_watts == panel_watts
+      and starts_within(year, kit.surge_watts)
+      and kit.meets_brief_loads(year)
   }
 
   claim if succeeds {
@@ -198,29 +205,22 @@ fn choice_with_panels(
     }
   }
 
-  offered = alike.filter(kit => kit.widest_gap(year) is none)
   need = year.need(panel_watts)
 
-  // No kit that works has been left out.
-  prove every kit in alike {
-    if kit.serves(year) { offered.has(kit) }
-  }
-
   // The sizes that the selector is asked for rule out just the kits that would fail.
-  prove every kit in offered {
+  prove every kit in alike {
     kit.serves(year)
         == (need.value is :capacity(worst, _)
           and watt_hours(worst.joules) <= kit.battery_wh
           and inverter_watts <= kit.inverter_watts)
       and (if need.value is :capacity(..) { kit.replaces_use(year) })
   } by {
-    prove alike.has(kit) and kit.meets_brief_loads(year)
     kits.need_decides(kit, year, need)
   }
 
   :capacity(worst, _) = need.value else return none
   sizes = Sizes { panel_watts, battery_wh: watt_hours(worst.joules), inverter_watts }
-  shortcut.select_checked(sizes, offered)
+  shortcut.select_checked(sizes, alike)
 }
 
 // The cheaper kit wins, and then the one with more panels.

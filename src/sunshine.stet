@@ -24,14 +24,32 @@ pub fn Sunshine.least_watts_in(self, panel_watts: PanelWatts, hour: Size) -> Int
   claim every day: Day { result * 1000 <= panel_watts * @yield_in(day, hour) }
   claim any day: Day { panel_watts * @yield_in(day, hour) < (result + 1) * 1000 }
 
+  panel_watts * @weakest_yield(hour) / 1000
+}
+
+// The fewest watts of panel that give this load in this hour, whichever days are dull. It's none if
+// the hour may have no sun.
+pub fn Sunshine.panels_to_give(self, load_watts: Int, hour: Size) -> Int? {
+  claim every panel_watts: PanelWatts {
+    is_enough(panel_watts, result) == (load_watts <= @least_watts_in(panel_watts, hour))
+  }
+
+  if load_watts <= 0 { return 0 }
+  weakest = @weakest_yield(hour)
+  if weakest == 0 { none } else { (load_watts * 1000).ceil_div(weakest) }
+}
+
+pub fn is_enough(panel_watts: PanelWatts, needed: Int?) -> Bool {
+  needed is some(watts) and watts <= panel_watts
+}
+
+fn Sunshine.weakest_yield(self, hour: Size) -> Yield {
   (clear, dull) = (@clear[hour % 24], @dull[hour % 24])
-  weakest = match @dull_days {
+  match @dull_days {
     0 => clear
     7 => dull
     else => min(clear, dull)
   }
-
-  panel_watts * weakest / 1000
 }
 
 // A spell that passes the week's end goes on from Monday.
@@ -64,6 +82,13 @@ test "the least that panels give is under the weaker sky that the week has" {
   var sunshine = Sunshine { clear: [499; 24], dull: [99; 24], dull_days }
   (sunshine.clear[1], sunshine.dull[1]) = (99, 499)
   expect [sunshine.least_watts_in(100, 24), sunshine.least_watts_in(100, 25)] == watts
+}
+
+test "the panels that give a load are rounded up, and none do without sun" {
+  var sunshine = Sunshine { clear: [500; 24], dull: [230; 24], dull_days: 2 }
+  sunshine.dull[0] = 0
+  expect [184, 185].map(load => sunshine.panels_to_give(load, 12)) == [some(800), some(805)]
+  expect [0, 1].map(load => sunshine.panels_to_give(load, 24)) == [some(0), none]
 }
 
 test "a week's hours add up to its yield" (sunshine: Sunshine, first_dull: Day) {

@@ -7,7 +7,7 @@ pub data Gap { load_watts: Int, given_watts: Int, hour: Size }
 fn Gap.width(self) -> Int { @load_watts - @given_watts }
 
 // The first hour of the year with the widest gap. Any battery at all is taken to bridge one.
-pub fn Kit.widest_gap(self, year: Year) -> Dated<Gap>? {
+fn Kit.widest_gap(self, year: Year) -> Dated<Gap>? {
   claim (result is none) == @meets_brief_loads(year)
   claim if result is some(gap) { @has_widest(gap.when, gap.value, year) }
 
@@ -37,6 +37,39 @@ fn Kit.widest_gap_in_week(self, site: Site, demand: Demand) -> Gap? {
   if unmet[hour] <= 0 { return none }
   load_watts = demand.starting_watts[hour]
   Gap { load_watts, given_watts: load_watts - unmet[hour], hour }
+}
+
+// The fewest watts of panel that leave no gap all year, or none if any panels would leave one. It's
+// one figure for the household, so a whole catalog can be checked without a search for each kit.
+pub fn panels_to_leave_no_gap(year: Year) -> Int? {
+  claim every kit: Kit {
+    kit.meets_brief_loads(year) == (kit.battery_wh > 0 or is_enough(kit.panel_watts, result))
+  }
+
+  weeks = year.map((site, demand) => panels_to_leave_no_gap_in_week(site, demand))
+  var needed = 0
+  for month in Month.all { needed = max(needed, try weeks.in_month(month)) }
+  needed
+}
+
+fn panels_to_leave_no_gap_in_week(site: Site, demand: Demand) -> Int? {
+  claim every kit: Kit {
+    kit.meets_brief_loads_in_week(site, demand)
+      == (kit.battery_wh > 0 or is_enough(kit.panel_watts, result))
+  }
+
+  var needed = 0
+  for hour, load_watts in demand.starting_watts {
+    invariant every panel_watts: PanelWatts {
+      (needed <= panel_watts) == every done in 0..hour {
+        demand.starting_watts[done] <= site.sunshine.least_watts_in(panel_watts, done)
+      }
+    }
+
+    needed = max(needed, try site.sunshine.panels_to_give(load_watts, hour))
+  }
+
+  needed
 }
 
 spec fn Kit.has_widest(self, when: When, gap: Gap, year: Year) -> Bool {
