@@ -6,9 +6,8 @@ import ./kits { Kit, Price, Rating }
 import ./months { ByMonth, Month, Months, every_month }
 import ./names
 import ./schedule
+import ./spreadsheet { Invalid, on_line }
 import ./sunshine { DullDays, PanelWatts, Sunshine, Yield }
-
-pub data Invalid { message: Text }
 
 // What a sheet holds, and the headings of the columns that weren't read, as they were typed.
 pub data Parsed<T> { value: T, ignored: List<Text> }
@@ -17,12 +16,8 @@ pub data Parsed<T> { value: T, ignored: List<Text> }
 pub data Household { name: Text, appliances: List<Appliance>, quote: Kit? = none }
 
 // The households' sheet, before the kits that it names are looked up. The keys are from names.key.
-pub type Sheet { by_name: Map<Text, Household>, mentions: List<Mention> }
+pub type HouseholdSheet { by_name: Map<Text, Household>, mentions: List<Mention> }
 data Mention { line: Size, household_key: Text, kit_key: Text }
-
-// Any other column has to be there even if it's blank, or a misspelled heading could hide the
-// motors.
-const optional_columns: [Str] = ["quoted_kit", "months", "withdrawn"]
 
 data ApplianceRow {
   household: Text,
@@ -39,6 +34,7 @@ data ApplianceRow {
 }
 
 ApplianceRow is csv.Csv
+const optional_appliance_columns: [Str] = ["months", "quoted_kit"]
 
 data KitRow {
   kit: Text,
@@ -51,16 +47,19 @@ data KitRow {
 }
 
 KitRow is csv.Csv
+const optional_kit_columns: [Str] = ["withdrawn"]
 
 type HourOfDay = Int where 0 <= it <= 23
 data SunshineRow { hour: HourOfDay, clear: Yield, dull: Yield, months: Text? }
 SunshineRow is csv.Csv
+const optional_sunshine_columns: [Str] = ["months"]
 
 // A household's rows needn't be together. Names are matched loosely, since a household that was
 // split in two by a capital letter would be sold too small a kit.
-pub fn sheet(text: Str) -> Parsed<Sheet> {
+pub fn household_sheet(text: Str) -> Parsed<HouseholdSheet> {
+  var rows = spreadsheet.open<ApplianceRow>(text, optional_appliance_columns)
   var by_name = Map<Text, Household>(), mentions = List<Mention>()
-  ignored = for_each_row<ApplianceRow>(text, (row, line) => {
+  rows.for_each_row((row, line) => {
     name = required_name(row.household, "household")
     household_key = names.key(name)
     edit household = by_name.get_or_insert(household_key, Household { name, appliances: [] })
@@ -73,10 +72,10 @@ pub fn sheet(text: Str) -> Parsed<Sheet> {
     if not kit_key.is_empty() { mentions.push(Mention { line, household_key, kit_key }) }
   })
 
-  Parsed { value: Sheet { by_name, mentions }, ignored }
+  Parsed { value: HouseholdSheet { by_name, mentions }, ignored: rows.ignored_headings }
 }
 
-pub fn Sheet.households(take self, listed: [Kit]) -> List<Household> {
+pub fn HouseholdSheet.households(take self, listed: [Kit]) -> List<Household> {
   kits_by_name = Map.of(listed, kit => (names.key(kit.name), kit))
   for mention in @mentions {
     kit = kits_by_name.get(mention.kit_key)
@@ -115,8 +114,9 @@ fn ApplianceRow.to_appliance(self) -> Appliance {
 }
 
 pub fn catalog(text: Str) -> Parsed<List<Kit>> {
+  var rows = spreadsheet.open<KitRow>(text, optional_kit_columns)
   var listed = List<Kit>(), keys = Set<Text>()
-  ignored = for_each_row<KitRow>(text, (row, _) => {
+  rows.for_each_row((row, _) => {
     kit = row.to_kit()
     if not keys.add(names.key(kit.name)) { fail Invalid { message: "kit: is listed twice" } }
     if kit.surge_watts < kit.inverter_watts {
@@ -128,7 +128,7 @@ pub fn catalog(text: Str) -> Parsed<List<Kit>> {
 
   if listed.is_empty() { fail Invalid { message: "there are no kits" } }
   if listed.all(kit => kit.is_withdrawn) { fail Invalid { message: "every kit is withdrawn" } }
-  Parsed { value: listed, ignored }
+  Parsed { value: listed, ignored: rows.ignored_headings }
 }
 
 fn KitRow.to_kit(self) -> Kit {
@@ -149,9 +149,10 @@ fn KitRow.to_kit(self) -> Kit {
 
 // An hour that isn't listed for a month has no sun in it.
 pub fn sunshine_figures(text: Str, dull_days: DullDays) -> Parsed<ByMonth<Sunshine>> {
+  var rows = spreadsheet.open<SunshineRow>(text, optional_sunshine_columns)
   var figures = List.filled(12, Sunshine { clear: [0; 24], dull: [0; 24], dull_days })
   var listed = Set<(Month, Int)>(), is_seasonal = false
-  ignored = for_each_row<SunshineRow>(text, (row, _) => {
+  rows.for_each_row((row, _) => {
     counted = months_in(row.months)
     if counted != every_month { is_seasonal = true }
     for at, month in Month.all {
@@ -167,7 +168,8 @@ pub fn sunshine_figures(text: Str, dull_days: DullDays) -> Parsed<ByMonth<Sunshi
     fail Invalid { message: "the week has no sunshine at all in {dark.title}" }
   }
 
-  Parsed { value: if is_seasonal { :monthly(figures) } else { :all_year(figures[0]) }, ignored }
+  value: ByMonth<Sunshine> = if is_seasonal { :monthly(figures) } else { :all_year(figures[0]) }
+  Parsed { value, ignored: rows.ignored_headings }
 }
 
 fn months_in(cell: Str?) -> Months {
@@ -178,45 +180,4 @@ fn required_name(cell: Str, column: Str) -> Text {
   name = unicode.trim(cell)
   if names.key(name).is_empty() { fail Invalid { message: "{column}: can't be blank" } }
   name
-}
-
-fn on_line(line: Size, message: Str) -> Invalid { Invalid { message: "line {line}: {message}" } }
-
-// `handle` is given each row and the line that it starts on. Returns the headings of the columns
-// that a Row has no field for, apart from blank ones.
-fn for_each_row<Row: csv.Csv + Owned>(
-  text: Str,
-  handle: fn(Row, Size) fails Invalid,
-) -> List<Text> {
-  {
-    var reader = csv.named_reader(text, ',')
-    columns = csv.column_names<Row>()
-    ignored = reader.names
-      .filter(heading => not names.key(heading).is_empty() and not columns.has(names.key(heading)))
-      .map(heading => Text(unicode.trim(heading)))
-
-    reader.rename_columns(heading => names.key(heading))
-    for column in columns {
-      if not reader.names.has(column) and not optional_columns.has(column) {
-        fail Invalid { message: "there's no column named {column}" }
-      }
-    }
-
-    options = csv.RecordOptions { allow_missing: optional_columns, trim_cells: true }
-    while reader.next() {
-      if reader.row.all(cell => cell.is_blank()) { continue }
-      row = reader.decode<Row>(options)
-      handle(row, reader.line) catch e { fail on_line(reader.line, e.message) }
-    }
-
-    ignored
-  } catch e {
-    fail match e {
-      Invalid(invalid) => invalid
-      csv.ParseError(error) => Invalid { message: "line {error.line}: {error.kind.message()}" }
-      csv.RecordError(error) => Invalid {
-        message: "line {error.line}: {error.column}: {error.message}",
-      }
-    }
-  }
 }

@@ -6,7 +6,7 @@ fn message_of(read: fn() fails Invalid) -> Text {
   "accepted"
 }
 
-fn households(text: Str) -> List<Household> { sheet(text).value.households(offered()) }
+fn households(text: Str) -> List<Household> { household_sheet(text).value.households(offered()) }
 
 fn offered() -> List<Kit> {
   [samples.kit("Home 100", 1, 1, 1), samples.kit("Max", 2, 2, 2)]

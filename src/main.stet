@@ -7,10 +7,11 @@ import io
 import system
 import ./battery { Percent, Site }
 import ./explain { Case }
-import ./inputs { Household, Invalid, Parsed }
+import ./inputs { Household, Parsed }
 import ./names
 import ./report { Report }
 import ./review { Review }
+import ./spreadsheet { Invalid }
 import ./shortcut { BadSelection }
 import ./sunshine { DullDays }
 import ./kits { Kit }
@@ -92,7 +93,7 @@ fn report_on_one(name: Str, households: [Household], sites: Sites, catalog: [Kit
 
 fn run(options: Options) {
   var warnings = Set<Text>()
-  sheet = read(options.households, edit warnings, text => inputs.sheet(text))
+  sheet = read(options.households, edit warnings, text => inputs.household_sheet(text))
   catalog = read(options.kits, edit warnings, text => inputs.catalog(text))
   households = sheet.households(catalog) catch e { fail invalid_in(options.households, e) }
   skies =

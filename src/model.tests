@@ -233,7 +233,8 @@ test "a spreadsheet's printed verdict and needs agree with the simulation" (
   site = uneven_site(dull_days, efficiency)
 
   quote = named.map(at => offered[at])
-  household = inputs.sheet(households_csv(runs, quote?.name else "")).value.households(offered)[0]
+  household =
+    inputs.household_sheet(households_csv(runs, quote?.name else "")).value.households(offered)[0]
   review = Review.of(household.appliances, :all_year(site), offered, household.quote)
   case = Case { household, review, catalog: offered }
   var findings = Report.new()
@@ -282,7 +283,8 @@ test "withdrawing kits that a household doesn't name is the same to it as deleti
 ) {
   offered = catalog_of(offers, withdrawn)
   quote = named.map(at => offered[at])
-  household = inputs.sheet(households_csv(runs, quote?.name else "")).value.households(offered)[0]
+  household =
+    inputs.household_sheet(households_csv(runs, quote?.name else "")).value.households(offered)[0]
   kept = offered.filter(kit => not kit.is_withdrawn or quote == kit)
   site = uneven_site(dull_days, 85)
   expect report_on(household, site, offered) == report_on(household, site, kept)

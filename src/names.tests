@@ -1,6 +1,7 @@
 // Which names match. The runs of main with retyped names are in end_to_end/names.tests.
-import ./inputs { Invalid }
+import ./inputs
 import ./sample_sheets { example_households, example_kits, households_sheet }
+import ./spreadsheet { Invalid }
 
 // The code points in Unicode's first plane that can stand for `text` between two letters.
 fn counted_as(text: Str) -> List<Int> {
@@ -111,7 +112,7 @@ pub fn typed_twice(first: Typing, second: Typing) -> Text {
 }
 
 test "households' names match just when they read the same" (first: Typing, second: Typing) {
-  households = inputs.sheet(typed_twice(first, second)).value.households([])
+  households = inputs.household_sheet(typed_twice(first, second)).value.households([])
   expect households.map(household => household.appliances.size) == distinct_names.map(_ => 2)
 }
 
@@ -121,7 +122,7 @@ test "kits' names match just when they read the same" (first: Typing, second: Ty
   expect catalog.size == inputs.catalog(example_kits).value.size + distinct_names.size
   for name in distinct_names {
     quoting = households_sheet("Ada,lamp,,5,daily,18-22,,,,\"{second.of(name)}\"", ["quoted_kit"])
-    quote = inputs.sheet(quoting).value.households(catalog)[0].quote
+    quote = inputs.household_sheet(quoting).value.households(catalog)[0].quote
     expect quote?.name == unicode.trim(first.of(name))
   }
 
@@ -133,7 +134,7 @@ test "kits' names match just when they read the same" (first: Typing, second: Ty
 }
 
 test "a name with nothing to see is blank" (typing: Typing) {
-  expect inputs.sheet(example_households + lamp_row(typing.of(" "))) fails Invalid {
+  expect inputs.household_sheet(example_households + lamp_row(typing.of(" "))) fails Invalid {
     message: "line 10: household: can't be blank",
   }
 }

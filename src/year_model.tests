@@ -175,7 +175,7 @@ test "a seasonal household's verdict, needs and dates agree with the simulation"
   })
 
   (households_csv, sunshine_csv) = world.sheets()
-  household = inputs.sheet(households_csv).value.households(offered)[0]
+  household = inputs.household_sheet(households_csv).value.households(offered)[0]
   sites = inputs.sunshine_figures(sunshine_csv, world.dull_days).value
     .map(sunshine => Site { sunshine, charge_efficiency: world.efficiency })
   review = Review.of(household.appliances, sites, offered, offered[0])
