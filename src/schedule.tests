@@ -114,14 +114,14 @@ test "a range of days or months is refused just if its ends are the same, howeve
 
 test "ranges that overlap count once" { expect hours_on("mon mon", "01-03 02-04") == [1, 2, 3] }
 
-test "unclear days are refused" {
+test "days that can't be read are refused as bad" {
   expect parse(
     each("", "monday", "mon-", "-fri", "mon-wed-fri", "mon,tue"),
     "01-02",
   ) fails :bad_days
 }
 
-test "unclear hours are refused" {
+test "hours that can't be read are refused as bad" {
   hours =
     each("", "18", "06-06", "24-0", "24-2", "18-25", "18:30-19:00", "-1-2", "6 - 8", "6pm-9pm")
   expect parse("daily", hours) fails :bad_hours
@@ -159,4 +159,10 @@ test "anything else in place of months is refused" {
     "jan mon",
   )
   expect parse_months(text) fails Problem.bad_months
+}
+
+test "days, hours or months that could be read in two ways are refused as unclear" {
+  expect parse(each("mon-mon", "tue Sun-sun"), "01-02") fails :unclear_days
+  expect parse("daily", each("9-5", "6-6", "20-21 6:00-10:00")) fails :unclear_hours
+  expect parse_months(each("jul-jul", "mar Dec-dec")) fails :unclear_months
 }
