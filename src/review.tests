@@ -120,7 +120,7 @@ test "naming a withdrawn kit that works never changes the price that's approved"
   expect (verdict is :too_large(..)) == (price > 200)
 }
 
-// This is the first decision in NOTES.md.
+// The need is one figure for each size of panel, so the one that's reported can fall.
 test "a pump never lowers the need with the same panels, but may call for larger ones" {
   sites = sample_sites(dull_days: 2)
   before = [appliance("television", 100, "daily", "18-21")]

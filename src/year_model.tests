@@ -1,6 +1,6 @@
 // Compares seasonal reviews, with the real Python, against running a battery through each month and
-// each turn, hour by hour. It's written from the ticket's words, and shares no code with the
-// search.
+// each turn, hour by hour. It follows the rules in README.md and NOTES.md, and shares no code with
+// the search.
 import ./battery { Percent, Site }
 import ./explain { Case }
 import ./inputs
