@@ -11,7 +11,11 @@ proof fn one_week_back_covers_all(drains: Drains, found: Shortfall, start: Int, 
   if end < found.end {
     // Move the stretch a week on, to where the search saw it.
     a_week_later(drains, start)
+
+    // Its end moves too.
     a_week_later(drains, end)
+
+    // The search's answer covers the stretch that was moved.
     prove drained_between(drains, start + hours_per_week, found.end) <= found.joules
   } else if end > found.end {
     a_week_later(drains, end - hours_per_week)
@@ -37,11 +41,17 @@ proof fn one_week_on_covers_all(drains: Drains, found: Shortfall, start: Int, en
   } else if start < found.start {
     // Move the stretch a week on, to where the search saw it.
     a_week_later(drains, start)
+
+    // Its end moves too.
     a_week_later(drains, end)
+
+    // The search's answer covers the stretch that was moved.
     prove drained_between(drains, found.start, end + hours_per_week) <= found.joules
   } else if start > found.start {
     // Move it a week back.
     a_week_later(drains, start - hours_per_week)
+
+    // Its end moves too.
     a_week_later(drains, end - hours_per_week)
     one_week_on_covers_all(drains, found, start - hours_per_week, end - hours_per_week)
   }
